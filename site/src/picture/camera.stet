@@ -1,0 +1,48 @@
+// Fits the map to the canvas, and moves in as the map gets smaller.
+import ../glass/geometry { Point, Rect, column_width, point, rect_of }
+import ../rules/folding { panel_columns, whole_table }
+
+const panel_width = F64(panel_columns) * column_width
+
+// `frame` is the part of the table that's in the picture. `viewport` is the canvas's size, and
+// `scale` is how many of its pixels one unit of the table takes.
+pub type Camera {
+  pub readonly frame: Rect,
+  pub readonly viewport: Point,
+  pub readonly scale: Point,
+}
+
+pub fn Camera.new(frame: Rect, viewport: Point) -> Camera {
+  // The margins are for the hands, and for the names of the notes.
+  room = point(viewport.x * 0.8, viewport.y * 0.84)
+  table = rect_of(whole_table).size()
+  flat = min(room.x / table.x, room.y / table.y)
+
+  // A tall screen stretches the map upward, and a map that's crammed bulges out sideways.
+  width = max(frame.size().x, panel_width)
+  bulge = (width / frame.size().x).pow(0.85)
+
+  // The camera doesn't quite keep up, so that a folded map still looks smaller than a flat one.
+  fit = min(room.x / width, room.y / frame.size().y)
+  zoom = flat * (fit / flat).pow(0.85)
+  stretch = (room.y / frame.size().y / fit).clamp(1.0, max(viewport.y / viewport.x * 1.8, 1.0))
+  Camera { frame, viewport, scale: point(zoom * bulge, zoom * stretch) }
+}
+
+pub fn Camera.moved_toward(self, target: Rect, share: F64) -> Camera {
+  low = @frame.low.toward(target.low, share)
+  Camera(Rect { low, high: @frame.high.toward(target.high, share) }, @viewport)
+}
+
+pub fn Camera.to_screen(self, at: Point) -> Point {
+  offset = at - @frame.center()
+  @viewport / 2.0 + point(offset.x * @scale.x, -offset.y * @scale.y)
+}
+
+pub fn Camera.to_table(self, pixel: Point) -> Point {
+  offset = pixel - @viewport / 2.0
+  @frame.center() + point(offset.x / @scale.x, -offset.y / @scale.y)
+}
+
+// What lines and beads are scaled by. They grow more slowly than the map does.
+pub fn Camera.weight(self) -> F64 { min(@scale.x, @scale.y).pow(0.65) }

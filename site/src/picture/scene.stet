@@ -1,0 +1,100 @@
+// All that the canvas shows. A scene follows the player, and has no say in what happens.
+import ../glass/geometry { Point, rect_of }
+import ../glass/landscape { Panel }
+import ../glass/piles { Pile }
+import ../rules/beads { Bead }
+import ../rules/folding { Fold, panel_columns }
+import ../rules/player { Player }
+import ../rules/show { Show }
+import ./camera { Camera }
+import ./glass_art
+import ./ink { Pen }
+import ./note_art
+import ./pose { Pose, drift_during, flap_during }
+
+// All that the piles depend on, which are too costly to work out for each frame.
+data Layout { number: Int, folds: List<Fold>, pile_width: Int }
+
+pub type Scene {
+  pub readonly camera: Camera,
+  layout: Layout,
+  panels: List<Panel>,
+  piles: List<Pile>,
+}
+
+pub fn Scene.new(show: Show, viewport: Point) -> Scene {
+  panels = landscape.glaze(show.number, show.tune)
+  layout = layout_of(show)
+  Scene {
+    camera: Camera(rect_of(show.sheet.outline()), viewport),
+    piles: piles.pile_up(panels, show.sheet, layout.pile_width),
+    layout,
+    panels,
+  }
+}
+
+fn layout_of(show: Show) -> Layout {
+  outline = show.sheet.outline()
+  narrowest = if show.act is :fold(fold, _) | :unfold(fold, _) {
+    outline.after(fold)
+  } else {
+    outline
+  }
+
+  pile_width = min(narrowest.columns.size(), panel_columns)
+  Layout { number: show.number, folds: show.sheet.folds, pile_width }
+}
+
+pub fn Scene.follow(edit self, player: Player, viewport: Point, seconds: F64) {
+  show = player.current.show
+  layout = layout_of(show)
+  if layout.number != @layout.number {
+    self = Scene(show, viewport)
+  } else if layout != @layout {
+    @piles = piles.pile_up(@panels, show.sheet, layout.pile_width)
+    @layout = layout
+  }
+
+  target = rect_of(show.sheet.outline())
+  @camera = Camera(@camera.frame, viewport).moved_toward(target, 1.0 - (-4.5 * seconds).exp())
+}
+
+fn Scene.pose(self, player: Player) -> Pose {
+  (act, progress) = (player.current.show.act, player.act_progress())
+  Pose { camera: @camera, flap: flap_during(act, progress), drift: drift_during(act, progress) }
+}
+
+pub fn Scene.draw(self, pen: Pen, player: Player) {
+  show = player.current.show
+  pose = @pose(player)
+  lights = lit_beads(player)
+  counts = beads.tally(show.sheet, show.sheet.notes)
+  note_art.draw_stave(pen, @camera, show, lights)
+
+  // The flap comes second, since it passes over the rest of the map.
+  for is_lifted in [false, true] {
+    part = @piles.filter(pile => pose.lifts(pile.corner()) == is_lifted)
+    glass_art.draw(pen, pose, part, show.sheet, lights)
+    if not is_lifted {
+      note_art.draw_playhead(pen, pose, show, player.tick_progress())
+    }
+
+    note_art.draw_beads(
+      pen,
+      pose,
+      counts.filter((bead, _) => pose.lifts(bead.cell) == is_lifted),
+      lights,
+    )
+  }
+}
+
+// A bead is as bright as the brightest note in it.
+fn lit_beads(player: Player) -> Map<Bead, F64> {
+  var lights = Map<Bead, F64>()
+  for note, light in player.lights() {
+    edit brightest = lights.get_or_insert(beads.bead_of(player.current.show.sheet, note), 0.0)
+    brightest = max(brightest, light)
+  }
+
+  lights
+}

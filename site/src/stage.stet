@@ -1,0 +1,46 @@
+// The canvas, and the loop that moves the piece on and draws it.
+import browser
+import ./glass/geometry { Point, point }
+import ./picture/ink { Pen }
+import ./picture/scene { Scene }
+import ./playback
+
+// A denser screen than this costs more to fill than it gains in sharpness.
+const highest_density = 2.0
+
+pub view Stage() {
+  <canvas role="img" aria-label="The stained-glass map" on.mount={await animate(element)}></canvas>
+}
+
+fn animate(canvas: HTMLCanvasElement) {
+  pen = canvas.get_context("2d") else return
+  var scene = Scene(playback.player.current.show, size_of(canvas))
+  var last_frame = await Window.next_frame()
+  loop {
+    now = await Window.next_frame()
+
+    // A hidden tab gets no frames, so the piece waits until it can be seen again.
+    seconds = min((now - last_frame) / 1000.0, playback.longest_frame)
+    last_frame = now
+    playback.pass_time(seconds)
+    scene.follow(playback.player, size_of(canvas), seconds)
+    wipe(canvas, pen)
+    scene.draw(pen, playback.player)
+  }
+}
+
+fn size_of(canvas: HTMLCanvasElement) -> Point {
+  point(F64(max(canvas.client_width, 1)), F64(max(canvas.client_height, 1)))
+}
+
+fn wipe(canvas: HTMLCanvasElement, pen: Pen) {
+  density = min(window.device_pixel_ratio, highest_density)
+  size = size_of(canvas)
+  (width, height) = ((size.x * density).to_int_clamped(), (size.y * density).to_int_clamped())
+  if canvas.width != width { canvas.width = width }
+  if canvas.height != height { canvas.height = height }
+  pen.set_transform(density, 0, 0, density, 0, 0)
+  pen.clear_rect(0, 0, size.x, size.y)
+  pen.line_cap = :round
+  pen.line_join = :round
+}
