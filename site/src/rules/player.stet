@@ -7,9 +7,9 @@ import ./show { MapNumber, Show }
 // The first half of a beat takes this share of it, which is what makes the tune jaunty.
 const swing = 0.58
 
-// How many seconds a note stays lit for, in a loop and in the last chord.
-const note_glow = 0.5
-const chord_glow = 3.0
+// How many seconds a note sounds and stays lit for, in a loop and in the last chord.
+pub const note_length = 0.5
+pub const chord_length = 3.0
 
 // A cue's times are in seconds.
 pub data Cue { at: F64, length: F64, show: Show }
@@ -52,7 +52,7 @@ pub fn Player.pass_time(edit self, seconds: F64) {
   @now += seconds
   while @waiting.first() is some(cue) and cue.at <= @now {
     @current = @waiting.remove(0)
-    length = if @current.show.act == :chord { chord_glow } else { note_glow }
+    length = if @current.show.act == :chord { chord_length } else { note_length }
     for note in @current.show.sounding() { @glows.push(Glow { note, from: @current.at, length }) }
   }
 
@@ -78,11 +78,7 @@ pub fn Player.act_progress(self) -> F64 {
   (F64(@current.show.tick) + @tick_progress()) / F64(@current.show.act_length())
 }
 
-// About how many seconds the cue's whole act lasts.
-pub fn Cue.act_length(self) -> F64 { F64(@show.act_length()) * beat_length(@show) / 2.0 }
-
-fn beat_length(show: Show) -> F64 { 60.0 / F64(show.tune.tempo) }
-
 fn tick_length(show: Show) -> F64 {
-  beat_length(show) * (if show.tick % 2 == 0 { swing } else { 1.0 - swing })
+  beat = 60.0 / F64(show.tune.tempo)
+  beat * (if show.tick % 2 == 0 { swing } else { 1.0 - swing })
 }
