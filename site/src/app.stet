@@ -1,6 +1,10 @@
 import icons { Icon }
 import ./playback
+import ./sound/speaker { Speaker }
+import ./sound/web_audio { WebAudio }
 import ./stage { Stage }
+
+with Speaker = WebAudio {}
 
 view Page() {
   <main class="dark">
@@ -14,6 +18,14 @@ view Page() {
           <Icon name={icons.play}/>"Play"
         }
       </button>
+      <input
+        type="range"
+        aria-label="Volume"
+        min="0"
+        max="100"
+        value={playback.volume_percent}
+        on.input={playback.set_volume(value)}
+      />
     </footer>
   </main>
 }

@@ -1,17 +1,43 @@
-// The page's state: one player, and whether it's running.
+// The page's state: one player, whether it's running, and how loud it is.
 import ./rules/player { Player }
+import ./sound/score
+import ./sound/speaker { Levels, Speaker }
 
 // Cues are taken this many seconds early, which has to be more than any one frame counts for.
 const lead = 0.15
 const notice = 0.02
 pub const longest_frame = 0.125
 
+// The piece waits this many seconds for the speaker to come on, and then goes ahead without it.
+const patience = 1.5
+
 pub var player = Player(1)
 pub var is_playing = false
+pub var volume_percent = 90
+var started_at = 0.0
 
-pub fn toggle() { @is_playing = not @is_playing }
+pub fn toggle() {
+  if @is_playing { @is_playing = false } else { play() }
+}
 
+fn play() {
+  Speaker.switch_on()
+  if not @is_playing { @started_at = @player.now }
+  @is_playing = true
+}
+
+pub fn set_volume(percent: Int) { @volume_percent = percent }
+
+// The clock runs on during a pause, so the last notes that were sent to the speaker still light.
 pub fn pass_time(seconds: F64) {
   @player.pass_time(seconds)
-  while @is_playing and @player.take_cue(notice, lead) is not none {}
+  levels = Levels { volume: F64(@volume_percent) / 100.0, wind: 0.0 }
+  latency = Speaker.keep_time(@player.now, levels)
+  if not @is_playing or (latency is none and @player.now < @started_at + patience) { return }
+
+  delay = latency else 0.0
+  while @player.take_cue(notice + delay, lead + delay) is some(cue) {
+    if latency is none { continue }
+    for strike in score.strikes(cue) { Speaker.play(strike) }
+  }
 }

@@ -1,0 +1,25 @@
+// Helpers for the page's tests, which listen in place of the browser's speaker.
+import test_tabs { BrowserTab, open_tab }
+import ./sound/score { Strike }
+import ./sound/speaker { Levels, Speaker }
+
+pub data Ear { latency: F64? = 0.0 }
+
+pub Ear is Speaker {
+  fn switch_on(self) {}
+  fn keep_time(self, _now: F64, _levels: Levels) -> F64? { @latency }
+  fn play(self, _strike: Strike) {}
+}
+
+// This is the lowest frame rate at which the piece keeps its tempo.
+pub fn open_page(address: Str = "/?map=1") -> BrowserTab {
+  tab = open_tab(address)
+  tab.set_frame_rate(8)
+  tab
+}
+
+pub fn strikes_heard() -> List<Strike> { Speaker.play.calls.map(call => call.args.strike) }
+
+pub fn pitches_heard() -> List<Int> {
+  strikes_heard().filter_map(strike => if strike.sound is :tone(_, pitch) { pitch } else { none })
+}

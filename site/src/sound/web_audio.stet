@@ -1,0 +1,110 @@
+// Plays the synthesized samples through the browser.
+import browser
+import ./noises
+import ./score { Sound, Strike }
+import ./speaker { Levels, Speaker }
+
+// If the clocks are further apart than this many seconds, one of them has stalled.
+const largest_jitter = 0.04
+
+type Mixer {
+  context: AudioContext,
+  band: GainNode,
+  volume: GainNode,
+  wind: GainNode,
+  howl: BiquadFilterNode,
+  buffers: Map<Sound, AudioBuffer> = Map(),
+  // What to add to a time on the player's clock, to get when a sound has to start on the browser's.
+  clock_offset: F64 = 0.0,
+}
+
+var mixer: Mixer? = none
+
+pub data WebAudio {}
+
+pub WebAudio is Speaker {
+  fn switch_on(self) { start() }
+
+  fn keep_time(self, now: F64, levels: Levels) -> F64? {
+    if edit web_audio.mixer is some(it) { it.keep_time(now, levels) } else { none }
+  }
+
+  fn play(self, strike: Strike) {
+    if edit web_audio.mixer is some(it) { it.play(strike) }
+  }
+}
+
+action start() {
+  overlap if running
+
+  if @mixer is none and window.supports("AudioContext") { @mixer = Mixer(AudioContext()) }
+  context = @mixer?.context else return
+
+  // If the browser refuses, the piece goes on in silence, and the next press tries again.
+  await context.resume() catch _ {}
+}
+
+fn Mixer.new(context: AudioContext) -> Mixer {
+  rate = context.sample_rate
+  volume = GainNode(context, gain: 0)
+  limiter = DynamicsCompressorNode(context, threshold: -10, knee: 8, ratio: 12, release: 0.15)
+  limiter.connect(volume).connect(context.destination)
+
+  band = GainNode(context)
+  chapel = buffer_of(context, [noises.echo(1, rate), noises.echo(2, rate)])
+  band.connect(limiter)
+  band
+    .connect(ConvolverNode(context, buffer: chapel))
+    .connect(GainNode(context, gain: 0.3))
+    .connect(limiter)
+
+  hiss = buffer_of(context, [noises.hiss(3.0, rate)])
+  air = AudioBufferSourceNode(context, buffer: hiss, loop_value: true)
+  howl = BiquadFilterNode(context, type: :bandpass, q: 3)
+  wind = GainNode(context, gain: 0)
+  air.connect(howl).connect(wind).connect(limiter)
+  air.start()
+  Mixer { context, band, volume, wind, howl }
+}
+
+fn Mixer.set_levels(self, levels: Levels) {
+  now = @context.current_time
+  @volume.gain.set_target_at_time(levels.volume * levels.volume, now, 0.01)
+  @howl.frequency.set_target_at_time(260.0 + 900.0 * levels.wind, now, 0.1)
+  @wind.gain.cancel_scheduled_values(now)
+  @wind.gain.set_target_at_time(0.7 * levels.wind, now, 0.1)
+
+  // The wind dies down by itself if no frame comes to keep it up, as when the tab is hidden.
+  @wind.gain.set_target_at_time(0, now + 0.3, 0.1)
+}
+
+fn Mixer.keep_time(edit self, now: F64, levels: Levels) -> F64? {
+  if @context.state != :running { return none }
+  @set_levels(levels)
+  output_latency = if @context.supports("outputLatency") { @context.output_latency } else { 0.0 }
+  delay = @context.base_latency + output_latency
+
+  // The browser's clock moves in steps, so small errors are smoothed to keep the beat even.
+  error = @context.current_time - delay - now - @clock_offset
+  @clock_offset += if error.abs() > largest_jitter { error } else { error * 0.02 }
+  delay
+}
+
+fn Mixer.play(edit self, strike: Strike) {
+  if not @buffers.has(strike.sound) {
+    @buffers[strike.sound] = buffer_of(@context, [strike.sound.render(@context.sample_rate)])
+  }
+
+  source = AudioBufferSourceNode(@context, buffer: @buffers.get(strike.sound))
+  source
+    .connect(GainNode(@context, gain: strike.gain))
+    .connect(StereoPannerNode(@context, pan: strike.pan))
+    .connect(@band)
+  source.start(max(strike.at + @clock_offset, 0.0))
+}
+
+fn buffer_of(context: AudioContext, channels: [List<F32>]) -> AudioBuffer {
+  buffer = context.create_buffer(channels.size, channels[0].size, context.sample_rate)
+  for channel, samples in channels { buffer.copy_to_channel(samples, channel) }
+  buffer
+}
