@@ -1,4 +1,5 @@
 // The page's state: one player, whether it's running, and how loud it is.
+import ./rules/gale
 import ./rules/player { Player }
 import ./sound/score
 import ./sound/speaker { Levels, Speaker }
@@ -11,19 +12,23 @@ pub const longest_frame = 0.125
 // The piece waits this many seconds for the speaker to come on, and then goes ahead without it.
 const patience = 1.5
 
+pub type State = waiting | playing | paused
+
 pub var player = Player(1)
-pub var is_playing = false
+pub var state = State.waiting
 pub var volume_percent = 90
 var started_at = 0.0
 
+pub live is_playing = @state == :playing
+
 pub fn toggle() {
-  if @is_playing { @is_playing = false } else { play() }
+  if @is_playing { @state = :paused } else { play() }
 }
 
 fn play() {
   Speaker.switch_on()
   if not @is_playing { @started_at = @player.now }
-  @is_playing = true
+  @state = :playing
 }
 
 pub fn set_volume(percent: Int) { @volume_percent = percent }
@@ -31,7 +36,8 @@ pub fn set_volume(percent: Int) { @volume_percent = percent }
 // The clock runs on during a pause, so the last notes that were sent to the speaker still light.
 pub fn pass_time(seconds: F64) {
   @player.pass_time(seconds)
-  levels = Levels { volume: F64(@volume_percent) / 100.0, wind: 0.0 }
+  wind = if @is_playing { gale.strength(@player) } else { 0.0 }
+  levels = Levels { volume: F64(@volume_percent) / 100.0, wind }
   latency = Speaker.keep_time(@player.now, levels)
   if not @is_playing or (latency is none and @player.now < @started_at + patience) { return }
 

@@ -24,9 +24,14 @@ fn animate(canvas: HTMLCanvasElement) {
     last_frame = now
     playback.pass_time(seconds)
     scene.follow(playback.player, size_of(canvas), seconds)
+    if is_windy() { scene.blow(playback.player, seconds) }
     wipe(canvas, pen)
     scene.draw(pen, playback.player)
   }
+}
+
+fn is_windy() -> Bool {
+  playback.state != :paused and not Window.matches_media("(prefers-reduced-motion: reduce)")
 }
 
 fn size_of(canvas: HTMLCanvasElement) -> Point {

@@ -4,6 +4,7 @@ import ../glass/landscape { Panel }
 import ../glass/piles { Pile }
 import ../rules/beads { Bead }
 import ../rules/folding { Fold, panel_columns }
+import ../rules/gale
 import ../rules/player { Player }
 import ../rules/show { Show }
 import ./camera { Camera }
@@ -11,6 +12,7 @@ import ./glass_art
 import ./ink { Pen }
 import ./note_art
 import ./pose { Pose, drift_during, flap_during }
+import ./sky_art { Wind }
 
 // All that the piles depend on, which are too costly to work out for each frame.
 data Layout { number: Int, folds: List<Fold>, pile_width: Int }
@@ -20,6 +22,7 @@ pub type Scene {
   layout: Layout,
   panels: List<Panel>,
   piles: List<Pile>,
+  wind: Wind = Wind {},
 }
 
 pub fn Scene.new(show: Show, viewport: Point) -> Scene {
@@ -59,9 +62,19 @@ pub fn Scene.follow(edit self, player: Player, viewport: Point, seconds: F64) {
   @camera = Camera(@camera.frame, viewport).moved_toward(target, 1.0 - (-4.5 * seconds).exp())
 }
 
+pub fn Scene.blow(edit self, player: Player, seconds: F64) {
+  @wind.blow(gale.strength(player), seconds)
+}
+
 fn Scene.pose(self, player: Player) -> Pose {
   (act, progress) = (player.current.show.act, player.act_progress())
-  Pose { camera: @camera, flap: flap_during(act, progress), drift: drift_during(act, progress) }
+  Pose {
+    camera: @camera,
+    flap: flap_during(act, progress),
+    ripple_phase: @wind.travel * 15.0,
+    ripple_height: @camera.viewport.x * (0.0006 + 0.011 * @wind.strength),
+    drift: drift_during(act, progress),
+  }
 }
 
 pub fn Scene.draw(self, pen: Pen, player: Player) {
@@ -69,6 +82,7 @@ pub fn Scene.draw(self, pen: Pen, player: Player) {
   pose = @pose(player)
   lights = lit_beads(player)
   counts = beads.tally(show.sheet, show.sheet.notes)
+  sky_art.draw(pen, @camera.viewport, @wind)
   note_art.draw_stave(pen, @camera, show, lights)
 
   // The flap comes second, since it passes over the rest of the map.
