@@ -32,6 +32,12 @@ pub fn Rect.corners(self) -> List<Point> {
   [@low, point(@high.x, @low.y), @high, point(@low.x, @high.y)]
 }
 
+// The corners with more points between them, so that the sides can be bent.
+pub fn Rect.rim(self) -> List<Point> {
+  corners = @corners()
+  List.filled_by(32, i => corners[i / 8].toward(corners[(i / 8 + 1) % 4], F64(i % 8) / 8.0))
+}
+
 pub fn rect_of(outline: Outline) -> Rect {
   Rect {
     low: point(F64(outline.columns.from) * column_width, F64(outline.rows.from) * row_height),

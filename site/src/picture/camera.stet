@@ -20,7 +20,7 @@ pub fn Camera.new(frame: Rect, viewport: Point) -> Camera {
 
   // A tall screen stretches the map upward, and a map that's crammed bulges out sideways.
   width = max(frame.size().x, panel_width)
-  bulge = (width / frame.size().x).pow(0.85)
+  bulge = (width / frame.size().x).pow(0.75)
 
   // The camera doesn't quite keep up, so that a folded map still looks smaller than a flat one.
   fit = min(room.x / width, room.y / frame.size().y)
@@ -42,6 +42,13 @@ pub fn Camera.to_screen(self, at: Point) -> Point {
 pub fn Camera.to_table(self, pixel: Point) -> Point {
   offset = pixel - @viewport / 2.0
   @frame.center() + point(offset.x / @scale.x, -offset.y / @scale.y)
+}
+
+// How much wider a crammed map is at this height than at its ends.
+pub fn Camera.paunch(self, y: F64) -> F64 {
+  cramming = max(1.0 - @frame.size().x / panel_width, 0.0)
+  from_waist = 2.0 * (y - @frame.center().y) / @frame.size().y
+  1.0 + 0.4 * cramming * cramming * max(1.0 - from_waist * from_waist, 0.0)
 }
 
 // What lines and beads are scaled by. They grow more slowly than the map does.

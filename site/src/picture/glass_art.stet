@@ -1,5 +1,6 @@
 // Draws piles of glass, with the routes and the names that are on them.
 import browser
+import math { tau }
 import ../glass/geometry { Point, center_of, middle_of, point, rect_of }
 import ../glass/landscape { Pane }
 import ../glass/piles { Label, Pile }
@@ -15,7 +16,7 @@ pub fn draw(pen: Pen, pose: Pose, piles: [Pile], sheet: Sheet, lights: Map<Bead,
   for pile in piles { draw_thickness(pen, pose, pile) }
   for pile in piles { draw_shards(pen, pose, pile, lights) }
   for pile in piles {
-    ink.trace_shape(pen, project(pose, pile, rect_of(pile.outline).corners()))
+    ink.trace_shape(pen, project(pose, pile, rect_of(pile.outline).rim()))
     ink.stroke(pen, lead, 3.6 * pose.camera.weight())
   }
 
@@ -36,16 +37,18 @@ fn project(pose: Pose, pile: Pile, points: [Point]) -> List<Point> {
 // The edges of the layers underneath stick out, since nobody folds a map straight.
 fn draw_thickness(pen: Pen, pose: Pose, pile: Pile) {
   weight = pose.camera.weight()
-  corners = project(pose, pile, rect_of(pile.outline).corners())
+  corners = project(pose, pile, rect_of(pile.outline).rim())
   for layer in reverse 1..=(F64(pile.depth).log2() * 1.5).to_int_clamped() {
     slip = F64(layer) * weight
     slipped = List.filled_by(corners.size, i => {
-      corners[i] + (geometry.direction(F64(layer * 5 + i * 2)) + point(0.5, 0.9)) * slip
+      corners[i]
+        + (
+          geometry.direction(F64(layer) * 2.4 + tau * F64(i) / F64(corners.size)) + point(0.3, 0.6)
+        ) * slip
     })
 
-    ink.trace_shape(pen, slipped)
-    ink.fill(pen, pile.shards[layer * 7 % pile.shards.size].color.lighter(6.0).css())
-    ink.stroke(pen, lead, 1.4 * weight)
+    color = pile.shards[layer * 7 % pile.shards.size].color
+    ink.pane(pen, slipped, color.lighter(12.0).css(), weight)
   }
 }
 
@@ -54,9 +57,7 @@ fn draw_shards(pen: Pen, pose: Pose, pile: Pile, lights: Map<Bead, F64>) {
   for shard in pile.shards {
     corners = project(pose, pile, shard.corners)
     color = shard.color.lighter(light_on(shard, lights) * 20.0)
-    ink.trace_shape(pen, corners)
-    ink.fill(pen, color.lighter(-5.0).css())
-    ink.stroke(pen, lead, leading)
+    ink.pane(pen, corners, color.lighter(-5.0).css(), leading)
 
     // Glass is thinnest, and so brightest, away from the lead.
     heart = middle_of(corners).toward(corners[0], 0.2)

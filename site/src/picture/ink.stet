@@ -40,6 +40,13 @@ pub fn stroke(pen: Pen, style: Str, width: F64) {
   pen.stroke()
 }
 
+// A piece of glass, with lead around it.
+pub fn pane(pen: Pen, corners: [Point], style: Str, leading: F64) {
+  trace_shape(pen, corners)
+  fill(pen, style)
+  stroke(pen, lead, leading)
+}
+
 // Adds a pool of light that fades toward its edge.
 pub fn shine(pen: Pen, center: Point, radius: F64, color: Color, strength: F64) {
   light = pen.create_radial_gradient(center.x, center.y, 0, center.x, center.y, radius)

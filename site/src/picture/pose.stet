@@ -57,7 +57,8 @@ pub fn Pose.project(self, at: Point, is_lifted: Bool = false) -> Point {
   wave = (flat.x * 9.0 + flat.y * 3.0) / viewport.x - @ripple_phase
   ripple = @ripple_height * wave.sin()
   distance = 2.2 * max(viewport.x, viewport.y)
-  seen = point(flat.x, flat.y + ripple) * (distance / (distance - height - 4.0 * ripple))
+  seen = point(flat.x * @camera.paunch(turned.y), flat.y + ripple)
+    * (distance / (distance - height - 4.0 * ripple))
   viewport / 2.0 + seen + point(viewport.x * 1.05, -0.5 * seen.x - 0.3 * viewport.y) * @drift
 }
 

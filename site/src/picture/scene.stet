@@ -3,12 +3,15 @@ import ../glass/geometry { Point, rect_of }
 import ../glass/landscape { Panel }
 import ../glass/piles { Pile }
 import ../rules/beads { Bead }
-import ../rules/folding { Fold, panel_columns }
+import ../rules/folding { Fold, Side, panel_columns }
 import ../rules/gale
 import ../rules/player { Player }
 import ../rules/show { Show }
 import ./camera { Camera }
+import ./corner_art
 import ./glass_art
+import ./hand_art
+import ./hands { Hand, wanted }
 import ./ink { Pen }
 import ./note_art
 import ./pose { Pose, drift_during, flap_during }
@@ -22,14 +25,17 @@ pub type Scene {
   layout: Layout,
   panels: List<Panel>,
   piles: List<Pile>,
+  hands: List<Hand>,
   wind: Wind = Wind {},
 }
 
 pub fn Scene.new(show: Show, viewport: Point) -> Scene {
   panels = landscape.glaze(show.number, show.tune)
   layout = layout_of(show)
+  camera = Camera(rect_of(show.sheet.outline()), viewport)
   Scene {
-    camera: Camera(rect_of(show.sheet.outline()), viewport),
+    hands: Side.all.map(side => wanted(side, show, 0.0, Pose { camera })),
+    camera,
     piles: piles.pile_up(panels, show.sheet, layout.pile_width),
     layout,
     panels,
@@ -52,7 +58,7 @@ pub fn Scene.follow(edit self, player: Player, viewport: Point, seconds: F64) {
   show = player.current.show
   layout = layout_of(show)
   if layout.number != @layout.number {
-    self = Scene(show, viewport)
+    self = Scene { ..Scene(show, viewport), hands: @hands, wind: @wind }
   } else if layout != @layout {
     @piles = piles.pile_up(@panels, show.sheet, layout.pile_width)
     @layout = layout
@@ -60,6 +66,13 @@ pub fn Scene.follow(edit self, player: Player, viewport: Point, seconds: F64) {
 
   target = rect_of(show.sheet.outline())
   @camera = Camera(@camera.frame, viewport).moved_toward(target, 1.0 - (-4.5 * seconds).exp())
+  pose = @pose(player)
+  for edit hand in @hands {
+    hand.move_toward(
+      wanted(hand.side, show, player.act_progress(), pose),
+      1.0 - (-22.0 * seconds).exp(),
+    )
+  }
 }
 
 pub fn Scene.blow(edit self, player: Player, seconds: F64) {
@@ -93,6 +106,7 @@ pub fn Scene.draw(self, pen: Pen, player: Player) {
       note_art.draw_playhead(pen, pose, show, player.tick_progress())
     }
 
+    if is_lifted == (pose.flap is not none) { @draw_handling(pen, pose, player) }
     note_art.draw_beads(
       pen,
       pose,
@@ -100,6 +114,16 @@ pub fn Scene.draw(self, pen: Pen, player: Player) {
       lights,
     )
   }
+}
+
+// These go over the glass but under its beads, so that they never hide a note that's sounding.
+fn Scene.draw_handling(self, pen: Pen, pose: Pose, player: Player) {
+  show = player.current.show
+  if show.act == :lift_corner {
+    corner_art.draw(pen, pose, rect_of(show.sheet.outline()), player.act_progress())
+  }
+
+  for hand in @hands { hand_art.draw(pen, hand, @camera.viewport) }
 }
 
 // A bead is as bright as the brightest note in it.
