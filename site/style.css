@@ -5,22 +5,155 @@
 :root {
   --font-sans: Georgia, "Times New Roman", serif;
   --font-heading: var(--font-sans);
+  --font-size: 16px;
+  --night: #0b0a18;
+  --parchment: #fbeecb;
+  --faded: #b3aac4;
+  --leading: #37335a;
+  background: var(--night);
 }
 
 main {
   display: grid;
-  grid-template: auto minmax(18rem, 1fr) auto / minmax(0, 1fr);
+  grid-template: auto minmax(17rem, 1fr) auto / minmax(0, 1fr);
   min-height: 100dvh;
-  color: #fbeecb;
-  background: radial-gradient(ellipse at 50% 42%, #2b2c5c, #14142e 55%, #0a0917);
+  color: var(--parchment);
+  background: radial-gradient(ellipse at 50% 42%, #4a4177, #1d1d42 48%, var(--night));
+}
+
+main > header {
+  display: flex;
+  flex-wrap: wrap;
+  align-items: center;
+  gap: 0 0.5rem;
+  padding: 0.7rem 1.25rem 0;
+}
+
+h1 {
+  margin: 0 auto 0 0;
+  font-size: 1.7rem;
+  letter-spacing: 0;
+}
+
+h1 em {
+  font-weight: normal;
+  color: #f4b942;
 }
 
 .stage {
   position: relative;
 }
 
+/* The top edge fades, so that a flap or a leaf that leaves the canvas isn't cut off sharply. */
 canvas {
   position: absolute;
   width: 100%;
   height: 100%;
+  mask-image: linear-gradient(transparent, black 1rem);
+}
+
+main > footer {
+  display: grid;
+  grid-template-columns: 1fr minmax(0, 30rem) 1fr;
+  align-items: center;
+  gap: 0.6rem 1.5rem;
+  padding: 0.7rem 1.25rem 1rem;
+  border-top: 1px solid var(--leading);
+  background: var(--night);
+}
+
+footer [role="status"] {
+  grid-column: 1 / -1;
+  margin: 0;
+  font-size: 1.5rem;
+  font-style: italic;
+  line-height: 1.25;
+  text-align: center;
+}
+
+.transport {
+  display: grid;
+  grid-template-columns: 7.5rem auto;
+  justify-content: start;
+  align-items: center;
+  gap: 0.5rem 1rem;
+}
+
+.transport button {
+  grid-row: span 2;
+  height: 3.5rem;
+  font-size: 1.25rem;
+}
+
+.volume {
+  display: flex;
+  align-items: center;
+  gap: 0.5rem;
+}
+
+.volume input {
+  width: 6.5rem;
+}
+
+figure {
+  display: grid;
+  grid-template-columns: minmax(0, 1fr) 4.2rem;
+  align-items: center;
+  gap: 0.75rem;
+  margin: 0;
+}
+
+figure svg {
+  width: 100%;
+  border: 1px solid var(--leading);
+  border-radius: 4px;
+  background: #15142b;
+}
+
+figcaption {
+  display: grid;
+  margin: 0;
+  color: var(--faded);
+  font-size: 0.95rem;
+  white-space: nowrap;
+}
+
+.voice-road { color: #ff5c72 }
+.voice-river { color: #35c9f0 }
+.voice-railway { color: #ffb733 }
+
+figure polyline {
+  fill: none;
+  stroke: currentColor;
+  opacity: 0.45;
+}
+
+figure circle {
+  fill: currentColor;
+}
+
+figure .lit {
+  fill: white;
+  stroke: rgb(255 255 255 / 0.6);
+  stroke-width: 4;
+}
+
+@media (max-width: 64rem) {
+  main > footer {
+    grid-template-columns: minmax(0, 30rem);
+    justify-content: center;
+  }
+
+  .transport {
+    justify-content: center;
+  }
+}
+
+@media (max-width: 40rem) {
+  /* There's room for two lines, so that the map doesn't jump as the caption changes. */
+  footer [role="status"] {
+    min-height: 2.5em;
+    align-content: center;
+    font-size: 1.15rem;
+  }
 }

@@ -1,5 +1,5 @@
-import test_tabs { css, wait }
-import ./listener { Ear, open_page, pitches_heard }
+import test_tabs { becomes_true, css, role, wait }
+import ./listener { Ear, figures, open_page, pitches_heard }
 
 with test_tabs, Speaker = Ear {}
 
@@ -32,4 +32,15 @@ test "the slider sets the volume" {
   tab.type("Volume", "25")
   wait(250ms)
   expect Speaker.keep_time.calls.last()?.args.levels.volume == 0.25
+}
+
+test "left alone, it plays the whole road, and then the hands fold it" {
+  set_time_limit(120s)
+  tab = open_page()
+  tab.click("Play")
+  expect tab.texts(role(:status)) == ["First, the road."]
+  expect figures(tab) == ["0 folds", "32 beats", "44 notes"]
+  expect becomes_true(15s, () => figures(tab) == ["1 fold", "16 beats", "44 notes"])
+  expect tab.texts(role(:status)) == ["Sideways. Half the tune runs backwards over the rest."]
+  expect tab.count(css("figure circle")) == 44
 }

@@ -1,5 +1,5 @@
 // Helpers for the page's tests, which listen in place of the browser's speaker.
-import test_tabs { BrowserTab, open_tab }
+import test_tabs { BrowserTab, css, open_tab }
 import ./sound/score { Strike }
 import ./sound/speaker { Levels, Speaker }
 
@@ -23,3 +23,5 @@ pub fn strikes_heard() -> List<Strike> { Speaker.play.calls.map(call => call.arg
 pub fn pitches_heard() -> List<Int> {
   strikes_heard().filter_map(strike => if strike.sound is :tone(_, pitch) { pitch } else { none })
 }
+
+pub fn figures(tab: BrowserTab) -> List<Text> { tab.texts(css("figcaption span")) }

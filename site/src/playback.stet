@@ -20,6 +20,7 @@ pub var volume_percent = 90
 var started_at = 0.0
 
 pub live is_playing = @state == :playing
+pub live shown = @player.current.show
 
 pub fn toggle() {
   if @is_playing { @state = :paused } else { play() }

@@ -1,0 +1,42 @@
+// Says in words what's happening to the map, and what that does to the music.
+import ./acts { Folding, Opening }
+import ./folding { Axis, Side }
+import ./sheet { Sheet }
+import ./show { Show }
+
+pub fn caption(show: Show) -> Str {
+  if show.act == :chord { return "There. Every note of it, in one fat chord." }
+  match show.last_event {
+    :fold(fold, folding) => fold_caption(folding, fold.axis, fold.flap)
+    :unfold(_, opening) => unfold_caption(opening, show.sheet.is_flat())
+    :join(:river) => "A river blows in, and is folded with the rest."
+    :join(_) => "And now, of course, the railway."
+    :lift_corner => "A corner begins to lift."
+    :blow_away => "Oh well. There's another in the glovebox."
+    :blow_in | :play(_) | :chord => "First, the road."
+  }
+}
+
+table fold_caption(folding: Folding, axis: Axis, flap: Side) -> Str {
+  :neat    | :sideways | _     => "Sideways. Half the tune runs backwards over the rest."
+  :neat    | :upright  | :high => "Top to bottom. The high notes turn over toward the bass."
+  :neat    | :upright  | :low  => "Bottom to top. The low notes turn over toward the treble."
+  :botched | :sideways | _     => "That wasn't the middle. Some of it runs backwards, anyway."
+  :botched | :upright  | _     => "Close enough. Some of it is upside down."
+  :slapped | :sideways | _     => "Slapped shut the wrong way, and back to front."
+  :slapped | :upright  | :low  => "Slapped shut the wrong way, up toward the treble."
+  :slapped | :upright  | :high => "Slapped shut the wrong way, down toward the bass."
+  :crammed | _         | _     => "There's no crease there. Cram it in."
+}
+
+table unfold_caption(opening: Opening, is_flat: Bool) -> Str {
+  :first_rip or :second_rip or :last_rip | _     => "A gust!"
+  _                                      | true  => "Flat again, and every note is back where it began."
+  :by_hand                               | false => "No, that's not how it came."
+  :sprung                                | false => "Out it all comes."
+}
+
+pub fn loop_length(sheet: Sheet) -> Text {
+  columns = sheet.outline().columns.size()
+  if columns == 1 { "1 chord" } else { (columns / 2).with_noun("beat", "beats") }
+}
