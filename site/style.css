@@ -40,6 +40,11 @@ h1 em {
   color: #f4b942;
 }
 
+.map-number {
+  margin: 0 0.5rem 0 0;
+  color: var(--faded);
+}
+
 .stage {
   position: relative;
 }
@@ -95,6 +100,35 @@ footer [role="status"] {
   width: 6.5rem;
 }
 
+.transport label {
+  margin: 0;
+  white-space: nowrap;
+}
+
+.folds {
+  display: grid;
+  gap: 0.35rem;
+  justify-self: end;
+}
+
+.folds div {
+  display: flex;
+  gap: inherit;
+}
+
+.folds button {
+  flex: auto;
+  white-space: nowrap;
+}
+
+.legend {
+  display: flex;
+  flex-wrap: wrap;
+  gap: 0.25rem 1.25rem;
+  padding: 0;
+  list-style: none;
+}
+
 figure {
   display: grid;
   grid-template-columns: minmax(0, 1fr) 4.2rem;
@@ -147,9 +181,21 @@ figure .lit {
   .transport {
     justify-content: center;
   }
+
+  .folds {
+    justify-self: stretch;
+  }
 }
 
 @media (max-width: 40rem) {
+  h1 {
+    width: 100%;
+  }
+
+  .map-number {
+    margin-right: auto;
+  }
+
   /* There's room for two lines, so that the map doesn't jump as the caption changes. */
   footer [role="status"] {
     min-height: 2.5em;

@@ -1,5 +1,10 @@
 // Road Map in a Gale: a tune on a stained-glass map, and two hands that try to put it away.
 import icons { Icon }
+import widgets/shortcuts
+import widgets/tooltips
+import ./about { About }
+import ./commands { shortcut_list }
+import ./controls { CommandButton, Folds, Transport }
 import ./inset { Inset }
 import ./playback
 import ./rules/commentary
@@ -11,39 +16,43 @@ with Speaker = WebAudio {}
 
 const invitation = "The road is a tune. Press Play, with the sound on."
 
+live caption = if playback.state == :waiting {
+  invitation
+} else {
+  commentary.caption(playback.shown)
+}
+
 view Page() {
-  <main class="dark">
-    <header><h1>"Road Map " <em>"in a Gale"</em></h1></header>
+  var keys = shortcuts.Listener()
+
+  <main
+    class="dark"
+    on.keydown={if @keys.press(event, shortcut_list) is some(command) { command.run() }}
+  >
+    <Masthead/>
     <div class="stage"><Stage/></div>
     <footer>
-      <p role="status">
-        if playback.state == :waiting { {invitation} } else { {commentary.caption(playback.shown)} }
-      </p>
+      <p role="status">{@caption}</p>
       <Transport/>
       <Inset/>
+      <Folds/>
     </footer>
+    <tooltips.Tooltips/>
   </main>
 }
 
-view Transport() {
-  <div class="transport">
-    <button class="primary" on.click={playback.toggle()}>
-      if playback.is_playing {
-        <Icon name={icons.pause}/>"Pause"
-      } else {
-        <Icon name={icons.play}/>"Play"
-      }
+view Masthead() {
+  var is_explaining = false
+
+  <header>
+    <h1>"Road Map " <em>"in a Gale"</em></h1>
+    <p class="map-number">"Map No. {playback.shown.number}"</p>
+    <CommandButton class="ghost" command={:next_map}>
+      <Icon name={icons.skip_forward}/>
+    </CommandButton>
+    <button class="ghost" on.click={@is_explaining = true}>
+      <Icon name={icons.compass}/>"Legend"
     </button>
-    <div class="volume">
-      <Icon name={icons.volume_2}/>
-      <input
-        type="range"
-        aria-label="Volume"
-        min="0"
-        max="100"
-        value={playback.volume_percent}
-        on.input={playback.set_volume(value)}
-      />
-    </div>
-  </div>
+  </header>
+  if @is_explaining { <About on.close={@is_explaining = false}/> }
 }

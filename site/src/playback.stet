@@ -1,6 +1,9 @@
 // The page's state: one player, whether it's running, and how loud it is.
+import router
+import ./rules/director { Request }
 import ./rules/gale
 import ./rules/player { Player }
+import ./rules/show { MapNumber, last_map }
 import ./sound/score
 import ./sound/speaker { Levels, Speaker }
 
@@ -14,13 +17,22 @@ const patience = 1.5
 
 pub type State = waiting | playing | paused
 
-pub var player = Player(1)
+pub var player = Player(map_in_address() else (1 + Random.below(last_map)))
 pub var state = State.waiting
 pub var volume_percent = 90
 var started_at = 0.0
 
 pub live is_playing = @state == :playing
 pub live shown = @player.current.show
+
+fn map_in_address() -> MapNumber? { MapNumber.of(try router.query("map")?.to_int()) }
+
+// The address always names the map that's showing, so that it can be sent to someone.
+task keep_address {
+  restart on @shown.number
+
+  router.replace("?map={@shown.number}")
+}
 
 pub fn toggle() {
   if @is_playing { @state = :paused } else { play() }
@@ -32,6 +44,12 @@ fn play() {
   @state = :playing
 }
 
+pub fn ask(request: Request) {
+  @player.ask(request)
+  play()
+}
+
+pub fn set_self_playing(is_on: Bool) { @player.set_self_playing(is_on) }
 pub fn set_volume(percent: Int) { @volume_percent = percent }
 
 // The clock runs on during a pause, so the last notes that were sent to the speaker still light.

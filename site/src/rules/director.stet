@@ -26,13 +26,22 @@ pub fn carry_on(sheet: Sheet, edit rng: Rng) -> List<Act> {
   make(outline, fold)
 }
 
+pub fn can_grant(request: Request, sheet: Sheet) -> Bool {
+  match request {
+    :halve(axis, flap) => creases.neatest(sheet.outline(), axis, flap) is not none
+    :fold(fold) => creases.can_take(sheet.outline(), fold)
+    :unfold | :open_flat => not sheet.is_flat()
+    :gust | :next_map => true
+  }
+}
+
 // The acts that grant a request. There are none if it can't be done to the map as it lies.
 pub fn grant(request: Request, sheet: Sheet, edit rng: Rng) -> List<Act> {
+  if not can_grant(request, sheet) { return [] }
   outline = sheet.outline()
   match request {
     :halve(axis, flap) => make(outline, creases.neatest(outline, axis, flap) else return [])
-    :fold(fold) => if creases.can_take(outline, fold) { make(outline, fold) } else { [] }
-    :unfold | :open_flat if sheet.is_flat() => []
+    :fold(fold) => make(outline, fold)
     :unfold => open(sheet, 1, :by_hand)
     :open_flat => open(sheet, sheet.folds.size, :sprung)
     :gust => gust(sheet, edit rng)

@@ -1,0 +1,87 @@
+import test_tabs { BrowserTab, becomes_true, css, role, wait }
+import ./listener { Ear, figures, open_page, pitches_heard }
+import ./sound/speaker { Speaker }
+
+with test_tabs, Speaker = Ear {}
+
+fn comes_to(tab: BrowserTab, expected: Str) -> Bool {
+  becomes_true(12s, () => figures(tab).join(", ") == expected)
+}
+
+test "folding down turns the tune over, and opening it flat brings it back" {
+  set_time_limit(120s)
+  tab = open_page()
+  expect tab.is_disabled("Open flat") and tab.is_disabled("Unfold")
+  tab.click("Fold down")
+  tab.click("Fold down")
+  expect comes_to(tab, "2 folds, 32 beats, 44 notes")
+  expect tab.is_disabled("Fold down") and tab.is_disabled("Fold up")
+  wait(1s)
+
+  // The road's first note gets out before the fold. Then D4 D4 E4 F♯4 is F♯3 F♯3 D3 F♯2.
+  expect pitches_heard().starts_with([62, 54, 54, 50, 42])
+  tab.click("Open flat")
+  expect comes_to(tab, "1 fold, 32 beats, 44 notes")
+  already_heard = pitches_heard().size
+  wait(2s)
+  expect pitches_heard()[already_heard..].starts_with([62, 62, 64, 66])
+  expect tab.texts(role(:status)) == ["Flat again, and every note is back where it began."]
+}
+
+test "the keys fold the map, and the hands wait until it's given back" {
+  set_time_limit(120s)
+  tab = open_page()
+  for _ in 0..3 { tab.press("right") }
+  expect not tab.is_checked("Self-playing")
+  expect comes_to(tab, "3 folds, 4 beats, 44 notes")
+  wait(6s)
+  expect figures(tab)[0] == "3 folds"
+  tab.click("Self-playing")
+  expect comes_to(tab, "4 folds, 4 beats, 44 notes")
+  tab.press("u")
+  expect comes_to(tab, "3 folds, 4 beats, 44 notes")
+}
+
+test "a gust brings the river, and leaves the hands in charge" {
+  set_time_limit(120s)
+  tab = open_page()
+  tab.click("Gust")
+  expect comes_to(tab, "1 fold, 32 beats, 44 notes")
+  expect comes_to(tab, "1 fold, 32 beats, 60 notes")
+  expect tab.count(css(".voice-river circle")) == 16 and tab.is_checked("Self-playing")
+}
+
+test "the arrow keys move the volume slider, and don't fold the map from there" {
+  tab = open_page()
+  tab.press_in("Volume", "left")
+  expect tab.value("Volume") == "89" and tab.is_visible("Play")
+}
+
+test "the address follows the map, and a reload keeps it" {
+  set_time_limit(120s)
+  tab = open_page(address: "/?map=41")
+  expect tab.is_visible("Map No. 41")
+  tab.click("Next map")
+  wait(2s)
+  expect tab.address() == "/?map=42"
+  tab.reload()
+  expect tab.is_visible("Map No. 42")
+}
+
+test "an address that names no map gets one at random" {
+  set_time_limit(120s)
+  tab = open_page(address: each("/", "/?map=0", "/?map=atlas", "/?map=10000"))
+  number = tab.address().strip_prefix("/?map=")?.to_int() else 0
+  expect 1 <= number <= 9999 and tab.is_visible("Map No. {number}")
+}
+
+test "the legend lists the keys, which do nothing while it's open" {
+  tab = open_page()
+  tab.click("Legend")
+  expect tab.has_text(role(:dialog), "Play or pause")
+  tab.press("p")
+  tab.click("Close")
+  expect tab.is_visible("Play") and not tab.is_visible(role(:dialog))
+  tab.press("p")
+  expect tab.is_visible("Pause")
+}
