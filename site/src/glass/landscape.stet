@@ -7,7 +7,7 @@ import ../rules/sheet { Voice }
 import ../rules/tune { Tune }
 import ./color { Color }
 import ./geometry { Point, Rect, center_of, middle_of, point, rect_of }
-import ./terrain { Terrain }
+import ./terrain { Terrain, common_terrains }
 
 const region_count = 26
 const most_towns = 7
@@ -61,7 +61,7 @@ fn regions(edit rng: Rng) -> List<Region> {
   size = rect_of(whole_table).size()
   List.filled_by(region_count, i => Region {
     center: point(rng.float() * size.x, rng.float() * size.y),
-    terrain: Terrain.all[i % Terrain.all.size],
+    terrain: common_terrains[i % common_terrains.size],
   })
 }
 
@@ -135,5 +135,5 @@ fn cut_panes(rect: Rect, edit rng: Rng) -> List<List<Point>> {
 
 // No two sheets of glass come out of the kiln alike.
 fn varied(base: Color, edit rng: Rng) -> Color {
-  Color { ..base, hue: base.hue + 22.0 * (rng.float() - 0.5) }.lighter(18.0 * (rng.float() - 0.5))
+  Color { ..base, hue: base.hue + 22.0 * (rng.float() - 0.5) }.lighter(13.0 * (rng.float() - 0.5))
 }

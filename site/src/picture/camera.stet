@@ -18,16 +18,18 @@ pub fn Camera.new(frame: Rect, viewport: Point) -> Camera {
   table = rect_of(whole_table).size()
   flat = min(room.x / table.x, room.y / table.y)
 
-  // A tall screen stretches the map upward, and a map that's crammed bulges out sideways.
-  width = max(frame.size().x, panel_width)
-  bulge = (width / frame.size().x).pow(0.75)
-
   // The camera doesn't quite keep up, so that a folded map still looks smaller than a flat one.
+  width = max(frame.size().x, panel_width)
   fit = min(room.x / width, room.y / frame.size().y)
   zoom = flat * (fit / flat).pow(0.85)
-  stretch = (room.y / frame.size().y / fit).clamp(1.0, max(viewport.y / viewport.x * 1.8, 1.0))
-  Camera { frame, viewport, scale: point(zoom * bulge, zoom * stretch) }
+
+  // The map stretches a little into whatever room is spare, and bulges when it's crammed.
+  spare = point(room.x / width, room.y / frame.size().y) / fit
+  bulge = (width / frame.size().x).pow(0.52)
+  Camera { frame, viewport, scale: point(stretch(spare.x) * bulge, stretch(spare.y)) * zoom }
 }
+
+fn stretch(spare: F64) -> F64 { min(spare.sqrt(), 1.7) }
 
 pub fn Camera.moved_toward(self, target: Rect, share: F64) -> Camera {
   low = @frame.low.toward(target.low, share)

@@ -1,5 +1,5 @@
 // Draws the corner that begins to lift once the map has been put away, and the light under it.
-import ../glass/color { hsl }
+import ../glass/color { tint }
 import ../glass/geometry { Rect, point }
 import ./ink { Pen }
 import ./pose { Pose, ease }
@@ -15,11 +15,11 @@ pub fn draw(pen: Pen, pose: Pose, wad: Rect, progress: F64) {
   hinge = along.toward(down, 0.5)
   flutter = 0.12 * (46.0 * progress).sin()
   tip = corner.toward(hinge, peel * (1.7 + flutter))
-    - point(0.0, 0.6 * peel * along.distance_to(down))
+    - point(0.0, 0.8 * peel * along.distance_to(down))
 
   leading = 2.0 * pose.camera.weight()
   ink.pane(pen, [along, corner, down], "#ffd76b", leading)
-  ink.shine(pen, hinge, 1.6 * along.distance_to(down), hsl(42.0, 100.0, 62.0), 0.7 * peel)
+  ink.shine(pen, hinge, 0.85 * along.distance_to(down), tint(84.0, 48.0, 85.0), 0.7 * peel)
   ink.pane(pen, [along, tip, hinge], "#7fcf6a", leading)
   ink.pane(pen, [hinge, tip, down], "#4db3ee", leading)
 }

@@ -22,10 +22,7 @@ pub fn draw(pen: Pen, pose: Pose, piles: [Pile], sheet: Sheet, lights: Map<Bead,
 
   for is_buried in [true, false] {
     draw_paint(pen, pose, piles, is_buried)
-    for voice in reverse Voice.all {
-      trace_lines(pen, pose, piles, voice, is_buried)
-      if sheet.has_voice(voice) { stroke_route(pen, voice, pose.camera.weight(), is_buried) }
-    }
+    draw_routes(pen, pose, piles, sheet, is_buried)
   }
 }
 
@@ -56,8 +53,8 @@ fn draw_shards(pen: Pen, pose: Pose, pile: Pile, lights: Map<Bead, F64>) {
   leading = pose.camera.weight() * 2.2 / F64(min(pile.depth, 3)).pow(0.8)
   for shard in pile.shards {
     corners = project(pose, pile, shard.corners)
-    color = shard.color.lighter(light_on(shard, lights) * 20.0)
-    ink.pane(pen, corners, color.lighter(-5.0).css(), leading)
+    color = shard.color.lighter(light_on(shard, lights) * 24.0 + pose.daylight(corners[0]))
+    ink.pane(pen, corners, color.lighter(-3.5).css(), leading)
 
     // Glass is thinnest, and so brightest, away from the lead.
     heart = middle_of(corners).toward(corners[0], 0.2)
@@ -89,8 +86,22 @@ fn trace_lines(pen: Pen, pose: Pose, piles: [Pile], voice: Voice?, is_buried: Bo
   }
 }
 
-fn stroke_route(pen: Pen, voice: Voice, weight: F64, is_buried: Bool) {
-  width = weight * (if is_buried { 2.2 } else { 5.6 })
+// Buried routes get thinner and fainter as the piles deepen, or they'd hide the glass.
+fn draw_routes(pen: Pen, pose: Pose, piles: [Pile], sheet: Sheet, is_buried: Bool) {
+  depth = F64(piles.map(pile => pile.depth).max() else return)
+  width = if is_buried { 4.2 / depth.pow(0.33) } else { 6.2 / depth.pow(0.15) }
+  pen.save()
+  if is_buried { pen.global_alpha *= min(1.5 / depth.pow(0.3), 1.0) }
+  for voice in reverse Voice.all {
+    if not sheet.has_voice(voice) { continue }
+    trace_lines(pen, pose, piles, voice, is_buried)
+    stroke_route(pen, voice, width * pose.camera.weight())
+  }
+
+  pen.restore()
+}
+
+fn stroke_route(pen: Pen, voice: Voice, width: F64) {
   ink.stroke(pen, lead, width * 1.7)
   match voice {
     :road => ink.stroke(pen, "#fff1cf", width)
@@ -121,7 +132,7 @@ fn draw_label(pen: Pen, pose: Pose, pile: Pile, label: Label) {
   (right, down) = (seen[1] - seen[0], seen[2] - seen[0])
   pen.save()
   pen.transform(right.x, right.y, down.x, down.y, seen[0].x, seen[0].y)
-  pen.global_alpha = if label.under > 0 { 0.3 } else { 0.95 }
+  pen.global_alpha *= if label.under > 0 { 0.3 } else { 0.95 }
   pen.font = "italic bold 15px Georgia, serif"
   pen.text_align = :center
   pen.text_baseline = :middle

@@ -1,6 +1,6 @@
 // Draws a hand in a driving glove, and its sleeve, in the same leaded glass as the map.
 import browser
-import ../glass/color { hsl }
+import ../glass/color { tint }
 import ../glass/geometry { Point, bezier, direction, point }
 import ./hands { Hand, inward, length_in }
 import ./ink { Pen, lead }
@@ -26,13 +26,13 @@ const palm_panes = [
 
 const cuff = [point(3.0, -20.0), point(3.0, 20.0), point(-15.0, 26.0), point(-15.0, -26.0)]
 
-const glove = hsl(36.0, 85.0, 82.0)
+const glove = tint(72.0, 20.0, 89.0)
 const sleeve_panes = 9
 
 pub fn draw(pen: Pen, hand: Hand, viewport: Point) {
   length = length_in(viewport)
   forward = point(inward(hand.side) * hand.lift.cos(), -hand.lift.sin()) * length
-  across = forward.quarter_turn() * -inward(hand.side)
+  across = forward.quarter_turn() * inward(hand.side)
   wrist = hand.tip - forward
   draw_sleeve(pen, arm(hand, forward, viewport), length)
 
@@ -41,7 +41,7 @@ pub fn draw(pen: Pen, hand: Hand, viewport: Point) {
   pen.scale(0.01, 0.01)
   for finger in Finger.all { draw_finger(pen, finger, hand.spread) }
   for i, corners in palm_panes {
-    ink.pane(pen, corners, glove.lighter(4.0 - 6.0 * F64(i)).css(), 2.4)
+    ink.pane(pen, corners, glove.lighter(4.0 - 5.0 * F64(i)).css(), 2.4)
   }
 
   ink.pane(pen, cuff, "#f4b942", 2.4)
@@ -82,7 +82,7 @@ fn draw_sleeve(pen: Pen, spine: [Point], hand_length: F64) {
 fn draw_finger(pen: Pen, finger: Finger, spread: F64) {
   angle = finger.angle + finger.fan * spread
   knuckle = finger.root + direction(angle) * (finger.length * 0.5)
-  end = knuckle + direction(angle + 0.3 * (1.0 - spread)) * (finger.length * 0.42)
+  end = knuckle + direction(angle - 0.45 * (1.0 - spread)) * (finger.length * 0.42)
   ink.trace_line(pen, [finger.root, knuckle, end])
   ink.stroke(pen, lead, 16.0)
   ink.stroke(pen, glove.lighter(F64(Int(finger) % 2) * 7.0 - 2.0).css(), 11.4)

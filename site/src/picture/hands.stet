@@ -6,7 +6,7 @@ import ./pose { Flap, Pose, ease }
 
 // `tip` is where the fingers end, on the canvas. `lift` is 0 when they point across the map and
 // about 1.6 when they point up, and `spread` is 1 when they're splayed in alarm.
-pub data Hand { side: Side, tip: Point, lift: F64 = 0.7, spread: F64 = 0.0 }
+pub data Hand { side: Side, tip: Point, lift: F64 = 1.05, spread: F64 = 0.0 }
 
 pub fn length_in(viewport: Point) -> F64 { min(viewport.x * 0.07 + 30.0, viewport.y * 0.24) }
 
@@ -41,7 +41,7 @@ fn on_edge(side: Side, show: Show, height: F64) -> Point {
 }
 
 fn grip(side: Side, edge: Point, pose: Pose) -> Hand {
-  Hand { side, tip: edge + point(inward(side) * 0.14 * length_in(pose.camera.viewport), 0.0) }
+  Hand { side, tip: edge + point(inward(side) * 0.04, -0.2) * length_in(pose.camera.viewport) }
 }
 
 fn holding(side: Side, show: Show, pose: Pose) -> Hand {

@@ -1,6 +1,6 @@
 // Draws what has to do with the music: the stave, the playhead and the beads.
 import browser
-import ../glass/color { Color, hsl }
+import ../glass/color { Color, tint }
 import ../glass/geometry { Point, center_of, column_width, point, rect_of }
 import ../rules/beads { Bead }
 import ../rules/folding { Cell, table_rows }
@@ -12,25 +12,37 @@ import ./ink { Pen, lead }
 import ./pose { Pose }
 
 table color_of(voice: Voice) -> Color {
-  :road    => hsl(352.0, 95.0, 52.0)
-  :river   => hsl(186.0, 95.0, 46.0)
-  :railway => hsl(38.0, 100.0, 50.0)
+  :road    => tint(22.0, 92.0, 63.0)
+  :river   => tint(215.0, 46.0, 74.0)
+  :railway => tint(68.0, 56.0, 76.0)
 }
 
-// Each row has a line across the sky, with the name of its pitch.
-pub fn draw_stave(pen: Pen, camera: Camera, show: Show, lights: Map<Bead, F64>) {
-  margin = min(camera.viewport.x * 0.012, 16.0)
-  pen.font = "{(camera.scale.y * 15.0).clamp(9.0, 14.0).round()}px Georgia, serif"
+// Each row has a line across the sky, which brightens while that pitch sounds.
+pub fn draw_stave(pen: Pen, camera: Camera, lights: Map<Bead, F64>) {
+  for row in 0..table_rows {
+    y = height_of(row, camera)
+    ink.trace_line(pen, [point(48.0, y), point(camera.viewport.x, y)])
+    ink.stroke(pen, "rgb(220 215 255 / {0.06 + 0.2 * light_in(row, lights)})", 1.0)
+  }
+}
+
+pub fn draw_pitch_names(pen: Pen, camera: Camera, show: Show, lights: Map<Bead, F64>) {
+  size = min(camera.scale.y * 16.0, camera.viewport.x * 0.028).clamp(9.0, 15.0)
+  pen.font = "{size.round()}px Georgia, serif"
   pen.text_baseline = :middle
   for row in 0..table_rows {
-    y = camera.to_screen(center_of(Cell { column: 0, row })).y
-    light =
-      lights.map((bead, level) => if bead.cell.row == row { level } else { 0.0 }).max() else 0.0
-    ink.trace_line(pen, [point(margin + 32.0, y), point(camera.viewport.x, y)])
-    ink.stroke(pen, "rgb(220 215 255 / {0.06 + 0.2 * light})", 1.0)
-    pen.fill_style = "rgb(255 241 207 / {0.45 + 0.55 * light})"
-    pen.fill_text(scale.name_of(scale.pitch_of(row, show.tune.transposition)), margin, y)
+    name = scale.name_of(scale.pitch_of(row, show.tune.transposition))
+    pen.fill_style = "rgb(255 241 207 / {0.55 + 0.45 * light_in(row, lights)})"
+    pen.fill_text(name, min(camera.viewport.x * 0.012, 16.0), height_of(row, camera))
   }
+}
+
+fn height_of(row: Int, camera: Camera) -> F64 {
+  camera.to_screen(center_of(Cell { column: 0, row })).y
+}
+
+fn light_in(row: Int, lights: Map<Bead, F64>) -> F64 {
+  lights.map((bead, light) => if bead.cell.row == row { light } else { 0.0 }).max() else 0.0
 }
 
 // The playhead is a sunbeam, which crosses the middle of a column just as that column sounds.
@@ -45,26 +57,32 @@ pub fn draw_playhead(pen: Pen, pose: Pose, show: Show, tick_progress: F64) {
   ink.trace_line(pen, [top, pose.project(point(x, rect.low.y)) + overshoot])
   ink.stroke(pen, "rgb(255 244 214 / 0.16)", 18.0 * weight)
   ink.stroke(pen, "rgb(255 250 235 / 0.85)", 2.0)
-  ink.shine(pen, top, 22.0 * weight, hsl(45.0, 100.0, 80.0), 1.0)
+  ink.shine(pen, top, 22.0 * weight, tint(90.0, 28.0, 92.0), 1.0)
 }
 
-// The voices go from the largest shape to the smallest, so that all three show on one cell.
 pub fn draw_beads(pen: Pen, pose: Pose, counts: Map<Bead, Int>, lights: Map<Bead, F64>) {
   for voice in reverse Voice.all {
     for bead, count in counts {
       if bead.voice != voice { continue }
       center = pose.project(center_of(bead.cell), is_lifted: pose.lifts(bead.cell))
-      radius = pose.camera.weight() * (6.6 + 0.7 * F64(count).log2())
+      radius = pose.camera.weight() * (6.6 + 0.7 * F64(count).log2()) * nesting(bead, counts)
       draw_bead(pen, voice, center, radius, lights.get(bead) else 0.0)
     }
   }
 }
 
+// Beads that share a cell are set one inside another, with the earliest voice in the middle.
+fn nesting(bead: Bead, counts: Map<Bead, Int>) -> F64 {
+  sharers = Voice.all.filter(voice => counts.has(Bead { voice, cell: bead.cell }))
+  inside = sharers.count(voice => Int(voice) < Int(bead.voice))
+  1.0 + 0.55 * F64(inside) - 0.22 * F64(sharers.size - 1)
+}
+
 fn draw_bead(pen: Pen, voice: Voice, center: Point, size: F64, light: F64) {
   color = color_of(voice)
-  radius = size * (1.0 + 0.35 * light * light)
+  radius = size * (1.0 + 0.5 * light * light)
   if light > 0.0 {
-    ink.shine(pen, center, size * 5.5, color.lighter(18.0), 0.8 * light * light)
+    ink.shine(pen, center, size * 5.5, color.toward_white(0.45), 0.85 * light * light)
   }
 
   match voice {
@@ -73,7 +91,7 @@ fn draw_bead(pen: Pen, voice: Voice, center: Point, size: F64, light: F64) {
     :railway => trace_square(pen, center, point(1.05 * radius, 1.05 * radius))
   }
 
-  ink.fill(pen, color.lighter(light * (98.0 - color.lightness)).css())
+  ink.fill(pen, color.toward_white(min(1.3 * light, 1.0)).css())
   ink.stroke(pen, lead, size * 0.26)
   ink.trace_circle(pen, center - point(0.3, 0.35) * radius, radius * 0.2)
   ink.fill(pen, "rgb(255 255 255 / 0.7)")

@@ -54,12 +54,22 @@ pub fn Pose.project(self, at: Point, is_lifted: Bool = false) -> Point {
   (turned, height) = if is_lifted and @flap is some(flap) { @turn(flap, at) } else { (at, 0.0) }
   viewport = @camera.viewport
   flat = @camera.to_screen(turned) - viewport / 2.0
-  wave = (flat.x * 9.0 + flat.y * 3.0) / viewport.x - @ripple_phase
-  ripple = @ripple_height * wave.sin()
+  ripple = @ripple_height * @wave(flat).sin()
   distance = 2.2 * max(viewport.x, viewport.y)
   seen = point(flat.x * @camera.paunch(turned.y), flat.y + ripple)
     * (distance / (distance - height - 4.0 * ripple))
   viewport / 2.0 + seen + point(viewport.x * 1.05, -0.5 * seen.x - 0.3 * viewport.y) * @drift
+}
+
+// How much lighter or darker the glass is at a point of the canvas. The sun is behind the middle of
+// the map, and each ripple catches it on one side.
+pub fn Pose.daylight(self, pixel: Point) -> F64 {
+  from_middle = pixel - @camera.viewport / 2.0
+  5.0 - 34.0 * from_middle.length() / @camera.viewport.length() + 2.5 * @wave(from_middle).cos()
+}
+
+fn Pose.wave(self, from_middle: Point) -> F64 {
+  (from_middle.x * 9.0 + from_middle.y * 3.0) / @camera.viewport.x - @ripple_phase
 }
 
 // Swings a point about the crease. This gives the point that's beneath it, and its height in

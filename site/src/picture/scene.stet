@@ -1,4 +1,5 @@
 // All that the canvas shows. A scene follows the player, and has no say in what happens.
+import browser
 import ../glass/geometry { Point, rect_of }
 import ../glass/landscape { Panel }
 import ../glass/piles { Pile }
@@ -96,12 +97,14 @@ pub fn Scene.draw(self, pen: Pen, player: Player) {
   lights = lit_beads(player)
   counts = beads.tally(show.sheet, show.sheet.notes)
   sky_art.draw(pen, @camera.viewport, @wind)
-  note_art.draw_stave(pen, @camera, show, lights)
+  note_art.draw_stave(pen, @camera, lights)
 
-  // The flap comes second, since it passes over the rest of the map.
+  // The flap comes second, since it passes over the rest of the map, which shows through it.
   for is_lifted in [false, true] {
     part = @piles.filter(pile => pose.lifts(pile.corner()) == is_lifted)
+    if is_lifted and pose.flap is some(flap) { pen.global_alpha = 1.0 - 0.45 * flap.angle.sin() }
     glass_art.draw(pen, pose, part, show.sheet, lights)
+    pen.global_alpha = 1
     if not is_lifted {
       note_art.draw_playhead(pen, pose, show, player.tick_progress())
     }
@@ -114,6 +117,8 @@ pub fn Scene.draw(self, pen: Pen, player: Player) {
       lights,
     )
   }
+
+  note_art.draw_pitch_names(pen, @camera, show, lights)
 }
 
 // These go over the glass but under its beads, so that they never hide a note that's sounding.

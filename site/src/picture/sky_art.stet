@@ -2,7 +2,7 @@
 import browser
 import math { pi, tau }
 import random { Rng }
-import ../glass/color { hsl }
+import ../glass/color { tint }
 import ../glass/geometry { Point, direction, point }
 import ./ink { Pen, lead }
 
@@ -41,17 +41,17 @@ fn draw_curl(pen: Pen, viewport: Point, wind: Wind, edit rng: Rng) {
   }
 
   ink.trace_line(pen, points)
-  ink.stroke(pen, "rgb(190 205 255 / {0.1 + 0.4 * wind.strength})", 1.0 + 2.0 * wind.strength)
+  ink.stroke(pen, "rgb(190 205 255 / {0.14 + 0.4 * wind.strength})", 1.0 + 2.0 * wind.strength)
 }
 
 fn draw_leaf(pen: Pen, viewport: Point, wind: Wind, edit rng: Rng) {
   center = carried(viewport, wind, edit rng)
   spin = wind.travel * (6.0 + 14.0 * rng.float()) + rng.float() * pi
-  along = direction(spin) * (6.0 + 8.0 * rng.float())
+  along = direction(spin) * (8.0 + 9.0 * rng.float())
   across = along.quarter_turn() * (0.5 * (spin * 1.7).cos())
   outline = [(1.0, 0.0), (0.3, 0.8), (-0.4, 1.0), (-1.0, 0.0), (-0.4, -1.0), (0.3, -0.8)]
   ink.trace_shape(pen, outline.map(((u, v)) => center + along * u + across * v))
-  ink.fill(pen, hsl(5.0 + 90.0 * rng.float(), 70.0, 52.0).css(opacity: 0.75))
+  ink.fill(pen, tint(30.0 + 100.0 * rng.float(), 55.0, 76.0).css(opacity: 0.85))
   ink.add_line(pen, [center + along, center - along * 1.3])
   ink.stroke(pen, lead, 1.0)
 }
