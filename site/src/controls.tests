@@ -85,3 +85,16 @@ test "the legend lists the keys, which do nothing while it's open" {
   tab.press("p")
   expect tab.is_visible("Pause")
 }
+
+test "a chord that's unfolded stops sounding and shining at once" {
+  set_time_limit(120s)
+  tab = open_page()
+  for _ in 0..4 { tab.press("left") }
+  expect comes_to(tab, "3 folds, 4 beats, 44 notes")
+  for _ in 0..2 { tab.press("left") }
+  expect comes_to(tab, "6 folds, 1 chord, 44 notes")
+  expect tab.count(css(".lit")) == 44 and Speaker.damp_notes.calls.size == 6
+  tab.click("Unfold")
+  expect comes_to(tab, "5 folds, 1 beat, 44 notes")
+  expect tab.count(css(".lit")) == 0 and Speaker.damp_notes.calls.size == 7
+}

@@ -9,6 +9,7 @@ pub Ear is Speaker {
   fn switch_on(self) {}
   fn keep_time(self, _now: F64, _levels: Levels) -> F64? { @latency }
   fn play(self, _strike: Strike) {}
+  fn damp_notes(self, _at: F64) {}
 }
 
 // This is the lowest frame rate at which the piece keeps its tempo.

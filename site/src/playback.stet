@@ -63,6 +63,7 @@ pub fn pass_time(seconds: F64) {
   delay = latency else 0.0
   while @player.take_cue(notice + delay, lead + delay) is some(cue) {
     if latency is none { continue }
+    if cue.damps_notes() { Speaker.damp_notes(cue.at) }
     for strike in score.strikes(cue) { Speaker.play(strike) }
   }
 }

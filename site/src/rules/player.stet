@@ -52,6 +52,7 @@ pub fn Player.pass_time(edit self, seconds: F64) {
   @now += seconds
   while @waiting.first() is some(cue) and cue.at <= @now {
     @current = @waiting.remove(0)
+    if @current.damps_notes() { @glows.clear() }
     length = if @current.show.act == :chord { chord_length } else { note_length }
     for note in @current.show.sounding() { @glows.push(Glow { note, from: @current.at, length }) }
   }
@@ -77,6 +78,9 @@ pub fn Player.tick_progress(self) -> F64 {
 pub fn Player.act_progress(self) -> F64 {
   (F64(@current.show.tick) + @tick_progress()) / F64(@current.show.act_length())
 }
+
+// A note that rang on as it was moved would be heard at one pitch and seen at another.
+pub fn Cue.damps_notes(self) -> Bool { @show.tick == 0 and @show.act.moves_the_map() }
 
 fn tick_length(show: Show) -> F64 {
   beat = 60.0 / F64(show.tune.tempo)

@@ -23,7 +23,9 @@ test "however uneven the frames, the lit notes are those just heard" (frames: Li
   for milliseconds in frames.repeat(4) {
     cues.append(take_cues(edit player))
     player.pass_time(F64(milliseconds) / 1000.0)
-    ringing = cues.filter(cue => cue.at <= player.now < cue.at + 0.5)
+    folded_at =
+      cues.last_where(cue => cue.show.act is :fold(_, _) and cue.at <= player.now)?.at else 0.0
+    ringing = cues.filter(cue => folded_at <= cue.at <= player.now < cue.at + 0.5)
     expect Set.of(player.lights().keys()) == Set.of(ringing.flat_map(cue => cue.show.sounding()))
   }
 }

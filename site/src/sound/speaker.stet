@@ -13,4 +13,7 @@ pub port Speaker {
   keep_time(now: F64, levels: Levels) -> F64?
 
   play(strike: Strike)
+
+  // Cuts off all the notes that have been played so far, at this time. Other sounds go on.
+  damp_notes(at: F64)
 }

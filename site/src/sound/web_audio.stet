@@ -10,6 +10,7 @@ const largest_jitter = 0.04
 type Mixer {
   context: AudioContext,
   band: GainNode,
+  damper: GainNode,
   volume: GainNode,
   wind: GainNode,
   howl: BiquadFilterNode,
@@ -31,6 +32,10 @@ pub WebAudio is Speaker {
 
   fn play(self, strike: Strike) {
     if edit web_audio.mixer is some(it) { it.play(strike) }
+  }
+
+  fn damp_notes(self, at: F64) {
+    if edit web_audio.mixer is some(it) { it.damp_notes(at) }
   }
 }
 
@@ -64,7 +69,7 @@ fn Mixer.new(context: AudioContext) -> Mixer {
   wind = GainNode(context, gain: 0)
   air.connect(howl).connect(wind).connect(limiter)
   air.start()
-  Mixer { context, band, volume, wind, howl }
+  Mixer { context, damper: damper_into(band), band, volume, wind, howl }
 }
 
 fn Mixer.set_levels(self, levels: Levels) {
@@ -99,8 +104,20 @@ fn Mixer.play(edit self, strike: Strike) {
   source
     .connect(GainNode(@context, gain: strike.gain))
     .connect(StereoPannerNode(@context, pan: strike.pan))
-    .connect(@band)
+    .connect(if strike.sound is :tone(_, _) | :organ(_) { @damper } else { @band })
   source.start(max(strike.at + @clock_offset, 0.0))
+}
+
+// Later notes go through a fresh damper, so the old one never has to open again.
+fn Mixer.damp_notes(edit self, at: F64) {
+  @damper.gain.set_target_at_time(0, max(at + @clock_offset, 0.0), 0.015)
+  @damper = damper_into(@band)
+}
+
+fn damper_into(band: GainNode) -> GainNode {
+  damper = GainNode(band.context)
+  damper.connect(band)
+  damper
 }
 
 fn buffer_of(context: AudioContext, channels: [List<F32>]) -> AudioBuffer {
