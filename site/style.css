@@ -55,6 +55,13 @@ canvas {
   width: 100%;
   height: 100%;
   mask-image: linear-gradient(transparent, black 1rem);
+  cursor: grab;
+  touch-action: pinch-zoom;
+  user-select: none;
+}
+
+canvas.dragging {
+  cursor: grabbing;
 }
 
 main > footer {

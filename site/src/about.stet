@@ -16,8 +16,8 @@ pub view About(on.close) {
       <li><span class="voice-railway" aria-hidden="true">"■ "</span>"Railway: bass"</li>
     </ul>
     <p>
-      "If you think you can do better, fold it yourself. The hands will wait until you turn "
-      "Self-playing back on."
+      "If you think you can do better, drag one part of the map onto another, or use the buttons. "
+      "The hands will wait until you turn Self-playing back on."
     </p>
     <shortcuts.Sheet commands={shortcut_list}/>
     <footer><button on.click={on.close()}>"Close"</button></footer>

@@ -14,7 +14,7 @@ import ./stage { Stage }
 
 with Speaker = WebAudio {}
 
-const invitation = "The road is a tune. Press Play, with the sound on."
+const invitation = "The road is a tune. Press Play to hear it, and drag the map to fold it."
 
 live caption = if playback.state == :waiting {
   invitation

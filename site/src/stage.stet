@@ -1,15 +1,63 @@
 // The canvas, and the loop that moves the piece on and draws it.
 import browser
 import ./glass/geometry { Point, point }
+import ./picture/camera { Camera }
+import ./picture/drag { Drag, draw_preview }
 import ./picture/ink { Pen }
 import ./picture/scene { Scene }
 import ./playback
+import ./rules/folding
 
 // A denser screen than this costs more to fill than it gains in sharpness.
 const highest_density = 2.0
 
+var dragging: Drag? = none
+
+// This is the camera of the latest frame, by which the pointer finds its place on the map.
+var camera: Camera? = none
+
+live dragged_fold = fold_of(@dragging, @camera)
+
 pub view Stage() {
-  <canvas role="img" aria-label="The stained-glass map" on.mount={await animate(element)}></canvas>
+  <canvas
+    role="img"
+    aria-label="The stained-glass map"
+    class.dragging={@dragging is not none}
+    on.mount={await animate(element)}
+    on.pointerdown={grab(event)}
+    on.pointermove={pull(event)}
+    on.pointerup={let_go(event)}
+    on.pointercancel={@dragging = none}
+  ></canvas>
+}
+
+fn fold_of(gesture: Drag?, seen_by: Camera?) -> folding.Fold? {
+  (try gesture).fold(try seen_by, playback.shown.sheet.outline())
+}
+
+fn grab(event: PointerEvent) {
+  if event.button != 0 { return }
+  at = point(event.x, event.y)
+
+  // A second finger means a pinch or a slip, and not a fold.
+  @dragging = if @dragging is none { Drag { pointer: event.id, from: at, to: at } } else { none }
+}
+
+fn pull(event: PointerEvent) {
+  if edit @dragging is some(gesture) and gesture.pointer == event.id {
+    gesture.to = point(event.x, event.y)
+  }
+}
+
+fn let_go(event: PointerEvent) {
+  if @dragging?.pointer != event.id { return }
+  if @dragged_fold is some(fold) {
+    playback.ask(:fold(fold))
+  } else if playback.state == :waiting {
+    playback.toggle()
+  }
+
+  @dragging = none
 }
 
 fn animate(canvas: HTMLCanvasElement) {
@@ -27,6 +75,10 @@ fn animate(canvas: HTMLCanvasElement) {
     if is_windy() { scene.blow(playback.player, seconds) }
     wipe(canvas, pen)
     scene.draw(pen, playback.player)
+    @camera = scene.camera
+    if @dragged_fold is some(fold) {
+      draw_preview(pen, scene.camera, playback.shown.sheet.outline(), fold)
+    }
   }
 }
 
