@@ -1,9 +1,9 @@
 import test_tabs { becomes_true, css, role, wait }
 import ./listener { Ear, figures, open_page, pitches_heard }
 
-with test_tabs, Speaker = Ear {}
+with test_tabs
 
-test "the map waits in silence, and Play starts the road" {
+test "the map waits in silence, and Play starts the road" with Speaker = Ear {} {
   tab = open_page()
   wait(1s)
   expect tab.color_at(css("canvas"), 640.0, 300.0).a == 255
@@ -13,7 +13,7 @@ test "the map waits in silence, and Play starts the road" {
   expect pitches_heard().starts_with([62, 62, 64, 66])
 }
 
-test "Pause stops the notes, and Play takes up the tune at the next one" {
+test "Pause stops the notes, and Play takes up the tune at the next one" with Speaker = Ear {} {
   tab = open_page()
   tab.click("Play")
 
@@ -27,14 +27,14 @@ test "Pause stops the notes, and Play takes up the tune at the next one" {
   expect pitches_heard().starts_with([62, 62, 64, 66, 69])
 }
 
-test "the slider sets the volume" {
+test "the slider sets the volume" with Speaker = Ear {} {
   tab = open_page()
   tab.type("Volume", "25")
   wait(250ms)
   expect Speaker.keep_time.calls.last()?.args.levels.volume == 0.25
 }
 
-test "left alone, it plays the whole road, and then the hands fold it" {
+test "left alone, it plays the whole road, and then the hands fold it" with Speaker = Ear {} {
   set_time_limit(120s)
   tab = open_page()
   tab.click("Play")
@@ -43,4 +43,24 @@ test "left alone, it plays the whole road, and then the hands fold it" {
   expect becomes_true(15s, () => figures(tab) == ["1 fold", "16 beats", "44 notes"])
   expect tab.texts(role(:status)) == ["Sideways. Half the tune runs backwards over the rest."]
   expect tab.count(css("figure circle")) == 44
+}
+
+test "on a phone, with the browser's own audio, it tells the whole story" {
+  set_time_limit(10m)
+  tab = open_page()
+  tab.resize(360, 740)
+  tab.click("Play")
+  for words in [
+    "Top to bottom", "A gust!", "river", "A gust!", "railway", "chord", "corner", "Flat again",
+  ] {
+    expect becomes_true(60s, () => tab.has_text(role(:status), words))
+    expect not tab.overflows_horizontally(css("html"))
+  }
+
+  expect becomes_true(20s, () => tab.is_visible("Map No. 2"))
+}
+
+test "it stands up to being poked at random" {
+  set_time_limit(5m)
+  open_page().run_random_steps(40)
 }

@@ -19,6 +19,9 @@ pub fn open_page(address: Str = "/?map=1") -> BrowserTab {
   tab
 }
 
+// The time on the player's clock, as of the latest frame.
+pub fn now() -> F64 { Speaker.keep_time.calls.last()?.args.now else panic("no frame has run") }
+
 pub fn strikes_heard() -> List<Strike> { Speaker.play.calls.map(call => call.args.strike) }
 
 pub fn pitches_heard() -> List<Int> {

@@ -6,7 +6,7 @@ import ./picture/drag { Drag, draw_preview }
 import ./picture/ink { Pen }
 import ./picture/scene { Scene }
 import ./playback
-import ./rules/folding
+import ./rules/folding { Fold }
 
 // A denser screen than this costs more to fill than it gains in sharpness.
 const highest_density = 2.0
@@ -31,7 +31,7 @@ pub view Stage() {
   ></canvas>
 }
 
-fn fold_of(gesture: Drag?, seen_by: Camera?) -> folding.Fold? {
+fn fold_of(gesture: Drag?, seen_by: Camera?) -> Fold? {
   (try gesture).fold(try seen_by, playback.shown.sheet.outline())
 }
 

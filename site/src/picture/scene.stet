@@ -86,7 +86,7 @@ fn Scene.pose(self, player: Player) -> Pose {
     camera: @camera,
     flap: flap_during(act, progress),
     ripple_phase: @wind.travel * 15.0,
-    ripple_height: @camera.viewport.x * (0.0006 + 0.011 * @wind.strength),
+    ripple_height: @camera.viewport.x * 0.016 * @wind.strength,
     drift: drift_during(act, progress),
   }
 }

@@ -7,7 +7,7 @@ import ../glass/geometry { Point, direction, point }
 import ./ink { Pen, lead }
 
 // `travel` is how many widths of the canvas the air has moved.
-pub data Wind { strength: F64 = 0.15, travel: F64 = 0.0 }
+pub data Wind { strength: F64 = 0.0, travel: F64 = 0.0 }
 
 pub fn Wind.blow(edit self, strength: F64, seconds: F64) {
   @strength += (strength - @strength) * min(6.0 * seconds, 1.0)
