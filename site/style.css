@@ -1,6 +1,6 @@
 @import "stet/look";
 
-@palette { color: #f4b942 }
+@palette { color: #f4b942; gray: cool }
 
 :root {
   --font-sans: Georgia, "Times New Roman", serif;
@@ -15,7 +15,7 @@
 
 main {
   display: grid;
-  grid-template: auto minmax(17rem, 1fr) auto / minmax(0, 1fr);
+  grid-template: auto minmax(11rem, 1fr) auto / minmax(0, 1fr);
   min-height: 100dvh;
   color: var(--parchment);
   background: radial-gradient(ellipse at 50% 42%, #4a4177, #1d1d42 48%, var(--night));
@@ -179,22 +179,32 @@ figure .lit {
   stroke-width: 4;
 }
 
-@media (max-width: 64rem) {
+/* A phone on its side has no room for the inset. */
+@media (max-height: 30rem) and (min-width: 36rem) {
+  h1 {
+    font-size: 1.25rem;
+  }
+
   main > footer {
-    grid-template-columns: minmax(0, 30rem);
+    gap: 0.3rem 0.5rem;
+    padding: 0.3rem 0.75rem 0.5rem;
+  }
+
+  footer [role="status"] {
+    font-size: 1.1rem;
+  }
+
+  figure {
+    grid-template-columns: auto;
     justify-content: center;
   }
 
-  .transport {
-    justify-content: center;
-  }
-
-  .folds {
-    justify-self: stretch;
+  figure svg {
+    display: none;
   }
 }
 
-@media (max-width: 40rem) {
+@media (max-width: 40rem), (max-width: 56rem) and (min-height: 30.01rem) {
   h1 {
     width: 100%;
   }
@@ -203,10 +213,24 @@ figure .lit {
     margin-right: auto;
   }
 
+  main > footer {
+    grid-template-columns: minmax(0, 30rem);
+    justify-content: center;
+  }
+
   /* There's room for two lines, so that the map doesn't jump as the caption changes. */
   footer [role="status"] {
     min-height: 2.5em;
     align-content: center;
     font-size: 1.15rem;
+    text-wrap: balance;
+  }
+
+  .transport {
+    justify-content: center;
+  }
+
+  .folds {
+    justify-self: stretch;
   }
 }

@@ -7,8 +7,8 @@ pub view About(on.close) {
     <h2>"How to read this map"</h2>
     <p>
       "Every bead is a note. Left to right is time, and higher up is higher in pitch. A bead lights "
-      "as it sounds, through however many layers of glass. The band only stops while part of the map "
-      "is in the air, or a new voice is arriving."
+      "as it sounds, through however many layers of glass. The band holds its breath whenever "
+      "part of the map is in the air."
     </p>
     <ul class="legend">
       <li><span class="voice-road" aria-hidden="true">"● "</span>"Road: reed"</li>

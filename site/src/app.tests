@@ -64,3 +64,13 @@ test "it stands up to being poked at random" {
   set_time_limit(5m)
   open_page().run_random_steps(40)
 }
+
+test "every control is in view on a phone either way up, and on a tablet" {
+  set_time_limit(120s)
+  (width, height) = each((390, 740), (667, 375), (844, 390), (768, 1024), (1024, 768))
+  tab = open_page()
+  tab.resize(width, height)
+  for box in tab.bounding_boxes(css("button, input")) {
+    expect box.x >= 0.0 and box.x + box.width <= F64(width) and box.y + box.height <= F64(height)
+  }
+}
