@@ -24,12 +24,13 @@ pub data Panel { outline: Outline, panes: List<Pane>, lines: List<Line>, town: T
 data Region { center: Point, terrain: Terrain }
 
 // What every panel of a map has to agree on.
-data Survey { regions: List<Region>, routes: List<Line>, towns: List<Town> }
+data Survey { regions: List<Region>, routes: List<Line>, towns: List<Town> = [] }
 
 pub fn glaze(seed: Int, tune: Tune) -> List<Panel> {
   var rng = random.stream(seed, 2)
   routes = Voice.all.map(voice => route(tune, voice))
-  survey = Survey { regions: regions(edit rng), towns: towns(routes, edit rng), routes }
+  var survey = Survey { regions: regions(edit rng), routes }
+  survey.found_towns(edit rng)
   tiles(panel_columns).map(outline => survey.panel(outline, edit rng))
 }
 
@@ -65,7 +66,7 @@ fn regions(edit rng: Rng) -> List<Region> {
   })
 }
 
-fn towns(routes: [Line], edit rng: Rng) -> List<Town> {
+fn Survey.found_towns(edit self, edit rng: Rng) {
   names = terrain.town_names(edit rng)
   var sites = tiles(panel_columns).flat_map(outline => {
     [-35.0, 5.0, 40.0].map(rise => rect_of(outline).center() + point(0.0, rise))
@@ -73,15 +74,15 @@ fn towns(routes: [Line], edit rng: Rng) -> List<Town> {
 
   rng.shuffle(edit sites)
 
-  var built = List<Town>()
   for at in sites {
-    has_room = [-40.0, 0.0, 40.0].all(x => is_clear_of(routes, at + point(x, 8.0), 36.0))
-    if has_room and built.size < most_towns and built.all(town => town.at.distance_to(at) > 220.0) {
-      built.push(Town { name: names[built.size], at })
+    if @terrain_at(at) == :lake { continue }
+    has_room = [-40.0, 0.0, 40.0].all(x => is_clear_of(@routes, at + point(x, 8.0), 36.0))
+    if has_room
+        and @towns.size < most_towns
+        and @towns.all(town => town.at.distance_to(at) > 220.0) {
+      @towns.push(Town { name: names[@towns.size], at })
     }
   }
-
-  built
 }
 
 fn is_clear_of(routes: [Line], at: Point, margin: F64) -> Bool {
