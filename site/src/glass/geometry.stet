@@ -27,6 +27,13 @@ pub fn Point.quarter_turn(self) -> Point { point(@y, -@x) }
 pub fn Rect.size(self) -> Point { @high - @low }
 pub fn Rect.center(self) -> Point { @low.toward(@high, 0.5) }
 
+pub fn Rect.including(self, other: Rect) -> Rect {
+  Rect {
+    low: point(min(@low.x, other.low.x), min(@low.y, other.low.y)),
+    high: point(max(@high.x, other.high.x), max(@high.y, other.high.y)),
+  }
+}
+
 // Like every shape here, these go counterclockwise.
 pub fn Rect.corners(self) -> List<Point> {
   [@low, point(@high.x, @low.y), @high, point(@low.x, @high.y)]

@@ -1,6 +1,6 @@
 // All that the canvas shows. A scene follows the player, and has no say in what happens.
 import browser
-import ../glass/geometry { Point, rect_of }
+import ../glass/geometry { Point, Rect, rect_of }
 import ../glass/landscape { Panel }
 import ../glass/piles { Pile }
 import ../rules/beads { Bead }
@@ -55,6 +55,13 @@ fn layout_of(show: Show) -> Layout {
   Layout { number: show.number, folds: show.sheet.folds, pile_width }
 }
 
+// A flap may overhang, and has to be in the picture by the time that it lands and sounds.
+fn subject_of(show: Show) -> Rect {
+  outline = show.sheet.outline()
+  :fold(fold, _) = show.act else return rect_of(outline)
+  rect_of(outline).including(rect_of(outline.after(fold)))
+}
+
 pub fn Scene.follow(edit self, player: Player, viewport: Point, seconds: F64) {
   show = player.current.show
   layout = layout_of(show)
@@ -65,7 +72,7 @@ pub fn Scene.follow(edit self, player: Player, viewport: Point, seconds: F64) {
     @layout = layout
   }
 
-  target = rect_of(show.sheet.outline())
+  target = subject_of(show)
   @camera = Camera(@camera.frame, viewport).moved_toward(target, 1.0 - (-4.5 * seconds).exp())
   pose = @pose(player)
   for edit hand in @hands {
