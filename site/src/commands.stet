@@ -24,5 +24,6 @@ pub fn Command.is_possible(self) -> Bool {
 }
 
 pub fn Command.run(self) {
+  if not @is_possible() { return }
   if @request is some(request) { playback.ask(request) } else { playback.toggle() }
 }

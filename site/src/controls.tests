@@ -98,3 +98,9 @@ test "a chord that's unfolded stops sounding and shining at once" {
   expect comes_to(tab, "5 folds, 1 beat, 44 notes")
   expect tab.count(css(".lit")) == 0 and Speaker.damp_notes.calls.size == 7
 }
+
+test "a key whose button is disabled doesn't take the map from the hands" {
+  tab = open_page()
+  tab.press("u")
+  expect tab.is_checked("Self-playing") and tab.is_visible("Play")
+}
