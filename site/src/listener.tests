@@ -20,7 +20,9 @@ pub fn open_page(address: Str = "/?map=1") -> BrowserTab {
 }
 
 // The time on the player's clock, as of the latest frame.
-pub fn now() -> F64 { Speaker.keep_time.calls.last()?.args.now else panic("no frame has run") }
+pub fn now() -> F64 {
+  Speaker.keep_time.calls.last()?.args.now else panic("no frame has run")
+}
 
 pub fn strikes_heard() -> List<Strike> { Speaker.play.calls.map(call => call.args.strike) }
 

@@ -102,6 +102,14 @@ pub proof fn a_flap_is_mirrored(fold: Fold, a: Cell, b: Cell) {
   claim not fold.lifts(fold.carry(a))
 }
 
+// Two cells that face each other across the crease end up together, on whichever wasn't lifted.
+pub proof fn opposite_cells_meet(fold: Fold, lifted: Cell, staying: Cell) {
+  require whole_table.has(lifted) and fold.lifts(lifted)
+  require lifted.along(fold.axis) - fold.crease == fold.crease - 1 - staying.along(fold.axis)
+  require lifted.along(fold.axis.other()) == staying.along(fold.axis.other())
+  claim fold.carry(lifted) == staying and fold.carry(staying) == staying
+}
+
 // A sideways fold always shortens the loop, and an upright one always narrows its range.
 pub proof fn a_fold_shrinks_the_map(outline: Outline, fold: Fold) {
   require outline.allows(fold)

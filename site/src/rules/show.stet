@@ -78,6 +78,9 @@ pub fn Show.set_self_playing(edit self, is_on: Bool) {
 }
 
 pub fn Show.advance(edit self) {
+  // Only a change of maps can take a note away.
+  claim @act == :blow_in or @sheet.notes.starts_with(old @sheet.notes)
+
   @tick += 1
   if @tick >= @act_length() {
     // allow(slow-guard): A sheet has only a few folds.
