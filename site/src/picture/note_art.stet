@@ -30,12 +30,17 @@ pub fn draw_pitch_names(pen: Pen, camera: Camera, show: Show, lights: Map<Bead, 
   size = min(camera.scale.y * 16.0, camera.viewport.x * 0.028).clamp(9.0, 15.0)
   pen.font = "{size.round()}px Georgia, serif"
   pen.text_baseline = :middle
-  for row in 0..table_rows {
-    name = scale.name_of(scale.pitch_of(row, show.tune.transposition))
+  for row, name in pitch_names(show) {
     pen.fill_style = "rgb(255 241 207 / {0.55 + 0.45 * light_in(row, lights)})"
     pen.fill_text(name, min(camera.viewport.x * 0.012, 16.0), height_of(row, camera))
   }
 }
+
+fn pitch_names(show: Show) -> List<Text> {
+  List.filled_by(table_rows, row => scale.name_of(scale.pitch_of(row, show.tune.transposition)))
+}
+
+expect pitch_names(Show(1))[..10].join(" ") == "B1 F♯2 D3 F♯3 A3 B3 D4 E4 F♯4 A4"
 
 fn height_of(row: Int, camera: Camera) -> F64 {
   camera.to_screen(center_of(Cell { column: 0, row })).y
