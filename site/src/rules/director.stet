@@ -12,8 +12,20 @@ pub type Request = halve(Axis, Side) | fold(Fold) | unfold | open_flat | gust | 
 const creases_ripped = 3
 const nearly_tidy_panels = 3
 
+// A plan brings in at most one voice, which isn't on this sheet yet.
+pub spec fn joins_only_a_new_voice(plan: [Act], sheet: Sheet) -> Bool {
+  every at in 0..plan.size {
+    if plan[at] is :join(voice) {
+      not sheet.has_voice(voice)
+        and every earlier in 0..at { plan[earlier] is not :join(_) | :blow_in }
+    }
+  }
+}
+
 // The next few acts of the story.
 pub fn carry_on(sheet: Sheet, edit rng: Rng) -> List<Act> {
+  claim joins_only_a_new_voice(result, sheet)
+
   outline = sheet.outline()
   if missing_voice(sheet) is not none {
     if creases.panel_count(outline) <= nearly_tidy_panels { return gust(sheet, edit rng) }
@@ -37,6 +49,9 @@ pub fn can_grant(request: Request, sheet: Sheet) -> Bool {
 
 // The acts that grant a request. There are none if it can't be done to the map as it lies.
 pub fn grant(request: Request, sheet: Sheet, edit rng: Rng) -> List<Act> {
+  claim joins_only_a_new_voice(result, sheet)
+  claim result.is_empty() or result[0] is :fold(_, _) | :unfold(_, _) | :blow_away
+
   if not can_grant(request, sheet) { return [] }
   outline = sheet.outline()
   match request {

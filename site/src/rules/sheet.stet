@@ -14,6 +14,7 @@ pub fn Sheet.new(take notes: List<Note>) -> Sheet { Sheet { notes, folds: [] } }
 
 pub fn Sheet.is_flat(self) -> Bool { @folds.is_empty() }
 pub fn Sheet.has_voice(self, voice: Voice) -> Bool { @notes.any(note => note.voice == voice) }
+pub fn Sheet.part(self, voice: Voice) -> List<Note> { @notes.filter(note => note.voice == voice) }
 
 pub fn Sheet.outline(self) -> Outline { outline_after(@folds) }
 

@@ -2,7 +2,7 @@
 import random { Rng }
 import ./acts { Act }
 import ./director { Request }
-import ./sheet { Note, Sheet }
+import ./sheet { Note, Sheet, Voice }
 import ./tune { Tune, compose }
 
 pub const last_map = 9999
@@ -27,6 +27,12 @@ pub type Show {
   requests: List<Request> = [],
   rng: Rng,
 }
+  claim @tune == compose(@number)
+  // The sheet has the road and each voice that has joined, note for note as they were composed.
+  claim every voice: Voice {
+    if voice == :road or @sheet.has_voice(voice) { @sheet.part(voice) == @tune.part(voice) }
+  }
+  claim director.joins_only_a_new_voice(@agenda, @sheet)
 
 pub fn Show.new(number: MapNumber) -> Show {
   tune = compose(number)
@@ -81,6 +87,16 @@ pub fn Show.advance(edit self) {
   // Only a change of maps can take a note away.
   claim @act == :blow_in or @sheet.notes.starts_with(old @sheet.notes)
 
+  // Notes come only as a voice joins or a map blows in, and a new map is flat and has just its
+  // road.
+  claim match @act {
+    :blow_in if @tick == 0 => @sheet == Sheet(@tune.part(:road))
+    :join(voice) if @tick == 0 => @sheet.notes == old @sheet.notes + @tune.part(voice)
+    else => @sheet.notes == old @sheet.notes
+  }
+
+  claim (@act == :blow_in and @tick == 0) == (@number != old @number)
+
   @tick += 1
   if @tick >= @act_length() {
     // allow(slow-guard): A sheet has only a few folds.
@@ -89,11 +105,20 @@ pub fn Show.advance(edit self) {
   }
 
   // Requests wait for a beat, so that the band stops and starts in time.
-  while @act.can_be_interrupted() and @tick % 2 == 0 and not @requests.is_empty() {
+  if @act.can_be_interrupted() and @tick % 2 == 0 { @grant_a_request() }
+}
+
+// Starts on the first request that can be granted, and drops those before it.
+fn Show.grant_a_request(edit self) {
+  claim @number == old @number and @tune == old @tune and @sheet.notes == old @sheet.notes
+  claim @act == old @act or @act is :fold(_, _) | :unfold(_, _) | :blow_away
+
+  while not @requests.is_empty() {
     acts = director.grant(@requests.remove(0), @sheet, edit @rng)
     if acts.is_empty() { continue }
     @agenda = acts
     @begin_next_act()
+    return
   }
 }
 
@@ -120,6 +145,8 @@ fn Show.begin_next_act(edit self) {
 }
 
 fn Show.take_next_map(edit self) {
+  proved require every act in @agenda { act is not :join(_) }
+
   fresh = Show(@number % last_map + 1)
   self = Show { ..self, number: fresh.number, tune: fresh.tune, sheet: fresh.sheet, rng: fresh.rng }
 }
