@@ -74,7 +74,10 @@ pub proof fn every_note_gets_its_turn(show: Show, note: Note) {
 // Whoever folds or opens the map has taken it from the hands, who wait until it's given back.
 pub fn Show.ask(edit self, request: Request) {
   if request is not :gust | :next_map { @set_self_playing(false) }
-  if @requests.size < most_waiting_requests { @requests.push(request) }
+
+  // Opening the map flat is the way out of any mess, so there's always room to ask for that.
+  is_way_out = request == :open_flat and @requests.last() != :open_flat
+  if @requests.size < most_waiting_requests or is_way_out { @requests.push(request) }
 }
 
 pub fn Show.set_self_playing(edit self, is_on: Bool) {

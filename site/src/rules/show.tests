@@ -98,6 +98,15 @@ test "a fold that no longer fits when its turn comes is dropped" {
   expect show.sheet.folds == [fold]
 }
 
+test "Open flat is obeyed even after more presses than the show will queue" {
+  var show = Show(1)
+  for _ in 0..6 { show.ask(:halve(:sideways, :high)) }
+  for _ in 0..6 { show.ask(:open_flat) }
+  expect show.requests.size == 5
+  run(edit show, 100)
+  expect show.sheet == Show(1).sheet
+}
+
 test "the hands can finish the story after any meddling" (meddling: List<(Request, u8)>) {
   var show = Show(3)
   for (request, pause) in meddling {
