@@ -4,6 +4,7 @@ import random { Rng }
 import ./acts { Act, Folding, Opening }
 import ./creases
 import ./folding { Axis, Fold, Outline, Side, panel_columns }
+import ./plans { joins_only_a_new_voice, springs_all_or_none, springs_open }
 import ./sheet { Sheet, Voice }
 
 // What a listener can ask for.
@@ -12,19 +13,10 @@ pub type Request = halve(Axis, Side) | fold(Fold) | unfold | open_flat | gust | 
 const creases_ripped = 3
 const nearly_tidy_panels = 3
 
-// A plan brings in at most one voice, which isn't on this sheet yet.
-pub spec fn joins_only_a_new_voice(plan: [Act], sheet: Sheet) -> Bool {
-  every at in 0..plan.size {
-    if plan[at] is :join(voice) {
-      not sheet.has_voice(voice)
-        and every earlier in 0..at { plan[earlier] is not :join(_) | :blow_in }
-    }
-  }
-}
-
 // The next few acts of the story.
 pub fn carry_on(sheet: Sheet, edit rng: Rng) -> List<Act> {
   claim joins_only_a_new_voice(result, sheet)
+  claim springs_all_or_none(result, sheet)
 
   outline = sheet.outline()
   if missing_voice(sheet) is not none {
@@ -50,7 +42,9 @@ pub fn can_grant(request: Request, sheet: Sheet) -> Bool {
 // The acts that grant a request. There are none if it can't be done to the map as it lies.
 pub fn grant(request: Request, sheet: Sheet, edit rng: Rng) -> List<Act> {
   claim joins_only_a_new_voice(result, sheet)
+  claim springs_all_or_none(result, sheet)
   claim result.is_empty() or result[0] is :fold(_, _) | :unfold(_, _) | :blow_away
+  claim if request == :open_flat { springs_open(result, sheet.folds.size) }
 
   if not can_grant(request, sheet) { return [] }
   outline = sheet.outline()
@@ -103,6 +97,12 @@ fn make(outline: Outline, fold: Fold) -> List<Act> {
 }
 
 fn open(take sheet: Sheet, count: Int, opening: Opening) -> List<Act> {
+  spec opened = min(count, old sheet.folds.size)
+  claim result.size == opened + 1 and result[opened] is :play(_) | :chord
+  claim every at in 0..opened {
+    result[at] == :unfold((old sheet.folds)[old sheet.folds.size - 1 - at], opening)
+  }
+
   var acts = sheet.folds.last_items(count).reversed().map(fold => Act.unfold(fold, opening))
   for _ in 0..count { sheet.unfold() }
   acts.push(listen(sheet.outline()))

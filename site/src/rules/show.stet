@@ -2,6 +2,8 @@
 import random { Rng }
 import ./acts { Act }
 import ./director { Request }
+import ./folding { table_columns }
+import ./plans
 import ./sheet { Note, Sheet, Voice }
 import ./tune { Tune, compose }
 
@@ -32,7 +34,11 @@ pub type Show {
   claim every voice: Voice {
     if voice == :road or @sheet.has_voice(voice) { @sheet.part(voice) == @tune.part(voice) }
   }
-  claim director.joins_only_a_new_voice(@agenda, @sheet)
+  claim plans.joins_only_a_new_voice(@agenda, @sheet)
+  // Once the map has begun to spring open, all of its other folds are next.
+  claim if @act is :unfold(_, :sprung) { plans.springs_open(@agenda, @sheet.folds.size) }
+  claim if @act is :fold(_, _) { plans.springs_none(@agenda) }
+  claim plans.springs_all_or_none(@agenda, @sheet)
 
 pub fn Show.new(number: MapNumber) -> Show {
   tune = compose(number)
@@ -71,8 +77,33 @@ pub proof fn every_note_gets_its_turn(show: Show, note: Note) {
   sheet.no_note_falls_off(show.sheet, note)
 }
 
+// A flat map plays what was composed for its voices and nothing else, each note at its own time and
+// pitch, whatever folds it has been through.
+pub proof fn a_flat_map_plays_the_tune(show: Show, note: Note) {
+  require show.sheet.is_flat() and show.act is :play(_)
+
+  spec has_joined = note.voice == :road or show.sheet.has_voice(note.voice)
+  spec is_due = note.home.column == show.tick % table_columns
+  claim if show.sheet.place(note.home) returns cell and show.column() returns _ {
+    cell == note.home
+      and show.sounding().has(note) == (show.tune.notes.has(note) and has_joined and is_due)
+  }
+
+  sheet.a_flat_map_is_the_original(show.sheet, note)
+  prove show.sheet.notes.has(note) == show.sheet.part(note.voice).has(note)
+  prove show.tune.notes.has(note) == show.tune.part(note.voice).has(note)
+}
+
+// Open flat has been asked for, or the finale has begun it, and it isn't over yet.
+pub spec fn Show.is_opening_flat(self) -> Bool {
+  @requests.has(:open_flat) or @act is :unfold(_, :sprung)
+}
+
 // Whoever folds or opens the map has taken it from the hands, who wait until it's given back.
 pub fn Show.ask(edit self, request: Request) {
+  claim @sheet == old @sheet
+  claim @is_opening_flat() == (request == :open_flat or old @is_opening_flat())
+
   if request is not :gust | :next_map { @set_self_playing(false) }
 
   // Opening the map flat is the way out of any mess, so there's always room to ask for that.
@@ -81,12 +112,17 @@ pub fn Show.ask(edit self, request: Request) {
 }
 
 pub fn Show.set_self_playing(edit self, is_on: Bool) {
+  claim @sheet == old @sheet and @is_opening_flat() == old @is_opening_flat()
+
   // The finale is planned far ahead, and would otherwise take away a map that someone has claimed.
   if not is_on and @agenda.find(:blow_away) is some(at) { @agenda.truncate(at) }
   @is_self_playing = is_on
 }
 
 pub fn Show.advance(edit self) {
+  // Within an act, no tick is skipped or repeated, and the sheet stays as it is.
+  claim @tick == 0 or (@tick == old @tick + 1 and @act == old @act and @sheet == old @sheet)
+
   // Only a change of maps can take a note away.
   claim @act == :blow_in or @sheet.notes.starts_with(old @sheet.notes)
 
@@ -99,6 +135,9 @@ pub fn Show.advance(edit self) {
   }
 
   claim (@act == :blow_in and @tick == 0) == (@number != old @number)
+
+  // Opening flat ends only with a flat map.
+  claim if old @is_opening_flat() { @is_opening_flat() or @sheet.is_flat() }
 
   @tick += 1
   if @tick >= @act_length() {
@@ -113,7 +152,11 @@ pub fn Show.advance(edit self) {
 
 // Starts on the first request that can be granted, and drops those before it.
 fn Show.grant_a_request(edit self) {
+  proved require @act.can_be_interrupted()
+  claim if old @is_opening_flat() { @is_opening_flat() or @sheet.is_flat() }
+  claim if old @sheet.is_flat() { @sheet.is_flat() }
   claim @number == old @number and @tune == old @tune and @sheet.notes == old @sheet.notes
+  claim @tick == 0 or (@tick == old @tick and @act == old @act and @sheet == old @sheet)
   claim @act == old @act or @act is :fold(_, _) | :unfold(_, _) | :blow_away
 
   while not @requests.is_empty() {
@@ -148,7 +191,8 @@ fn Show.begin_next_act(edit self) {
 }
 
 fn Show.take_next_map(edit self) {
-  proved require every act in @agenda { act is not :join(_) }
+  proved require every act in @agenda { act is not :join(_) | :unfold(_, :sprung) }
+  proved require @act == :blow_in
 
   fresh = Show(@number % last_map + 1)
   self = Show { ..self, number: fresh.number, tune: fresh.tune, sheet: fresh.sheet, rng: fresh.rng }

@@ -1,0 +1,30 @@
+// What the director promises of each list of acts that it plans, and the show's proofs rely on.
+import ./acts { Act }
+import ./sheet { Sheet }
+
+// A plan brings in at most one voice, which isn't on this sheet yet.
+pub spec fn joins_only_a_new_voice(plan: [Act], sheet: Sheet) -> Bool {
+  every at in 0..plan.size {
+    if plan[at] is :join(voice) {
+      not sheet.has_voice(voice)
+        and every earlier in 0..at { plan[earlier] is not :join(_) | :blow_in }
+    }
+  }
+}
+
+// A plan begins by springing this many folds open, and springs no more.
+pub spec fn springs_open(plan: [Act], folds: Int) -> Bool {
+  folds <= plan.size
+    and every at in 0..plan.size { (plan[at] is :unfold(_, :sprung)) == (at < folds) }
+}
+
+// A plan that springs one fold open springs them all, either at once or when a corner has lifted.
+pub spec fn springs_all_or_none(plan: [Act], sheet: Sheet) -> Bool {
+  springs_none(plan)
+    or springs_open(plan, sheet.folds.size)
+    or (plan.first() == :lift_corner and springs_open(plan[1..], sheet.folds.size))
+}
+
+pub spec fn springs_none(plan: [Act]) -> Bool {
+  every act in plan { act is not :unfold(_, :sprung) }
+}
