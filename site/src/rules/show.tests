@@ -1,4 +1,6 @@
 import ./folding { Fold, Span }
+import ./meddling { Meddling, Move }
+import ./paper { Paper }
 
 // The show as it is at the start of each act, until its first map has blown away.
 fn story(take show: Show) -> List<Show> {
@@ -121,4 +123,93 @@ test "the hands can finish the story after any meddling" (meddling: List<(Reques
   expect last.sheet.notes == last.tune.notes
   expect last.sheet.outline().rows == Span { from: 0, to: 5 }
   expect last.sheet.outline().columns.size() == 1
+}
+
+// Watches a show's acts, and does each of them to a paper map.
+data Understudy {
+  number: Int,
+  voices: List<Voice> = [:road],
+  paper: Paper = Paper {},
+  // Each fold that has been made, with the paper as it was before.
+  history: List<(Fold, Paper)> = [],
+}
+
+fn Understudy.perform(edit self, act: Act) {
+  match act {
+    :fold(fold, _) => {
+      @history.push((fold, @paper))
+      @paper = @paper.folded(fold)
+    }
+    :unfold(fold, _) => {
+      (latest, earlier) = @history.pop() else panic("a flat map was unfolded")
+      expect fold == latest
+      @paper = earlier
+    }
+    :join(voice) => @voices.push(voice)
+    :blow_in => self = Understudy { number: if @number == 9999 { 1 } else { @number + 1 } }
+    :play(_) | :chord => expect (act == :chord) == (@paper.covered().size == 1)
+    :lift_corner | :blow_away => {}
+  }
+}
+
+fn Understudy.follow(edit self, edit show: Show, ticks: Int) {
+  for _ in 0..ticks {
+    if show.tick == 0 { @perform(show.act) }
+    notes = show.tune.notes.filter(note => @voices.has(note.voice))
+    covered = @paper.covered()
+    playhead = covered[show.tick % covered.size]
+    due: List<Note> = match show.act {
+      :play(_) => notes.filter(note => @paper.place(note.home).column == playhead)
+      :chord if show.tick == 0 => notes
+      else => []
+    }
+
+    expect show.number == @number and show.sounding() == due
+    expect due.all(note => show.sheet.place(note.home) == @paper.place(note.home))
+
+    // Only a request may cut a loop short.
+    has_more_to_play =
+      show.act is :play(_) and playhead != covered.last() and show.requests.is_empty()
+    show.advance()
+    if has_more_to_play { expect show.tick > 0 }
+  }
+}
+
+fn make_move(edit show: Show, move: Move) {
+  if move.request() is some(request) { show.ask(request) } else { show.set_self_playing(true) }
+}
+
+test "after any meddling, each tick sounds what a paper map shows" (
+  number: MapNumber,
+  moves: Meddling,
+) {
+  var show = Show(number), understudy = Understudy { number }
+  for (move, pause) in moves {
+    make_move(edit show, move)
+    understudy.follow(edit show, pause)
+  }
+
+  show.set_self_playing(true)
+  understudy.follow(edit show, 800)
+}
+
+test "at any moment, Open flat soon has the original tune playing" (
+  number: MapNumber,
+  start: u16,
+  moves: Meddling,
+) {
+  var show = Show(number)
+  run(edit show, start % 800)
+  for (move, pause) in moves {
+    make_move(edit show, move)
+    run(edit show, pause)
+  }
+
+  // This allows for five gusts that were asked for first, and then thirteen folds to open.
+  show.ask(:open_flat)
+  run(edit show, 5 * 16 + 13 * 2 + 2)
+  expect show.sheet.is_flat() and show.act is :play(_)
+  run(edit show, 64 - show.tick)
+  original = compose(show.number).notes.filter(note => show.sheet.has_voice(note.voice))
+  expect one_loop(show) == original.sorted_by(note => note.home.column)
 }

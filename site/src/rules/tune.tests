@@ -18,3 +18,11 @@ test "the road starts and ends on its keynote, and climbs two octaves between" (
   rows = compose(seed).part(:road).map(note => note.home.row)
   expect rows.first() == 6 and rows.last() == 6 and rows.any(row => row >= 16)
 }
+
+// The proofs take it that composing doesn't panic, as it would over a note that's off the table.
+test "every map that an address can name has a tune, in three voices" {
+  for number in 1..=9999 {
+    notes = compose(number).notes
+    expect Voice.all.all(voice => notes.any(note => note.voice == voice))
+  }
+}

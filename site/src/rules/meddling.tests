@@ -1,0 +1,33 @@
+// What a listener might do, for the tests that generate it.
+import ./director { Request }
+import ./folding { Axis, Fold, Side }
+
+// Unlike a generated Request, a drag always names a crease between panels, so it's often granted.
+pub type Move =
+  | halve(Axis, Side)
+  | drag(Axis, panels: u8, Side)
+  | unfold
+  | open_flat
+  | gust
+  | next_map
+  | give_back
+
+// Each move is followed by a pause of so many ticks.
+pub type Pause = Int where 0 <= it <= 20
+pub type Meddling = List<(Move, Pause)> where it.size <= 16
+
+// Giving the map back to the hands is the one move that's no request.
+pub fn Move.request(self) -> Request? {
+  match self {
+    :halve(axis, flap) => :halve(axis, flap)
+    :drag(axis, panels, flap) => {
+      crease = if axis == :sideways { 8 * (1 + panels % 7) } else { 5 * (1 + panels % 3) }
+      :fold(Fold { axis, crease, flap })
+    }
+    :unfold => :unfold
+    :open_flat => :open_flat
+    :gust => :gust
+    :next_map => :next_map
+    :give_back => none
+  }
+}
