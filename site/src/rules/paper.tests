@@ -15,6 +15,12 @@ pub fn Paper.folded(self, fold: Fold) -> Paper {
   }
 }
 
+pub fn Paper.after(folds: [Fold]) -> Paper {
+  var paper = Paper {}
+  for fold in folds { paper = paper.folded(fold) }
+  paper
+}
+
 // A place keeps its distance from the crease, and ends up on the side away from the flap.
 fn turned(at: Int, fold: Fold) -> Int {
   gap = if at < fold.crease { fold.crease - 1 - at } else { at - fold.crease }
@@ -28,4 +34,9 @@ pub fn Paper.place(self, home: Cell) -> Cell {
 // The columns of the table that it covers, from left to right.
 pub fn Paper.covered(self) -> List<Int> {
   List.filled_by(64, column => column).filter(column => @columns.has(column))
+}
+
+// The pitch of a row in C, as a MIDI number: A1 E2 C3 E3 G3, and then a pentatonic scale from A3.
+pub fn pitch_in_c(row: Int) -> Int {
+  if row < 5 { [33, 40, 48, 52, 55][row] } else { 45 + 12 * (row / 5) + [0, 3, 5, 7, 10][row % 5] }
 }

@@ -1,8 +1,14 @@
+import ./score { Sound }
+
 const rate = 16000.0
 
 // How much of a pitch there is in some samples.
 fn strength(samples: [F32], pitch: Int) -> F64 {
-  turn = tau * 440.0 * 2.0.pow(F64(pitch - 69) / 12.0) / rate
+  strength_at(samples, 440.0 * 2.0.pow(F64(pitch - 69) / 12.0))
+}
+
+fn strength_at(samples: [F32], frequency: F64) -> F64 {
+  turn = tau * frequency / rate
   var x = 0.0, y = 0.0
   for i, sample in samples {
     x += F64(sample) * (turn * F64(i)).cos()
@@ -24,6 +30,27 @@ test "each instrument sounds the pitch that it's asked for, from the lowest to t
 test "so does the organ" {
   pitch = each(31, 55)
   expect loudest_pitch(organ(pitch, 0.5, rate)) == pitch
+}
+
+test "a note of the score has its own pitch, and lasts for as long as it's lit" {
+  pitch = each(35, 62, 93)
+  short = Sound.tone(each(Voice.road, :river, :railway), pitch).render(rate)
+  expect loudest_pitch(short) == pitch and short.size == 8000
+}
+
+test "so has a note of the chord, which a listener can leave in any row" {
+  pitch = each(35, 62, 93)
+  held = Sound.organ(pitch).render(rate)
+  expect loudest_pitch(held[..8000]) == pitch and held.size == 48000
+}
+
+test "the reed, the glass harp and the plucked bass can be told apart by their harmonics" {
+  (voice, has_third, has_seventh) =
+    each((Voice.road, true, true), (Voice.river, false, false), (Voice.railway, true, false))
+  samples = Sound.tone(voice, 57).render(rate)
+  faintest = 0.01 * strength_at(samples, 220.0)
+  expect (strength_at(samples, 3.0 * 220.0) > faintest) == has_third
+  expect (strength_at(samples, 7.0 * 220.0) > faintest) == has_seventh
 }
 
 test "a tone starts and ends in silence, and never clips" {

@@ -1,6 +1,7 @@
 // Turns a cue into the sounds to play. The notes come from its beads and from nowhere else.
 import ../rules/acts { Folding, Opening }
 import ../rules/beads { Bead, tally }
+import ../rules/folding { table_rows }
 import ../rules/player { Cue, chord_length, note_length }
 import ../rules/scale { pitch_of }
 import ../rules/sheet { Voice }
@@ -29,7 +30,31 @@ pub fn Sound.render(self, rate: F64) -> List<F32> {
   }
 }
 
-pub fn strikes(cue: Cue) -> List<Strike> { notes(cue) + effects(cue) }
+// A bead is heard at the pitch of its row, on its own voice's instrument or, in the chord, on the
+// organ.
+spec fn is_heard_as(bead: Bead, sound: Sound, show: Show) -> Bool {
+  if not 0 <= bead.cell.row < table_rows { return false }
+  row_pitch = pitch_of(bead.cell.row, show.tune.transposition)
+  match sound {
+    :tone(voice, pitch) => show.act != :chord and voice == bead.voice and pitch == row_pitch
+    :organ(pitch) => show.act == :chord and pitch == row_pitch
+    :smear(_, _) | :noise(_) => false
+  }
+}
+
+pub fn strikes(cue: Cue) -> List<Strike> {
+  // Each bead of the tick is struck once, at the cue's time, and whatever follows is an effect.
+  spec due = tally(cue.show.sheet, cue.show.sounding()).keys()
+  claim due.size <= result.size and every i, strike in result {
+    if i < due.size {
+      is_heard_as(due[i], strike.sound, cue.show) and identical(strike.at, cue.at)
+    } else {
+      strike.sound is :smear(_, _) | :noise(_)
+    }
+  }
+
+  notes(cue) + effects(cue)
+}
 
 // A thicker chord is louder, but by much less than the sum of its notes.
 fn notes(cue: Cue) -> List<Strike> {
@@ -55,6 +80,8 @@ fn pan_of(bead: Bead, show: Show) -> F64 {
 }
 
 fn effects(cue: Cue) -> List<Strike> {
+  claim every strike in result { strike.sound is :smear(_, _) | :noise(_) }
+
   if cue.show.act is :fold(_, folding) { return folding_effects(cue, folding) }
   if cue.show.tick > 0 { return [] }
   match cue.show.act {

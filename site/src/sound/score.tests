@@ -1,4 +1,5 @@
 import ../rules/director { Request }
+import ../rules/paper { Paper, pitch_in_c }
 
 // The sounds of each tick, once map 1 has been asked for these things. That map is in D.
 fn sounds_after(requests: [Request], ticks: Int) -> List<List<Sound>> {
@@ -35,4 +36,28 @@ test "the last chord is B minor seventh, low on the organ" {
   while show.act != :chord { show.advance() }
   heard = strikes(Cue { at: 0.0, length: 0.2, show }).map(strike => strike.sound)
   expect Set.of(heard) == Set.of([35, 42, 50, 54, 57].map(pitch => Sound.organ(pitch)))
+}
+
+// Every tick of a map's story, until it blows away.
+fn story(number: Int) -> List<Cue> {
+  var show = Show(number), cues = List<Cue>()
+  while show.act != :blow_away {
+    cues.push(Cue { at: 0.2 * F64(cues.size), length: 0.2, show })
+    show.advance()
+  }
+
+  cues
+}
+
+test "all through the story, each voice plays its own instrument at the pitch of its row" {
+  for cue in story(each(1..=6)) {
+    if cue.show.act is not :play(_) { continue }
+    paper = Paper.after(cue.show.sheet.folds)
+    expected = Set.of(cue.show.sounding().map(note => {
+      Sound.tone(note.voice, pitch_in_c(paper.place(note.home).row) + cue.show.tune.transposition)
+    }))
+
+    heard = strikes(cue).map(strike => strike.sound)
+    expect Set.of(heard) == expected and heard.size == expected.size
+  }
 }
