@@ -14,6 +14,10 @@ import ./stage { Stage }
 
 with Speaker = WebAudio {}
 
+// Nothing on the page plays or damps a sound, except by performing a cue.
+claim never uses Speaker.play except [speaker.perform]
+claim never uses Speaker.damp_notes except [speaker.perform]
+
 const invitation = "The road is a tune. Press Play to hear it, and drag the map to fold it."
 
 live caption = if playback.state == :waiting {

@@ -4,7 +4,6 @@ import ./rules/director { Request }
 import ./rules/gale
 import ./rules/player { Player }
 import ./rules/show { MapNumber, last_map }
-import ./sound/score
 import ./sound/speaker { Levels, Speaker }
 
 // Cues are taken this many seconds early, which has to be more than any one frame counts for.
@@ -62,8 +61,6 @@ pub fn pass_time(seconds: F64) {
 
   delay = latency else 0.0
   while @player.take_cue(notice + delay, lead + delay) is some(cue) {
-    if latency is none { continue }
-    if cue.damps_notes() { Speaker.damp_notes(cue.at) }
-    for strike in score.strikes(cue) { Speaker.play(strike) }
+    if latency is not none { speaker.perform(cue) }
   }
 }

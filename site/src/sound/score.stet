@@ -1,10 +1,10 @@
 // Turns a cue into the sounds to play. The notes come from its beads and from nowhere else.
 import ../rules/acts { Folding, Opening }
 import ../rules/beads { Bead, tally }
-import ../rules/folding { table_rows }
+import ../rules/folding { table_columns, table_rows }
 import ../rules/player { Cue, chord_length, note_length }
 import ../rules/scale { pitch_of }
-import ../rules/sheet { Voice }
+import ../rules/sheet { Sheet, Voice }
 import ../rules/show { Show }
 import ./instruments
 import ./noises { Noise }
@@ -56,16 +56,23 @@ pub fn strikes(cue: Cue) -> List<Strike> {
   notes(cue) + effects(cue)
 }
 
-// A thicker chord is louder, but by much less than the sum of its notes.
+// The thickest chord is louder than one note, but by much less than the sum of its notes. It sets
+// the level for the whole loop, so that a bead of more notes is the louder in whichever column.
 fn notes(cue: Cue) -> List<Strike> {
-  sounding = cue.show.sounding()
-  level = 0.42 / F64(sounding.size).pow(0.4)
-  tally(cue.show.sheet, sounding).map((bead, count) => Strike {
+  level = 0.42 / F64(thickest_chord(cue.show.sheet)).pow(0.4)
+  tally(cue.show.sheet, cue.show.sounding()).map((bead, count) => Strike {
     sound: sound_of(bead, cue.show),
     at: cue.at,
     gain: level * F64(count).sqrt(),
     pan: pan_of(bead, cue.show),
   })
+}
+
+// The most notes that lie in any one column.
+fn thickest_chord(sheet: Sheet) -> Int {
+  var counts = [0; table_columns]
+  for note in sheet.notes { counts[sheet.place(note.home).column] += 1 }
+  counts.max() else panic("the table has columns")
 }
 
 fn sound_of(bead: Bead, show: Show) -> Sound {

@@ -1,4 +1,5 @@
 import ../rules/director { Request }
+import ../rules/folding { Fold }
 import ../rules/paper { Paper, pitch_in_c }
 
 // The sounds of each tick, once map 1 has been asked for these things. That map is in D.
@@ -60,4 +61,40 @@ test "all through the story, each voice plays its own instrument at the pitch of
     heard = strikes(cue).map(strike => strike.sound)
     expect Set.of(heard) == expected and heard.size == expected.size
   }
+}
+
+// How many notes each tone of this cue stands for, and its gain.
+fn gains(cue: Cue) -> List<(Int, F64)> {
+  counts = tally(cue.show.sheet, cue.show.sounding()).values()
+  heard = strikes(cue)
+  List.filled_by(counts.size, i => (counts[i], heard[i].gain))
+}
+
+test "however a map lies, a bead is louder than every bead of fewer notes, and none is faint" {
+  var by_sheet = Map<(List<Fold>, Int), List<(Int, F64)>>()
+  for cue in story(each(1..=6)) {
+    edit heard = by_sheet.get_or_insert((cue.show.sheet.folds, cue.show.sheet.notes.size), [])
+    for tone in gains(cue) { heard.push_unique(tone) }
+  }
+
+  for _, heard in by_sheet {
+    for (count, gain) in heard {
+      expect gain > 0.05
+      for (fewer, other_gain) in heard {
+        if fewer < count { expect gain > other_gain }
+      }
+    }
+  }
+}
+
+test "the road alone has the full level, and a chord of all its notes has 1.46 times that" {
+  var show = Show(1)
+  expect gains(Cue { at: 0.0, length: 0.2, show }) == [(1, 0.42)]
+  while show.act != :chord {
+    show.ask(:halve(:sideways, :high))
+    show.advance()
+  }
+
+  power = gains(Cue { at: 0.0, length: 0.2, show }).sum(((_, gain)) => gain * gain)
+  expect power.sqrt().is_near(1.46 * 0.42, 0.001)
 }

@@ -1,5 +1,6 @@
 // The only way out for sound. It's a port so that a test can listen.
-import ./score { Strike }
+import ../rules/player { Cue }
+import ./score { Strike, strikes }
 
 // Each of these runs from 0 to 1.
 pub data Levels { volume: F64, wind: F64 }
@@ -16,4 +17,18 @@ pub port Speaker {
 
   // Cuts off all the notes that have been played so far, at this time. Other sounds go on.
   damp_notes(at: F64)
+}
+
+pub fn perform(cue: Cue) {
+  // The speaker gets the cue's strikes, each once and unchanged.
+  claim identical(Speaker.play.calls.map(call => call.args.strike), strikes(cue))
+
+  // Ringing notes are cut off just as the map starts to move, and at no other time.
+  spec starts_to_move =
+    cue.show.tick == 0 and cue.show.act is :fold(_, _) | :unfold(_, _) | :blow_away | :blow_in
+  claim Speaker.damp_notes.calls.size == if starts_to_move { 1 } else { 0 }
+  claim before Speaker.damp_notes(at) { identical(at, cue.at) }
+
+  if cue.damps_notes() { Speaker.damp_notes(cue.at) }
+  for strike in strikes(cue) { Speaker.play(strike) }
 }
