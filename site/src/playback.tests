@@ -1,81 +1,199 @@
 // These hold what reaches the speaker against the pixels of the canvas.
-import test_tabs { BrowserTab, TestColor, css, wait }
-import ./glass/geometry { center_of, point, rect_of }
-import ./listener { Ear, now, open_page, pitches_heard, strikes_heard }
-import ./picture/camera { Camera }
-import ./rules/folding { Cell, Outline, Span }
+import test_tabs { BrowserTab, becomes_true, css, wait }
+import ./glass/geometry { point }
+import ./listener { Ear, figures, now, open_page, pitches_heard, strikes_heard }
+import ./onlooker { Eye }
+import ./rules/beads { Bead }
+import ./rules/folding { Cell, Fold, Side }
+import ./rules/paper { Paper, pitch_in_c }
+import ./rules/sheet { Voice }
 import ./rules/tune { compose }
 
 with test_tabs, Speaker = Ear {}
 
-// What's left after a fold to the left and a fold down, and the pitches of its rows on map 1.
-const quarter = Outline { columns: Span { from: 0, to: 32 }, rows: Span { from: 0, to: 10 } }
-const row_pitches = [35, 42, 50, 54, 57, 59, 62, 64, 66, 69]
+// A map, the keys that fold it, and the folds that those should make. If it has all the voices, two
+// gusts bring them in first.
+data Case { number: Int, has_all_voices: Bool = true, keys: Text, folds: List<Fold> }
 
-fn open_in_quarters() -> (BrowserTab, Camera) {
-  tab = open_page()
+fn sideways(crease: Int, flap: Side) -> Fold { Fold { axis: :sideways, crease, flap } }
+fn upright(crease: Int, flap: Side) -> Fold { Fold { axis: :upright, crease, flap } }
+
+const road_in_quarters = Case {
+  number: 1,
+  has_all_voices: false,
+  keys: "left down",
+  folds: [sideways(32, :high), upright(10, :high)],
+}
+
+const in_the_treble = Case {
+  number: 7,
+  keys: "right right up",
+  folds: [sideways(32, :low), sideways(48, :low), upright(10, :low)],
+}
+
+const botched = Case {
+  number: 314,
+  keys: "drag left down down",
+  folds: [sideways(40, :high), sideways(24, :high), upright(10, :high), upright(5, :high)],
+}
+
+const one_panel = Case {
+  number: 9999,
+  keys: "down down left left left",
+  folds: [
+    upright(10, :high), upright(5, :high), sideways(32, :high), sideways(16, :high),
+    sideways(8, :high),
+  ],
+}
+
+const one_column = Case {
+  ..one_panel,
+  keys: one_panel.keys + " left left left",
+  folds: one_panel.folds + [sideways(4, :high), sideways(2, :high), sideways(1, :high)],
+}
+
+fn open_flat(case: Case) -> BrowserTab {
+  tab = open_page(address: "/?map={case.number}")
   tab.set_reduced_motion(true)
   tab.reload()
-  tab.press("left")
-  tab.press("down")
-  wait(5s)
-  canvas = tab.bounding_box(css("canvas"))
-  (tab, Camera(rect_of(quarter), point(canvas.width, canvas.height)))
+  if case.has_all_voices {
+    for voice in ["river", "railway"] {
+      tab.press("g")
+      expect becomes_true(20s, () => tab.count(css(".voice-{voice} circle")) > 0)
+    }
+
+    tab.press("o")
+    wait(3s)
+  }
+
+  tab
 }
 
-fn color_of(tab: BrowserTab, camera: Camera, cell: Cell) -> TestColor {
-  at = camera.to_screen(center_of(cell))
-  tab.color_at(css("canvas"), at.x, at.y)
+fn open_folded(case: Case) -> Eye {
+  tab = open_flat(case)
+  for made, key in case.keys.words().list() {
+    if key == "drag" { drag_in_three_panels(tab) } else { tab.press(key) }
+    expect becomes_true(5s, () => figures(tab)[0] == (made + 1).with_noun("fold", "folds"))
+  }
+
+  // The camera has to settle.
+  wait(2500ms)
+  Eye(tab, Paper.after(case.folds))
 }
 
-fn is_unlit_bead(color: TestColor) -> Bool { color.r > 235 and color.g < 70 and color.b < 90 }
-fn is_lit_bead(color: TestColor) -> Bool { min(color.r, min(color.g, color.b)) > 240 }
+fn drag_in_three_panels(tab: BrowserTab) {
+  tab.point_at(css("canvas"), 1140.0, 300.0)
+  tab.pointer_down()
+  tab.point_at(css("canvas"), 396.0, 300.0)
+  tab.pointer_up()
+}
+
+// Where each note of the tune should be.
+fn folded_tune(case: Case) -> List<Bead> {
+  paper = Paper.after(case.folds)
+  compose(case.number).notes
+    .filter(note => case.has_all_voices or note.voice == :road)
+    .map(note => Bead { voice: note.voice, cell: paper.place(note.home) })
+}
+
+fn row_of(pitch: Int, case: Case) -> Int {
+  in_c = pitch - compose(case.number).transposition
+  List.filled_by(20, pitch_in_c).find(in_c) else panic("no row has that pitch")
+}
 
 // A tone's pitch gives its row, and its place between the ears gives its column.
-fn cells_heard(from: F64, to: F64) -> List<Cell> {
+fn beads_heard(case: Case, from: F64, to: F64) -> List<Bead> {
+  columns = Paper.after(case.folds).covered()
   strikes_heard().filter(strike => from < strike.at <= to).map(strike => {
-    :tone(_, pitch) = strike.sound else panic("something other than a note was heard")
-    column = ((strike.pan + 0.5) * 32.0).to_int_clamped()
-    Cell { column, row: row_pitches.find(pitch) else panic("no row has that pitch") }
+    :tone(voice, pitch) = strike.sound else panic("something other than a note was heard")
+    column = columns[((strike.pan + 0.5) * F64(columns.size)).to_int_clamped()]
+    Bead { voice, cell: Cell { column, row: row_of(pitch, case) } }
   })
 }
 
 test "the beads that are drawn, the notes that are heard and the folded tune are the same" {
-  set_time_limit(180s)
-  (tab, camera) = open_in_quarters()
+  set_time_limit(10m)
+  case = each(road_in_quarters, in_the_treble, botched, one_panel)
+  eye = open_folded(case)
   start = now()
   wait(6500ms)
-  tab.click("Pause")
+  eye.tab.click("Pause")
   wait(1s)
-
-  folded = compose(1).part(:road).map(note => {
-    Cell { column, row } = note.home
-    Cell { column: min(column, 63 - column), row: min(row, 19 - row) }
-  })
-
-  cells = List.filled_by(320, i => Cell { column: i % 32, row: i / 32 })
-  expect Set.of(cells.filter(cell => is_unlit_bead(color_of(tab, camera, cell)))) == Set.of(folded)
-  expect Set.of(cells_heard(start, now())) == Set.of(folded)
+  expect Set.of(eye.unlit_beads()) == Set.of(folded_tune(case))
+  expect Set.of(beads_heard(case, start, now())) == Set.of(folded_tune(case))
 }
 
 test "each bead lights in the frame in which it sounds, and not in the one before" {
-  set_time_limit(180s)
-  (tab, camera) = open_in_quarters()
-  var checked = 0
+  set_time_limit(10m)
+  case = each(road_in_quarters, in_the_treble)
+  eye = open_folded(case)
+  var checked = List<Voice>()
   for _ in 0..24 {
     before = now()
-    for cell in cells_heard(before, before + 1.0) {
-      expect not is_lit_bead(color_of(tab, camera, cell))
-    }
-
+    for bead in beads_heard(case, before, before + 1.0) { expect not eye.is_lit(bead.cell) }
     wait(125ms)
-    for cell in cells_heard(before, now()) {
-      expect is_lit_bead(color_of(tab, camera, cell))
-      checked += 1
+    for bead in beads_heard(case, before, now()) {
+      expect eye.is_lit(bead.cell)
+      checked.push(bead.voice)
     }
   }
 
-  expect checked >= 15
+  expect checked.size >= 15 and folded_tune(case).all(bead => checked.has(bead.voice))
+}
+
+test "the chord has a pipe of the organ for each bead that's drawn, and lights them all" {
+  set_time_limit(5m)
+  eye = open_folded(one_column)
+  earlier = strikes_heard().size
+  while strikes_heard().size == earlier { wait(125ms) }
+  eye.tab.click("Pause")
+  wait(250ms)
+  expect folded_tune(one_column).all(bead => eye.is_lit(bead.cell))
+
+  wait(3s)
+  drawn = eye.unlit_beads()
+  rows_heard = strikes_heard()[earlier..].map(strike => {
+    :organ(pitch) = strike.sound else panic("something other than the organ was heard")
+    row_of(pitch, one_column)
+  })
+
+  expect Set.of(drawn) == Set.of(folded_tune(one_column))
+  expect rows_heard.sorted() == drawn.map(bead => bead.cell.row).sorted()
+}
+
+test "a flap keeps its beads until it lands" {
+  set_time_limit(5m)
+  case = Case { number: 7, keys: "left", folds: [sideways(32, :high)] }
+  tab = open_flat(case)
+  earlier = strikes_heard().size
+  tab.press(case.keys)
+
+  // A pause once the landing has been scored holds the flap at the very end of its swing.
+  while not strikes_heard()[earlier..].any(strike => strike.sound == :noise(:pat)) { wait(125ms) }
+  tab.click("Pause")
+  wait(1s)
+  expect figures(tab)[0] == "0 folds"
+  eye = Eye(tab, Paper {})
+  for note in compose(case.number).notes {
+    Cell { column, row } = note.home
+    if column >= 32 {
+      expect eye.voice_in_middle(Cell { column: 63 - column, row }) == note.voice
+    }
+  }
+}
+
+test "a bead of twice the notes is drawn larger" {
+  set_time_limit(5m)
+  case = Case { ..one_panel, has_all_voices: false }
+  eye = open_folded(case)
+  eye.tab.click("Pause")
+  wait(1s)
+  notes = folded_tune(case)
+  beads = eye.unlit_beads().map(bead => (notes.count(note => note == bead), eye.width_of(bead)))
+  expect beads.any(((count, _)) => count == 1) and beads.any(((count, _)) => count > 1)
+  for (count, width) in beads {
+    expect beads.all(((other_count, other_width)) => count < 2 * other_count or width > other_width)
+  }
 }
 
 test "a note that's already on its way at a pause still lights, in its place on the inset" {
