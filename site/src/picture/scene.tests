@@ -1,5 +1,8 @@
 import ../glass/geometry { center_of, point }
 import ../rules/director { Request }
+import ../rules/meddling { Meddling }
+import ../rules/paper { Paper }
+import ../rules/show { MapNumber }
 
 const viewport = point(1280.0, 600.0)
 
@@ -25,4 +28,75 @@ test "the camera keeps up, so that no note sounds outside the picture" {
       expect 0.0 < at.x < viewport.x and 0.0 < at.y < viewport.y
     }
   }
+}
+
+table Screen        | size: Point {
+  laptop            | viewport
+  phone             | point(360.0, 420.0)
+  phone_on_its_side | point(667.0, 230.0)
+}
+
+// A bead, as it lay when it was struck, and how long it sounds for.
+data Ringing { bead: Bead, from: F64, to: F64 }
+
+// Does what the page does in each frame, and keeps its own account of what can be heard.
+data Rehearsal { player: Player, scene: Scene, ringing: List<Ringing> = [] }
+
+fn Rehearsal.new(number: MapNumber, screen: Screen) -> Rehearsal {
+  Rehearsal { player: Player(number), scene: Scene(Show(number), screen.size) }
+}
+
+fn Rehearsal.listen(edit self) {
+  while @player.take_cue(0.02, 0.15) is some(cue) {
+    if cue.damps_notes() {
+      for edit tone in @ringing { tone.to = min(tone.to, cue.at) }
+    }
+
+    paper = Paper.after(cue.show.sheet.folds)
+    length = if cue.show.act == :chord { 3.0 } else { 0.5 }
+    for note in cue.show.sounding() {
+      bead = Bead { voice: note.voice, cell: paper.place(note.home) }
+      @ringing.push(Ringing { bead, from: cue.at, to: cue.at + length })
+    }
+  }
+}
+
+fn Rehearsal.check_next_frame(edit self) {
+  size = @scene.camera.viewport
+  @listen()
+  @player.pass_time(0.05)
+  @scene.follow(@player, size, 0.05)
+  @scene.blow(@player, 0.05)
+
+  now = @player.now
+  @ringing.retain(tone => now < tone.to)
+  lit = lit_beads(@player)
+  expect Set.of(lit.keys())
+    == Set.of(@ringing.filter(tone => tone.from <= now).map(tone => tone.bead))
+  pose = @scene.pose(@player)
+  for bead, _ in lit {
+    at = pose.project(center_of(bead.cell))
+    expect pose.flap is none and 0.0 < at.x < size.x and 0.0 < at.y < size.y
+  }
+}
+
+test "all through the story, the lit beads are those that ring, and are in the picture" {
+  set_time_limit(120s)
+  var rehearsal = Rehearsal(5, each(Screen.laptop, :phone, :phone_on_its_side))
+  while rehearsal.player.current.show.number == 5 { rehearsal.check_next_frame() }
+}
+
+test "so are they after any meddling" (number: MapNumber, screen: Screen, moves: Meddling) {
+  set_time_limit(120s)
+  var rehearsal = Rehearsal(number, screen)
+  for (move, pause) in moves {
+    match move.request() {
+      some(request) => rehearsal.player.ask(request)
+      none => rehearsal.player.set_self_playing(true)
+    }
+
+    for _ in 0..4 * pause { rehearsal.check_next_frame() }
+  }
+
+  for _ in 0..200 { rehearsal.check_next_frame() }
 }
