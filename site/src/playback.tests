@@ -1,6 +1,5 @@
 // These hold what reaches the speaker against the pixels of the canvas.
 import test_tabs { BrowserTab, becomes_true, css, wait }
-import ./glass/geometry { point }
 import ./listener { Ear, figures, now, open_page, pitches_heard, strikes_heard }
 import ./onlooker { Eye }
 import ./rules/beads { Bead }

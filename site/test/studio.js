@@ -1,0 +1,110 @@
+// This runs in the page, before the page's own script. It gives the page an AudioContext that
+// renders offline, and deals out the frames by that context's clock. So the samples are the
+// browser's own, and a busy machine records just what an idle one does.
+function openStudio(settings) {
+  const { seconds, rate, samplesPerFrame = 512, outputLatency = 0, frameClockSpeed = 1 } = settings
+  const frameLength = samplesPerFrame / rate
+  const baseLatency = 0.01
+  const latency = baseLatency + outputLatency
+  const frames = []
+  const callbacks = new Map()
+  let lastCallback = 0
+  let frameClock = 0
+  let context, rendering
+
+  window.requestAnimationFrame = callback => {
+    callbacks.set(++lastCallback, callback)
+    return lastCallback
+  }
+  window.cancelAnimationFrame = id => callbacks.delete(id)
+
+  // Nothing here looks at the canvas, and painting it would take most of the time.
+  for (const name of ["moveTo", "lineTo", "closePath", "fill", "stroke", "fillRect", "fillText"]) {
+    CanvasRenderingContext2D.prototype[name] = () => {}
+  }
+
+  window.AudioContext = class extends OfflineAudioContext {
+    state = "suspended"
+    baseLatency = baseLatency
+    outputLatency = outputLatency
+
+    constructor() {
+      super(2, seconds * rate, rate)
+      context = this
+    }
+
+    async resume() {
+      this.state = "running"
+    }
+  }
+
+  const settle = () => scheduler.postTask(() => {}, { priority: "background" })
+
+  function render() {
+    if (rendering) OfflineAudioContext.prototype.resume.call(context)
+    else rendering = context.startRendering()
+  }
+
+  async function passFrame() {
+    frameClock += frameLength * frameClockSpeed
+    if (!context) return
+
+    // The browser rounds this time up to a whole block of samples.
+    const reached = context.suspend(context.currentTime + frameLength - 1 / rate)
+    render()
+    await reached
+  }
+
+  // The inset's lit notes are read as their columns and rows on the flat map.
+  async function drawFrame() {
+    const due = [...callbacks.values()]
+    callbacks.clear()
+    for (const callback of due) callback(frameClock * 1000)
+    await settle()
+    const lit = [...document.querySelectorAll(".lit")].map(dot => ({
+      column: (dot.getAttribute("cx") - 7) / 6,
+      row: (61 - dot.getAttribute("cy")) / 3,
+    }))
+    if (context) frames.push({ at: context.currentTime, lit })
+  }
+
+  window.studio = {
+    async wait(time) {
+      for (let passed = 0; passed < time; passed += frameLength) {
+        await passFrame()
+        await drawFrame()
+      }
+    },
+
+    // A hidden tab gets no frames, though its audio's clock runs on.
+    async hide(time) {
+      for (let passed = 0; passed < time; passed += frameLength) await passFrame()
+    },
+
+    async load() {
+      while (!document.querySelector("canvas")) await new Promise(resume => setTimeout(resume, 10))
+    },
+
+    async click(label) {
+      const buttons = [...document.querySelectorAll("button")]
+      buttons.find(button => (button.ariaLabel ?? button.textContent) === label).click()
+      await settle()
+    },
+
+    async setVolume(percent) {
+      const slider = document.querySelector("[aria-label=Volume]")
+      slider.value = percent
+      slider.dispatchEvent(new Event("input", { bubbles: true }))
+      await settle()
+    },
+
+    // Gives the frames, and the samples as they reach each ear, a little after they're rendered.
+    async finish() {
+      render()
+      const buffer = await rendering
+      const delay = Array(Math.round(latency * rate)).fill(0)
+      const [left, right] = [0, 1].map(ear => delay.concat(Array.from(buffer.getChannelData(ear))))
+      return { frames, left, right }
+    },
+  }
+}

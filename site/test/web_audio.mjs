@@ -1,0 +1,172 @@
+#!/usr/bin/env node
+// Records what the built page plays through Web Audio, and holds it against the notes that light.
+import assert from "node:assert/strict"
+import { readFile } from "node:fs/promises"
+import { after, test } from "node:test"
+import { startChromium } from "./chromium.mjs"
+
+const rate = 24000
+
+// The MIDI pitch of each row of map 1, which is in D.
+const rowPitches = [35, 42, 50, 54, 57, 59, 62, 64, 66, 69, 71, 74, 76, 78, 81, 83, 86, 88, 90, 93]
+
+const studioSource = await readFile(new URL("studio.js", import.meta.url), "utf8")
+const chromium = await startChromium(process.env.SITE)
+after(() => chromium.close())
+
+// `steps` runs in the page. That has been open for a second, so its clock is ahead of the audio's.
+async function record(settings, steps) {
+  const prepare = `${studioSource}; openStudio(${JSON.stringify({ rate, ...settings })})`
+  const evaluate = await chromium.open("/?map=1", prepare)
+  await evaluate("studio.load().then(() => studio.wait(1))")
+  await evaluate(`(${steps})(studio)`)
+  const { frames, left, right } = await evaluate("studio.finish()")
+  return { frames, left, right, both: left.map((sample, i) => (sample + right[i]) / 2) }
+}
+
+const between = (samples, from, to) =>
+  samples.slice(Math.max(Math.round(from * rate), 0), Math.max(Math.round(to * rate), 0))
+
+const peak = samples => samples.reduce((most, sample) => Math.max(most, Math.abs(sample)), 0)
+
+// The amplitude of one row's pitch, over a stretch of the samples.
+function strength(samples, row, from, to) {
+  const turn = (2 * Math.PI * 440 * 2 ** ((rowPitches[row] - 69) / 12)) / rate
+  let [x, y] = [0, 0]
+  between(samples, from, to).forEach((sample, i) => {
+    x += sample * Math.cos(turn * i)
+    y += sample * Math.sin(turn * i)
+  })
+  return (2 * Math.hypot(x, y)) / ((to - from) * rate)
+}
+
+// The moment near this time at which a row's pitch grows the most, and by how much it does.
+function onset(samples, row, near) {
+  let best = { rise: -Infinity }
+  for (let at = near - 0.12; at < near + 0.12; at += 0.002) {
+    const rise = strength(samples, row, at, at + 0.06) - strength(samples, row, at - 0.06, at)
+    if (rise > best.rise) best = { at, rise }
+  }
+  return best
+}
+
+// Each note that lights, with the time of the first frame that shows it lit.
+function lightings(frames) {
+  return frames.flatMap(({ at, lit }, i) =>
+    lit.filter(note => !frames[i - 1]?.lit.some(other => other.column === note.column))
+      .map(note => ({ ...note, at })),
+  )
+}
+
+// A frame lasts 21 ms, and a note lights in the first one after it's due.
+function assertHeardAsLit(recording, notes) {
+  for (const { column, row, at } of notes) {
+    const heard = onset(recording.both, row, at)
+    const seen = `column ${column} lit at ${at} s`
+    assert(heard.rise > 0.1, `${seen}, and wasn't heard`)
+    assert(Math.abs(heard.at - at) < 0.03, `${seen}, and was heard at ${heard.at} s`)
+  }
+}
+
+async function playTheRoad(studio) {
+  await studio.click("Play")
+  await studio.wait(12.5)
+}
+
+test("each note of the road is heard as it lights, from the left ear to the right", async () => {
+  const recording = await record({ seconds: 13 }, playTheRoad)
+  const notes = lightings(recording.frames)
+  assert.equal(notes.length, 44)
+  assertHeardAsLit(recording, notes)
+
+  const loudness = (ear, { row, at }) => strength(recording[ear], row, at, at + 0.06)
+  assert(loudness("left", notes[0]) > 1.5 * loudness("right", notes[0]))
+  assert(loudness("right", notes[43]) > 1.5 * loudness("left", notes[43]))
+})
+
+test("so is each through slow headphones, whose clock drifts from the screen's", async () => {
+  const headphones = { seconds: 13, outputLatency: 0.3, frameClockSpeed: 1.004 }
+  const recording = await record(headphones, playTheRoad)
+  const notes = lightings(recording.frames)
+  assert.equal(notes.length, 44)
+  assertHeardAsLit(recording, notes)
+})
+
+test("a hidden tab falls silent, and comes back in time with its picture", async () => {
+  const recording = await record({ seconds: 8 }, async studio => {
+    await studio.click("Play")
+    await studio.wait(0.15)
+    await studio.hide(4)
+    await studio.wait(3)
+  })
+  const notes = lightings(recording.frames)
+  assert.deepEqual(notes.slice(0, 4).map(note => rowPitches[note.row]), [62, 62, 64, 66])
+  assertHeardAsLit(recording, notes)
+  assert(peak(between(recording.both, 2, 4)) < 0.001)
+})
+
+test("a chord rings until it's unfolded and no longer, and later notes aren't damped", async () => {
+  const { frames, both } = await record({ seconds: 18 }, async studio => {
+    for (const label of [...Array(2).fill("Fold down"), ...Array(6).fill("Fold to the left")]) {
+      await studio.click(label)
+      await studio.wait(1.2)
+    }
+    await studio.click("Unfold")
+    await studio.wait(3)
+  })
+  const struck = frames.find((frame, i) => frame.lit.length === 44 && !frames[i - 1].lit.length).at
+  const dark = frames.find(frame => frame.at > struck && frame.lit.length === 0).at
+  const relit = frames.find(frame => frame.at > dark && frame.lit.length > 0).at
+  const rows = [0, 1, 2, 3, 4]
+  const bass = from => Math.hypot(...rows.map(row => strength(both, row, from, from + 0.1)))
+
+  // Left alone, the chord would stay lit on the inset for 1.8 seconds.
+  assert(dark - struck < 1.5)
+  assert(bass(struck) > 0.1 && bass(dark - 0.13) > 0.1, "the chord wasn't heard while it was lit")
+  assert(bass(dark + 0.05) < bass(dark - 0.13) / 4, "more than the chord's echo rang on")
+  assert(bass(relit) > 0.1, "the notes after the chord weren't heard")
+})
+
+test("a bead of two notes is heard louder than a bead of one", async () => {
+  const { frames, both } = await record({ seconds: 10 }, async studio => {
+    await studio.click("Fold to the left")
+    await studio.click("Fold down")
+    await studio.wait(9)
+  })
+  const notes = lightings(frames).filter(note => note.at > 1)
+  const foldedRow = note => Math.min(note.row, 19 - note.row)
+
+  // The mean loudness of the beads of this many notes.
+  function loudness(count) {
+    const sharesBead = (a, b) => a.at === b.at && foldedRow(a) === foldedRow(b)
+    const rises = notes
+      .filter(note => notes.filter(other => sharesBead(note, other)).length === count)
+      .map(note => onset(both, foldedRow(note), note.at).rise)
+    return rises.reduce((sum, rise) => sum + rise) / rises.length
+  }
+
+  assert(loudness(2) > 1.2 * loudness(1), `they were heard at ${loudness(2)} and ${loudness(1)}`)
+})
+
+test("a chord of all three voices doesn't clip at full volume", async () => {
+  const { frames, left, right } = await record({ seconds: 40, samplesPerFrame: 2944 }, async studio => {
+    await studio.setVolume(100)
+    const folds = [...Array(2).fill("Fold down"), ...Array(6).fill("Fold to the left")]
+    for (const label of [...folds, "Gust", "Gust", ...folds]) {
+      await studio.click(label)
+      await studio.wait(label === "Gust" ? 7 : 1.3)
+    }
+  })
+  assert(frames.some(frame => frame.lit.length > 80), "the three voices never made one chord")
+  assert(peak(left) < 1 && peak(right) < 1)
+})
+
+test("the volume slider can silence it", async () => {
+  const { both } = await record({ seconds: 4 }, async studio => {
+    await studio.click("Play")
+    await studio.wait(1)
+    await studio.setVolume(0)
+    await studio.wait(2)
+  })
+  assert(peak(between(both, 0, 1)) > 0.1 && peak(between(both, 1.2, 3)) < 0.001)
+})
