@@ -89,7 +89,6 @@ pub proof fn a_flat_map_plays_the_tune(show: Show, note: Note) {
       and show.sounding().has(note) == (show.tune.notes.has(note) and has_joined and is_due)
   }
 
-  sheet.a_flat_map_is_the_original(show.sheet, note)
   prove show.sheet.notes.has(note) == show.sheet.part(note.voice).has(note)
   prove show.tune.notes.has(note) == show.tune.part(note.voice).has(note)
 }
