@@ -6,8 +6,8 @@ over into the bass. Gusts rip it open again, and blow in a river and a railway. 
 minutes it's one fat chord, a corner lifts, it all springs flat, and the next map blows in. The page
 synthesizes every sound itself.
 
-    stet run --watch    # serves the page, and prints its address
-    stet test           # needs Node 22.15 or later, and Chromium
+    stet run --watch      # serves the page, and prints its address
+    stet test --scripts   # needs Node 22.15 or later, and Chromium
     stet prove
 
 It's written in Stet, whose pages are experimental. It has been tried only in Chromium.
@@ -30,42 +30,84 @@ map's number is the seed of its tune and its landscape, and the address keeps it
 The brief leaves some cases open, and this is how they go.
 
 - A note in the air has no time or pitch, so the band stops while a flap moves, and any note that's
-  still ringing is damped. The piece also waits while its tab is hidden.
+  still ringing is damped, though its echo dies by itself. The piece also waits while its tab is
+  hidden.
 - The wind, the trombone and the noises of folding are effects, and have no beads.
-- Notes of one voice that land on one spot are one larger bead and one louder tone. Once the map is
-  a single column, an organ holds all of its notes.
+- Notes of one voice that land on one spot are one larger bead and one louder tone. It's played
+  louder than any bead of fewer notes on the map as it lies. Folding turns the whole band down, so
+  that thick chords don't clip. Beads of different voices on one spot are set one inside another.
+- Once the map is a single column, an organ holds all of its notes.
 - A river or a railway that has joined stays. When the map opens flat, it accompanies the original
   road.
 - A gust that you ask for rips up to three creases. If none of them has room to be reversed, it
   slaps the map in half.
+- Up to four presses wait their turn. More are ignored, except that Open flat never is.
 
 ## What's proved
 
-These hold for any notes and any folds, in calls that return. The claims are in site/src/rules.
+These hold for any map, any folds and anything that a listener asks for, in calls that return. The
+claims are in site/src/rules, site/src/sound and site/src/app.stet.
+
+**What you hear**
+
+- The notes chosen for a tick are all those in the playhead's column, and no others. While a loop
+  plays, it moves on one tick at a time, and each note is chosen once each time round.
+- Counting notes into beads, which the picture and the sound both do, loses none and adds none.
+- Each bead of a tick is scored once, at that tick's time and its row's pitch, for its own voice's
+  instrument or, in the chord, for the organ. No other note is scored. A higher row has a higher
+  pitch.
+- Performing a tick sends the speaker just what was scored. It asks for the notes to be damped as
+  the map starts to move, and at no other time. No other code asks the speaker to play or to damp.
+
+This stops at the `Speaker` port. Nothing is proved about the clock that hands out the ticks, about
+loudness, the samples or Web Audio, or about what's drawn.
+
+**Folding**
 
 - A fold mirrors its flap across the crease, in time or in pitch but not both, and makes the map
   smaller that way.
-- However the map is folded, every note lies on it. No tick of the story takes a note away, except
-  by changing maps.
-- The notes chosen for a tick are all those in the playhead's column, and no others. While a loop
-  plays, each note is chosen once each time round.
-- Counting notes into beads, which the picture and the sound both do, loses none and adds none.
-- Unfolding takes back just the latest fold, and on a flat map every note is where it was printed.
-- A higher row has a higher pitch.
+- However the map is folded, every note lies on it.
+- The map holds the road and each voice that has joined, note for note as they were composed for its
+  number, and nothing else. Its notes change only as a voice joins, or as a new map blows in, flat
+  and with just its road.
+
+**Opening flat**
+
+- Unfolding takes back just the latest fold.
+- A request to open flat is always taken, and stays waiting or under way until the map is flat. Once
+  the finale has begun to spring the map open, that too goes on until it's flat.
+- A flat map's loop has the composed notes of its voices and no others, each in its own column and
+  row.
+
+That the opening ever finishes, and that a loop then plays, is only tested.
+
+## What's checked as it runs
+
+A fold has to cross the map and stay on the table, and a composed note has to be on the table. The
+page would panic otherwise. Tests compose all 9,999 maps, and fold a sample of them at random.
 
 ## What's only tested
 
-- That the chosen notes reach the speaker and the canvas. Tests compare the pixels of a twice-folded
-  map with the tones sent to a stand-in speaker, and with the tune folded by separate arithmetic.
-- That a bead lights in the frame in which it sounds, and that the camera keeps it in the picture.
-- That the instruments' samples have the right pitch, and that the routes on the folded glass pass
-  through their notes.
-- That the story has its two gusts and ends in one bass chord, on 40 maps, and that the hands can
-  finish it after a listener's meddling.
+- **The story.** Under generated meddling, each tick sounds what a plain paper model shows. Nothing
+  sounds while the map moves, only a request cuts a loop short, the chord comes on just a single
+  column, and Open flat soon has the original tune playing. The story has its two gusts and ends in
+  one bass chord, on 40 maps, and the hands can finish it after any meddling that was tried.
+- **The picture against the sound.** The beads in the canvas's pixels, the tones sent to a stand-in
+  speaker and the paper model agree on four folded maps, three of which have all three voices, and
+  on a chord. On two of those, a bead lights in the frame in which it sounds. A bead of twice the
+  notes is larger, and a flap keeps its beads. These tests turn the wind's ripples off.
+- **The lights.** Through a whole story and under meddling, on three sizes of screen, the lit beads
+  are just those that ring, and the camera keeps them in the picture.
+- **The samples.** The instruments have the right pitches and can be told apart. On six maps, a bead
+  of more notes has the higher gain.
+- **What comes out of Web Audio.** site/test/web_audio.mjs records the built page through an offline
+  context, on map 1. Each note of the road is heard at its pitch within 30 ms of lighting on the
+  inset, even through slow headphones, or after the tab was hidden. A chord is damped as it's
+  unfolded, a bead of two notes is louder, and a chord of all three voices doesn't clip. No test
+  uses a real sound card, or has a frame that takes over an eighth of a second, which makes the
+  notes that were already sent light late.
+- That the routes on the folded glass pass through their notes.
 - The buttons, the keys, dragging, the address and the layout on small screens.
-
-The last step into Web Audio, with its allowance for slow headphones, is run by the tests, but no
-test checks what comes out of it.
 
 ## The code
 
