@@ -104,8 +104,7 @@ page would panic otherwise. Tests compose all 9,999 maps, and fold a sample of t
   context, on map 1. Each note of the road is heard at its pitch within 30 ms of lighting on the
   inset, even through slow headphones, or after the tab was hidden. A chord is damped as it's
   unfolded, a bead of two notes is louder, and a chord of all three voices doesn't clip. No test
-  uses a real sound card, or has a frame that takes over an eighth of a second, which makes the
-  notes that were already sent light late.
+  uses a real sound card. If the frames stall, a note that was already sent lights late.
 - That the routes on the folded glass pass through their notes.
 - The buttons, the keys, dragging, the address and the layout on small screens.
 
