@@ -104,3 +104,13 @@ test "a key whose button is disabled doesn't take the map from the hands" {
   tab.press("u")
   expect tab.is_checked("Self-playing") and tab.is_visible("Play")
 }
+
+test "Open flat is obeyed while the first fold is still in the air" {
+  set_time_limit(120s)
+  tab = open_page()
+  for _ in 0..2 { tab.press("left") }
+  wait(750ms)
+  tab.press("o")
+  wait(4s)
+  expect figures(tab) == ["0 folds", "32 beats", "44 notes"]
+}
