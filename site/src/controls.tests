@@ -1,5 +1,8 @@
 import test_tabs { BrowserTab, becomes_true, css, role, wait }
+import ./commands { Command }
 import ./listener { Ear, figures, open_page, pitches_heard }
+import ./rules/director { can_grant }
+import ./rules/show { Show }
 import ./sound/speaker { Speaker }
 
 with test_tabs, Speaker = Ear {}
@@ -113,4 +116,26 @@ test "Open flat is obeyed while the first fold is still in the air" {
   tab.press("o")
   wait(4s)
   expect figures(tab) == ["0 folds", "32 beats", "44 notes"]
+}
+
+// Each press is followed by so many frames. There are no more presses than may wait their turn.
+type Frames = Int where 0 <= it <= 3
+type Presses = List<(Command, Frames)> where it.size <= 4
+
+test "hasty presses leave the same buttons on offer as patient ones do" (presses: Presses) {
+  set_time_limit(120s)
+  tab = open_page()
+  tab.resize(360, 640)
+  var patient = Show(1)
+  for (pressed, frames) in presses {
+    tab.press(pressed.keys)
+    wait(125ms * frames)
+    if pressed.request is some(request) { patient.ask(request) }
+    for _ in 0..20 { patient.advance() }
+
+    for command in Command.all {
+      request = command.request else continue
+      expect tab.is_disabled(command.label) == not can_grant(request, patient.sheet)
+    }
+  }
 }
