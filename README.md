@@ -41,7 +41,8 @@ The brief leaves some cases open, and this is how they go.
   road.
 - A gust that you ask for rips up to three creases. If none of them has room to be reversed, it
   slaps the map in half.
-- Up to four presses wait their turn. More are ignored, except that Open flat never is.
+- Up to four presses wait their turn. More are ignored, except that Open flat never is. A button and
+  its key are off if they could do nothing to the map as it will lie by then.
 
 ## What's proved
 
@@ -79,7 +80,8 @@ loudness, the samples or Web Audio, or about what's drawn.
 - A flat map's loop has the composed notes of its voices and no others, each in its own column and
   row.
 
-That the opening ever finishes, and that a loop then plays, is only tested.
+That the button and its key make that request, that the opening ever finishes, and that a loop then
+plays, is only tested.
 
 ## What's checked as it runs
 
@@ -106,7 +108,8 @@ page would panic otherwise. Tests compose all 9,999 maps, and fold a sample of t
   unfolded, a bead of two notes is louder, and a chord of all three voices doesn't clip. No test
   uses a real sound card. If the frames stall, a note that was already sent lights late.
 - That the routes on the folded glass pass through their notes.
-- The buttons, the keys, dragging, the address and the layout on small screens.
+- The buttons, the keys, dragging, the address and the layout on small screens. Hasty presses leave
+  the same buttons on offer as patient ones do.
 
 ## The code
 

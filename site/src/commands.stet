@@ -20,7 +20,7 @@ pub const shortcut_list =
 
 pub fn Command.is_possible(self) -> Bool {
   request = @request else return true
-  can_grant(request, playback.shown.sheet)
+  can_grant(request, playback.settled_sheet)
 }
 
 pub fn Command.run(self) {

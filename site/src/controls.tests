@@ -1,3 +1,4 @@
+import random
 import test_tabs { BrowserTab, becomes_true, css, role, wait }
 import ./commands { Command }
 import ./listener { Ear, figures, open_page, pitches_heard }
@@ -118,18 +119,17 @@ test "Open flat is obeyed while the first fold is still in the air" {
   expect figures(tab) == ["0 folds", "32 beats", "44 notes"]
 }
 
-// Each press is followed by so many frames. There are no more presses than may wait their turn.
-type Frames = Int where 0 <= it <= 3
-type Presses = List<(Command, Frames)> where it.size <= 4
-
-test "hasty presses leave the same buttons on offer as patient ones do" (presses: Presses) {
+// No more than four presses may wait their turn. Loading a page is slow, so this draws only a few
+// sets of them.
+test "hasty presses leave the same buttons on offer as patient ones do" {
   set_time_limit(120s)
+  var rng = random.new(each(1..=20)), patient = Show(1)
+  patient.set_self_playing(false)
   tab = open_page()
-  tab.resize(360, 640)
-  var patient = Show(1)
-  for (pressed, frames) in presses {
+  for _ in 0..4 {
+    pressed = Command.all[rng.below(Command.all.size)]
     tab.press(pressed.keys)
-    wait(125ms * frames)
+    wait(125ms * rng.below(4))
     if pressed.request is some(request) { patient.ask(request) }
     for _ in 0..20 { patient.advance() }
 

@@ -24,6 +24,9 @@ var started_at = 0.0
 pub live is_playing = @state == :playing
 pub live shown = @player.current.show
 
+// A request waits its turn, so this is the sheet that it has to fit, and not the one that's shown.
+pub live settled_sheet = @player.settled_sheet()
+
 fn map_in_address() -> MapNumber? { MapNumber.of(try router.query("map")?.to_int()) }
 
 // The address always names the map that's showing, so that it can be sent to someone.

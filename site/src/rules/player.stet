@@ -1,7 +1,7 @@
 // Puts the show's ticks on a clock. Sound has to be ordered a little before it's due, so each tick
 // becomes a cue, which is first handed to the speaker and then shown when its time comes.
 import ./director { Request }
-import ./sheet { Note }
+import ./sheet { Note, Sheet }
 import ./show { MapNumber, Show }
 
 // The first half of a beat takes this share of it, which is what makes the tune jaunty.
@@ -32,6 +32,7 @@ pub fn Player.new(number: MapNumber) -> Player {
 }
 
 pub fn Player.ask(edit self, request: Request) { @latest.show.ask(request) }
+pub fn Player.settled_sheet(self) -> Sheet { @latest.show.settled_sheet() }
 pub fn Player.is_self_playing(self) -> Bool { @latest.show.is_self_playing }
 pub fn Player.set_self_playing(edit self, is_on: Bool) { @latest.show.set_self_playing(is_on) }
 

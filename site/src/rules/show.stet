@@ -110,6 +110,12 @@ pub fn Show.ask(edit self, request: Request) {
   if @requests.size < most_waiting_requests or is_way_out { @requests.push(request) }
 }
 
+// How the map will lie once it has stopped moving, and the waiting requests have had their turns.
+pub fn Show.settled_sheet(take self) -> Sheet {
+  while not (@act.can_be_interrupted() and @requests.is_empty()) { @advance() }
+  @sheet
+}
+
 pub fn Show.set_self_playing(edit self, is_on: Bool) {
   claim @sheet == old @sheet and @is_opening_flat() == old @is_opening_flat()
 
