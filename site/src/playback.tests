@@ -233,3 +233,19 @@ test "if the speaker never comes on, the piece plays in silence"
   wait(2500ms)
   expect tab.count(css(".lit")) > 0 and strikes_heard().is_empty()
 }
+
+test "a chord that died away while the tab was hidden isn't lit when it comes back" {
+  set_time_limit(120s)
+  tab = open_page()
+  for _ in 0..6 {
+    tab.press("left")
+    wait(1s)
+  }
+
+  expect tab.count(css(".lit")) == 44
+  tab.hide()
+  wait(10s)
+  tab.show()
+  wait(250ms)
+  expect tab.count(css(".lit")) == 0
+}
