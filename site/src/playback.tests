@@ -1,4 +1,5 @@
 // These hold what reaches the speaker against the pixels of the canvas.
+import random
 import test_tabs { BrowserTab, becomes_true, css, wait }
 import ./listener { Ear, figures, now, open_page, pitches_heard, strikes_heard }
 import ./onlooker { Eye }
@@ -248,4 +249,33 @@ test "a chord that died away while the tab was hidden isn't lit when it comes ba
   tab.show()
   wait(250ms)
   expect tab.count(css(".lit")) == 0
+}
+
+// A note that has been sent sounds by the real clock, whether or not any frame comes.
+test "however long the frames stop for, the lit notes are those that were just heard" {
+  set_time_limit(120s)
+  var rng = random.new(each(1..=3)), heard = List<(Int, MonotonicTime)>()
+  tab = open_page()
+  tab.click("Play")
+  for _ in 0..40 {
+    if rng.chance(0.4) {
+      tab.hide()
+      wait(125ms * (1 << rng.below(8)))
+      tab.show()
+    }
+
+    wait(125ms)
+    for strike in strikes_heard()[heard.size..] {
+      column = ((strike.pan + 0.5) * 64.0).to_int_clamped()
+      ahead = Duration.from_float_seconds(strike.at - now()) else panic("a strike has a time")
+      heard.push((column, Clock.monotonic() + ahead))
+    }
+
+    // The inset shows the bright start of each note.
+    fresh = heard.filter(((_, at)) => 0s <= Clock.monotonic() - at < 300ms)
+    expect tab.count(css(".lit")) == fresh.size
+    for (column, _) in fresh { expect tab.count(css(".lit[cx='{7 + 6 * column}']")) == 1 }
+  }
+
+  expect heard.size >= 15
 }
