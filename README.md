@@ -31,7 +31,7 @@ The brief leaves some cases open, and this is how they go.
 
 - A note in the air has no time or pitch, so the band stops while a flap moves, and any note that's
   still ringing is damped, though its echo dies by itself. The piece also waits while its tab is
-  hidden.
+  hidden or its frames stall. A note that was already on its way sounds, and its light fades unseen.
 - The wind, the trombone and the noises of folding are effects, and have no beads.
 - Notes of one voice that land on one spot are one larger bead and one louder tone. It's played
   louder than any bead of fewer notes on the map as it lies. Folding turns the whole band down, so
@@ -99,14 +99,15 @@ page would panic otherwise. Tests compose all 9,999 maps, and fold a sample of t
   on a chord. On two of those, a bead lights in the frame in which it sounds. A bead of twice the
   notes is larger, and a flap keeps its beads. These tests turn the wind's ripples off.
 - **The lights.** Through a whole story and under meddling, on three sizes of screen, the lit beads
-  are just those that ring, and the camera keeps them in the picture.
+  are just those that ring, and the camera keeps them in the picture. However long the frames stop
+  for, the inset then lights just the notes that were lately heard.
 - **The samples.** The instruments have the right pitches and can be told apart. On six maps, a bead
   of more notes has the higher gain.
 - **What comes out of Web Audio.** site/test/web_audio.mjs records the built page through an offline
   context, on map 1. Each note of the road is heard at its pitch within 30 ms of lighting on the
   inset, even through slow headphones, or after the tab was hidden. A chord is damped as it's
   unfolded, a bead of two notes is louder, and a chord of all three voices doesn't clip. No test
-  uses a real sound card. If the frames stall, a note that was already sent lights late.
+  uses a real sound card.
 - That the routes on the folded glass pass through their notes.
 - The buttons, the keys, dragging, the address and the layout on small screens. Hasty presses leave
   the same buttons on offer as patient ones do.

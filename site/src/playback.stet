@@ -6,10 +6,10 @@ import ./rules/player { Player }
 import ./rules/show { MapNumber, last_map }
 import ./sound/speaker { Levels, Speaker }
 
-// Cues are taken this many seconds early, which has to be more than any one frame counts for.
+// Cues are taken this many seconds early. If frames are further apart than that, as when the tab is
+// hidden, the piece waits for the next one.
 const lead = 0.15
 const notice = 0.02
-pub const longest_frame = 0.125
 
 // The piece waits this many seconds for the speaker to come on, and then goes ahead without it.
 const patience = 1.5

@@ -63,12 +63,14 @@ fn let_go(event: PointerEvent) {
 fn animate(canvas: HTMLCanvasElement) {
   pen = canvas.get_context("2d") else return
   var scene = Scene(playback.player.current.show, size_of(canvas))
-  var last_frame = await Window.next_frame()
+  var last_frame = Clock.monotonic()
   loop {
-    now = await Window.next_frame()
+    _ = await Window.next_frame()
 
-    // A hidden tab gets no frames, so the piece waits until it can be seen again.
-    seconds = min((now - last_frame) / 1000.0, playback.longest_frame)
+    // Notes sound by the real clock, so all of a long gap counts. The frame's own time won't do,
+    // since it's when the frame was due, however late that runs.
+    now = Clock.monotonic()
+    seconds = (now - last_frame).float_seconds()
     last_frame = now
     playback.pass_time(seconds)
     scene.follow(playback.player, size_of(canvas), seconds)

@@ -17,6 +17,7 @@ function openStudio(settings) {
     return lastCallback
   }
   window.cancelAnimationFrame = id => callbacks.delete(id)
+  performance.now = () => frameClock * 1000
 
   // Nothing here looks at the canvas, and painting it would take most of the time.
   for (const name of ["moveTo", "lineTo", "closePath", "fill", "stroke", "fillRect", "fillText"]) {
