@@ -82,6 +82,16 @@ function openStudio(settings) {
       for (let passed = 0; passed < time; passed += frameLength) await passFrame()
     },
 
+    // A phone call stops the audio's clock. The frames go on, unless it hides the tab too.
+    async interrupt(time, { isHidden }) {
+      context.state = "suspended"
+      for (let passed = 0; passed < time; passed += frameLength) {
+        frameClock += frameLength
+        if (!isHidden) await drawFrame()
+      }
+      context.state = "running"
+    },
+
     async load() {
       while (!document.querySelector("canvas")) await new Promise(resume => setTimeout(resume, 10))
     },
