@@ -19,8 +19,8 @@ export async function record(settings, steps) {
   const evaluate = await chromium.open("/?map=1", prepare)
   await evaluate("studio.load().then(() => studio.wait(1))")
   await evaluate(`(${steps})(studio)`)
-  const { frames, left, right } = await evaluate("studio.finish()")
-  return { frames, left, right, both: left.map((sample, i) => (sample + right[i]) / 2) }
+  const { left, right, ...times } = await evaluate("studio.finish()")
+  return { ...times, left, right, both: left.map((sample, i) => (sample + right[i]) / 2) }
 }
 
 export const between = (samples, from, to) =>

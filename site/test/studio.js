@@ -7,6 +7,7 @@ function openStudio(settings) {
   const baseLatency = 0.01
   const latency = baseLatency + outputLatency
   const frames = []
+  const resumptions = []
   const callbacks = new Map()
   let lastCallback = 0
   let frameClock = 0
@@ -90,6 +91,7 @@ function openStudio(settings) {
         if (!isHidden) await drawFrame()
       }
       context.state = "running"
+      resumptions.push(context.currentTime)
     },
 
     async load() {
@@ -99,6 +101,11 @@ function openStudio(settings) {
     async click(label) {
       const buttons = [...document.querySelectorAll("button")]
       buttons.find(button => (button.ariaLabel ?? button.textContent) === label).click()
+      await settle()
+    },
+
+    async stopTheHands() {
+      document.querySelector("[role=switch]:checked").click()
       await settle()
     },
 
@@ -115,7 +122,7 @@ function openStudio(settings) {
       const buffer = await rendering
       const delay = Array(Math.round(latency * rate)).fill(0)
       const [left, right] = [0, 1].map(ear => delay.concat(Array.from(buffer.getChannelData(ear))))
-      return { frames, left, right }
+      return { frames, resumptions, left, right }
     },
   }
 }
