@@ -32,6 +32,9 @@ The brief leaves some cases open, and this is how they go.
 - A note in the air has no time or pitch, so the band stops while a flap moves, and any note that's
   still ringing is damped, though its echo dies by itself. The piece also waits while its tab is
   hidden or its frames stall. A note that was already on its way sounds, and its light fades unseen.
+- If the browser hasn't started the sound after a second and a half, or stops it, as for a phone
+  call, the piece goes on in silence. Notes that were held up for over half a second are damped when
+  the sound comes back.
 - The wind, the trombone and the noises of folding are effects, and have no beads.
 - Notes of one voice that land on one spot are one larger bead and one louder tone. It's played
   louder than any bead of fewer notes on the map as it lies. Folding turns the whole band down, so
@@ -106,7 +109,8 @@ page would panic otherwise. Tests compose all 9,999 maps, and fold a sample of t
 - **What comes out of Web Audio.** site/test/web_audio.mjs records the built page through an offline
   context, on map 1. Each note of the road is heard at its pitch within 30 ms of lighting on the
   inset, even through slow headphones, or after the tab was hidden. A chord is damped as it's
-  unfolded, a bead of two notes is louder, and a chord of all three voices doesn't clip. No test
+  unfolded, a bead of two notes is louder, and a chord of all three voices doesn't clip.
+  site/test/interruptions.mjs stops the audio's clock, and hears no old note afterward. No test
   uses a real sound card.
 - That the routes on the folded glass pass through their notes.
 - The buttons, the keys, dragging, the address and the layout on small screens. Hasty presses leave

@@ -1,5 +1,6 @@
 // Plays the synthesized samples through the browser.
 import browser
+import ../rules/player { note_length }
 import ./noises
 import ./score { Sound, Strike }
 import ./speaker { Levels, Speaker }
@@ -92,6 +93,10 @@ fn Mixer.keep_time(edit self, now: F64, levels: Levels) -> F64? {
   // The browser's clock moves in steps, so small errors are smoothed to keep the beat even.
   error = @context.current_time - delay - now - @clock_offset
   @clock_offset += if error.abs() > largest_jitter { error } else { error * 0.02 }
+
+  // If the browser's clock has stood still, as in a phone call, the notes that it held have already
+  // been shown.
+  if error < -note_length { @damp_notes(now) }
   delay
 }
 
