@@ -34,3 +34,8 @@ test "the wind folds the map in half if no ripped crease can be reversed" {
   expect wrong_way(whole_table, [sideways(56, :high)], :upright) == sideways(32, :low)
   expect wrong_way(whole_table, [], :sideways) == sideways(32, :low)
 }
+
+test "the wind doesn't shut a crease just as it was" {
+  ripped = [sideways(40, :high), sideways(24, :low), sideways(40, :low)]
+  expect wrong_way(whole_table, ripped, :sideways) == sideways(32, :low)
+}
