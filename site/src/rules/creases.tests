@@ -1,4 +1,5 @@
 import ./folding { Span, whole_table }
+import ./paper { Paper }
 
 fn strip(from: Int, to: Int) -> Outline {
   Outline { columns: Span { from, to }, rows: Span { from: 0, to: 5 } }
@@ -38,4 +39,46 @@ test "the wind folds the map in half if no ripped crease can be reversed" {
 test "the wind doesn't shut a crease just as it was" {
   ripped = [sideways(40, :high), sideways(24, :low), sideways(40, :low)]
   expect wrong_way(whole_table, ripped, :sideways) == sideways(32, :low)
+}
+
+// Where a fold bends the paper, as pairs of neighbors on the flat map: one lifted, and one left.
+fn bends(paper: Paper, fold: Fold) -> List<(Int, Int)> {
+  places = if fold.axis == :sideways { paper.columns } else { paper.rows }
+  is_lifted = places.map(at => (at < fold.crease) == (fold.flap == :low))
+  var found = List<(Int, Int)>()
+  for i in 1..places.size {
+    if is_lifted[i] and not is_lifted[i - 1] { found.push((i, i - 1)) }
+    if is_lifted[i - 1] and not is_lifted[i] { found.push((i - 1, i)) }
+  }
+
+  found
+}
+
+// A fold, and the map as it lay before.
+data Step { fold: Fold, outline: Outline, paper: Paper }
+
+fn expect_a_wrong_way(ripped: [Step], axis: Axis) {
+  Step { outline, paper, .. } = ripped[0]
+  slap = wrong_way(outline, ripped.map(step => step.fold), axis) else panic("there was no slap")
+  is_reversal = ripped.any(step => {
+    bends(paper, slap).all(((lifted, left)) => bends(step.paper, step.fold).has((left, lifted)))
+  })
+
+  expect is_reversal or slap == neatest(outline, axis, slap.flap)
+  expect can_take(outline, slap) and slap != ripped[0].fold
+}
+
+fn try_every_gust(edit steps: List<Step>, outline: Outline, paper: Paper, axis: Axis) {
+  for fold in Side.all.flat_map(flap => folds_of(outline, axis, flap)) {
+    steps.push(Step { fold, outline, paper })
+    expect_a_wrong_way(steps.last_items(3), axis)
+    try_every_gust(edit steps, outline.after(fold), paper.folded(fold), axis)
+    steps.pop()
+  }
+}
+
+test "after any folds along one axis, a slap reverses a ripped crease of the paper, or halves it" {
+  set_time_limit(120s)
+  var steps = List<Step>()
+  try_every_gust(edit steps, whole_table, Paper {}, each(Axis.sideways, :upright))
 }
