@@ -48,7 +48,14 @@ pub fn botched(outline: Outline, axis: Axis, flap: Side) -> Fold? {
 // One of the creases that a gust has ripped open, folded the wrong way, along `axis` if possible.
 // If the table has no room for any of them, the wind folds the map in half instead.
 pub fn wrong_way(outline: Outline, ripped: [Fold], axis: Axis) -> Fold? {
-  reversed = ripped.map(fold => fold.reversed()).filter(fold => can_take(outline, fold))
+  var reversed = List<Fold>()
+  for at, fold in ripped {
+    // A crease in an overhanging flap can lie just where an earlier one did, which mustn't be shut
+    // the same way again.
+    slap = fold.reversed()
+    if can_take(outline, slap) and not ripped[..at].has(slap) { reversed.push(slap) }
+  }
+
   if reversed.min_by(fold => fold.axis != axis) is some(fold) { return fold }
   match ripped.first() {
     some(fold) => neatest(outline, fold.axis, fold.flap.other())
