@@ -139,3 +139,11 @@ test "hasty presses leave the same buttons on offer as patient ones do" {
     }
   }
 }
+
+test "the keys can fold two panels over, as a drag can" {
+  set_time_limit(120s)
+  tab = open_page()
+  for key in ["2", "left"] { tab.press(key) }
+  wait(3s)
+  expect figures(tab) == ["1 fold", "24 beats", "44 notes"]
+}
