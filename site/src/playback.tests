@@ -4,7 +4,8 @@ import test_tabs { BrowserTab, becomes_true, css, wait }
 import ./listener { Ear, figures, now, open_page, pitches_heard, strikes_heard }
 import ./onlooker { Eye }
 import ./rules/beads { Bead }
-import ./rules/folding { Cell, Fold, Side }
+import ./rules/creases { folds_of }
+import ./rules/folding { Axis, Cell, Fold, Side, whole_table }
 import ./rules/paper { Paper, pitch_in_c }
 import ./rules/sheet { Voice }
 import ./rules/tune { compose }
@@ -278,4 +279,33 @@ test "however long the frames stop for, the lit notes are those that were just h
   }
 
   expect heard.size >= 15
+}
+
+// The keys for a fold of the map that covers columns 24 to 64, and rows 5 to 20.
+fn keys_for(fold: Fold) -> Text {
+  match (fold.axis, fold.flap) {
+    (:sideways, :high) => "{(64 - fold.crease) / 8} left"
+    (:sideways, :low) => "{(fold.crease - 24) / 8} right"
+    (:upright, :high) => "{(20 - fold.crease) / 5} down"
+    (:upright, :low) => "{(fold.crease - 5) / 5} up"
+  }
+}
+
+test "the keys can make each fold that a drag has to choose from" {
+  set_time_limit(120s)
+  (first, second) = (sideways(24, :low), upright(5, :low))
+  outline = whole_table.after(first).after(second)
+  choices = folds_of(outline, each(Axis.sideways, :upright), each(Side.low, :high))
+  fold = choices[each(0..choices.size)]
+  keys = "3 right 1 up {keys_for(fold)}"
+  case = Case { number: 1, has_all_voices: false, keys, folds: [first, second, fold] }
+
+  tab = open_page()
+  for key in case.keys.words() { tab.press(key) }
+  expect becomes_true(6s, () => figures(tab)[0] == "3 folds")
+  start = now()
+  wait(1500ms)
+  heard = beads_heard(case, start, now())
+  expect heard.size >= 4 and heard.all(bead => folded_tune(case).has(bead))
+  expect figures(tab)[1] == "{Paper.after(case.folds).covered().size / 2} beats"
 }
