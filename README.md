@@ -18,8 +18,9 @@ Press **Play**. Every bead is a note: left to right is time, and higher up is hi
 inset shows the same notes on the flat map, so you can see where each one came from.
 
 To fold it yourself, drag one part of the map onto another, or use the buttons or the arrow keys.
-The hands then wait until you turn **Self-playing** back on. **Legend** lists the other keys. A
-map's number is the seed of its tune and its landscape, and the address keeps it, as in `?map=314`.
+A digit before an arrow folds that many panels over, if the map and the table have room. The hands
+then wait until you turn **Self-playing** back on. **Legend** lists the other keys. A map's number
+is the seed of its tune and its landscape, and the address keeps it, as in `?map=314`.
 
 ## The rules
 

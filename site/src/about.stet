@@ -1,6 +1,6 @@
 import widgets/dialog
 import widgets/shortcuts
-import ./commands { shortcut_list }
+import ./commands { listed_shortcuts }
 
 pub view About(on.close) {
   <dialog.Dialog aria-label="How to read this map" on.close={on.close()}>
@@ -17,9 +17,10 @@ pub view About(on.close) {
     </ul>
     <p>
       "If you think you can do better, drag one part of the map onto another, or use the buttons. "
+      "To choose a crease with the keys, type how many panels to fold over, and then an arrow. "
       "The hands will wait until you turn Self-playing back on."
     </p>
-    <shortcuts.Sheet commands={shortcut_list}/>
+    <shortcuts.Sheet commands={listed_shortcuts}/>
     <footer><button on.click={on.close()}>"Close"</button></footer>
   </dialog.Dialog>
 }

@@ -3,7 +3,7 @@ import icons { Icon }
 import widgets/shortcuts
 import widgets/tooltips
 import ./about { About }
-import ./commands { shortcut_list }
+import ./commands { all_shortcuts }
 import ./controls { CommandButton, Folds, Transport }
 import ./inset { Inset }
 import ./playback
@@ -31,7 +31,7 @@ view Page() {
 
   <main
     class="dark"
-    on.keydown={if @keys.press(event, shortcut_list) is some(command) { command.run() }}
+    on.keydown={if @keys.press(event, all_shortcuts) is some(shortcut) { shortcut.run() }}
   >
     <Masthead/>
     <div class="stage"><Stage/></div>

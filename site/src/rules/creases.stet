@@ -39,6 +39,14 @@ pub fn neatest(outline: Outline, axis: Axis, flap: Side) -> Fold? {
     .min_by(fold => shortfall(outline, fold))
 }
 
+// The fold whose flap is this many panels across.
+pub fn of_panels(outline: Outline, axis: Axis, flap: Side, count: Int) -> Fold? {
+  span = outline.along(axis)
+  reach = count * (if axis == :sideways { panel_columns } else { panel_rows })
+  crease = if flap == :low { span.from + reach } else { span.to - reach }
+  folds_of(outline, axis, flap).first_where(fold => fold.crease == crease)
+}
+
 // A fold that misses the middle. There has to be room on the table for the wind to reverse it.
 pub fn botched(outline: Outline, axis: Axis, flap: Side) -> Fold? {
   folds_of(outline, axis, flap)

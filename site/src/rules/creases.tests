@@ -19,6 +19,12 @@ test "one panel can be crammed down to one column, and no further" {
   expect neatest(strip(8, 16), :upright, :high) is none
 }
 
+test "a flap of so many panels has to leave some of the map, and land on the table" {
+  expect of_panels(strip(8, 32), :sideways, :high, 2) == sideways(16, :high)
+  expect of_panels(strip(8, 32), :sideways, :high, 3) is none
+  expect of_panels(strip(0, 24), :sideways, :high, 2) is none
+}
+
 test "a botched fold misses the middle, which two panels can't" {
   expect botched(strip(0, 32), :sideways, :high) == sideways(24, :high)
   expect botched(strip(0, 16), :sideways, :high) is none
