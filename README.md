@@ -71,6 +71,7 @@ loudness, the samples or Web Audio, or about what's drawn.
 
 - A fold mirrors its flap across the crease, in time or in pitch but not both, and makes the map
   smaller that way.
+- Every fold that the hands, a gust or a listener begins crosses the map, and lands on the table.
 - However the map is folded, every note lies on it.
 - The map holds the road and each voice that has joined, note for note as they were composed for its
   number, and nothing else. Its notes change only as a voice joins, or as a new map blows in, flat
@@ -89,8 +90,9 @@ plays, is only tested.
 
 ## What's checked as it runs
 
-A fold has to cross the map and stay on the table, and a composed note has to be on the table. The
-page would panic otherwise. Tests compose all 9,999 maps, and fold a sample of them at random.
+A gust has to find some fold to slap shut, and a composed note has to be on the table. The page
+would panic otherwise. Tests compose all 9,999 maps, and try the slap after every run of folds along
+one axis.
 
 ## What's only tested
 

@@ -34,6 +34,8 @@ pub fn shortfall(outline: Outline, fold: Fold) -> Int {
 
 // The fold that comes nearest to halving the map without overhanging it.
 pub fn neatest(outline: Outline, axis: Axis, flap: Side) -> Fold? {
+  claim if result is some(chosen) { outline.allows(chosen) }
+
   folds_of(outline, axis, flap)
     .filter(fold => shortfall(outline, fold) >= 0)
     .min_by(fold => shortfall(outline, fold))
@@ -49,6 +51,8 @@ pub fn of_panels(outline: Outline, axis: Axis, flap: Side, count: Int) -> Fold? 
 
 // A fold that misses the middle. There has to be room on the table for the wind to reverse it.
 pub fn botched(outline: Outline, axis: Axis, flap: Side) -> Fold? {
+  claim if result is some(chosen) { outline.allows(chosen) }
+
   folds_of(outline, axis, flap)
     .first_where(fold => shortfall(outline, fold) > 0 and outline.allows(fold.reversed()))
 }
@@ -56,6 +60,8 @@ pub fn botched(outline: Outline, axis: Axis, flap: Side) -> Fold? {
 // One of the creases that a gust has ripped open, folded the wrong way, along `axis` if possible.
 // If the table has no room for any of them, the wind folds the map in half instead.
 pub fn wrong_way(outline: Outline, ripped: [Fold], axis: Axis) -> Fold? {
+  claim if result is some(chosen) { outline.allows(chosen) }
+
   var reversed = List<Fold>()
   for at, fold in ripped {
     // A crease in an overhanging flap can lie just where an earlier one did, which mustn't be shut

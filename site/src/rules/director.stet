@@ -4,7 +4,7 @@ import random { Rng }
 import ./acts { Act, Folding, Opening }
 import ./creases
 import ./folding { Axis, Fold, Outline, Side, panel_columns }
-import ./plans { joins_only_a_new_voice, springs_all_or_none, springs_open }
+import ./plans { its_fold_fits, joins_only_a_new_voice, springs_all_or_none, springs_open }
 import ./sheet { Sheet, Voice }
 
 // What a listener can ask for.
@@ -17,6 +17,7 @@ const nearly_tidy_panels = 3
 pub fn carry_on(sheet: Sheet, edit rng: Rng) -> List<Act> {
   claim joins_only_a_new_voice(result, sheet)
   claim springs_all_or_none(result, sheet)
+  claim its_fold_fits(result, sheet.folds)
 
   outline = sheet.outline()
   if missing_voice(sheet) is not none {
@@ -43,6 +44,7 @@ pub fn can_grant(request: Request, sheet: Sheet) -> Bool {
 pub fn grant(request: Request, sheet: Sheet, edit rng: Rng) -> List<Act> {
   claim joins_only_a_new_voice(result, sheet)
   claim springs_all_or_none(result, sheet)
+  claim its_fold_fits(result, sheet.folds)
   claim result.is_empty() or result[0] is :fold(_, _) | :unfold(_, _) | :blow_away
   claim if request == :open_flat { springs_open(result, sheet.folds.size) }
 
@@ -73,6 +75,8 @@ fn missing_voice(sheet: Sheet) -> Voice? {
 // The hands take the two axes in turn, and only cram the map once nothing else is left. They fold
 // neatly until the first gust has rattled them.
 fn hands_choice(sheet: Sheet, edit rng: Rng) -> Fold? {
+  claim if result is some(fold) { sheet.outline().allows(fold) }
+
   outline = sheet.outline()
   is_tall = creases.neatest(outline, :upright, :high) is not none
   is_wide = outline.columns.size() > panel_columns
@@ -111,6 +115,8 @@ fn open(take sheet: Sheet, count: Int, opening: Opening) -> List<Act> {
 
 // A gust rips creases open, slaps one back the wrong way, and blows in the next voice.
 fn gust(take sheet: Sheet, edit rng: Rng) -> List<Act> {
+  claim its_fold_fits(result, old sheet.folds)
+
   ripped = sheet.folds.last_items(creases_ripped).list()
   var acts = List<Act>()
   for remaining, fold in reverse ripped {

@@ -1,6 +1,7 @@
 // What the director promises of each list of acts that it plans, and the show's proofs rely on.
 import ./acts { Act }
-import ./sheet { Sheet }
+import ./folding { Fold }
+import ./sheet { Sheet, fits_after }
 
 // A plan brings in at most one voice, which isn't on this sheet yet.
 pub spec fn joins_only_a_new_voice(plan: [Act], sheet: Sheet) -> Bool {
@@ -27,4 +28,19 @@ pub spec fn springs_all_or_none(plan: [Act], sheet: Sheet) -> Bool {
 
 pub spec fn springs_none(plan: [Act]) -> Bool {
   every act in plan { act is not :unfold(_, :sprung) }
+}
+
+// Nothing but unfolding comes before a plan's fold, which fits the map that's left by then.
+pub spec fn its_fold_fits(plan: [Act], folds: [Fold]) -> Bool {
+  every at in 0..plan.size {
+    if plan[at] is :fold(fold, _) {
+      at <= folds.size
+        and fits_after(folds[..folds.size - at], fold)
+        and every earlier in 0..at { plan[earlier] is :unfold(_, _) }
+    }
+  }
+}
+
+pub spec fn folds_none(plan: [Act]) -> Bool {
+  every act in plan { act is not :fold(_, _) }
 }

@@ -58,6 +58,11 @@ fn place_after(folds: [Fold], home: Cell) -> Cell {
   latest.carry(place_after(folds[..folds.size - 1], home))
 }
 
+// The fold crosses the map that these folds leave, and lands on the table.
+pub spec fn fits_after(folds: [Fold], fold: Fold) -> Bool {
+  if outline_after(folds) returns outline and outline.allows(fold) returns is_allowed { is_allowed }
+}
+
 spec fn can_be_made(folds: [Fold]) -> Bool {
   latest = folds.last() else return true
   earlier = folds[..folds.size - 1]

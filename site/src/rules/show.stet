@@ -4,7 +4,7 @@ import ./acts { Act }
 import ./director { Request }
 import ./folding { table_columns }
 import ./plans
-import ./sheet { Note, Sheet, Voice }
+import ./sheet { Note, Sheet, Voice, fits_after }
 import ./tune { Tune, compose }
 
 pub const last_map = 9999
@@ -39,6 +39,9 @@ pub type Show {
   claim if @act is :unfold(_, :sprung) { plans.springs_open(@agenda, @sheet.folds.size) }
   claim if @act is :fold(_, _) { plans.springs_none(@agenda) }
   claim plans.springs_all_or_none(@agenda, @sheet)
+  // Every fold that's planned or in the air crosses the map, and lands on the table.
+  claim plans.its_fold_fits(@agenda, @sheet.folds)
+  claim if @act is :fold(fold, _) { fits_after(@sheet.folds, fold) and plans.folds_none(@agenda) }
 
 pub fn Show.new(number: MapNumber) -> Show {
   tune = compose(number)
@@ -146,11 +149,7 @@ pub fn Show.advance(edit self) {
   claim if old @is_opening_flat() { @is_opening_flat() or @sheet.is_flat() }
 
   @tick += 1
-  if @tick >= @act_length() {
-    // allow(slow-guard): A sheet has only a few folds.
-    if @act is :fold(fold, _) { @sheet.fold(fold) }
-    @begin_next_act()
-  }
+  if @tick >= @act_length() { @begin_next_act() }
 
   // Requests wait for a beat, so that the band stops and starts in time.
   if @act.can_be_interrupted() and @tick % 2 == 0 { @grant_a_request() }
@@ -174,7 +173,10 @@ fn Show.grant_a_request(edit self) {
   }
 }
 
+// A flap that's in the air lands first.
 fn Show.begin_next_act(edit self) {
+  // allow(slow-guard): A sheet has only a few folds.
+  if @act is :fold(fold, _) { @sheet.fold(fold) }
   if @agenda.is_empty() {
     @agenda = if @is_self_playing and @requests.is_empty() {
       director.carry_on(@sheet, edit @rng)
@@ -197,7 +199,7 @@ fn Show.begin_next_act(edit self) {
 }
 
 fn Show.take_next_map(edit self) {
-  proved require every act in @agenda { act is not :join(_) | :unfold(_, :sprung) }
+  proved require every act in @agenda { act is not :join(_) | :fold(_, _) | :unfold(_, :sprung) }
   proved require @act == :blow_in
 
   fresh = Show(@number % last_map + 1)
