@@ -56,7 +56,10 @@ claims are in site/src/rules, site/src/sound and site/src/app.stet.
 **What you hear**
 
 - The notes chosen for a tick are all those in the playhead's column, and no others. While a loop
-  plays, it moves on one tick at a time, and each note is chosen once each time round.
+  plays, it moves on one tick at a time, and each note is chosen once each time round. None is
+  chosen while the map moves, and the chord of a single column has them all.
+- Unless a request is waiting, an act ends just when it has run its length. That a loop's length is
+  a whole number of times round is only tested.
 - Counting notes into beads, which the picture and the sound both do, loses none and adds none.
 - Each bead of a tick is scored once, at that tick's time and its row's pitch, for its own voice's
   instrument or, in the chord, for the organ. No other note is scored. A higher row has a higher
@@ -72,6 +75,7 @@ loudness, the samples or Web Audio, or about what's drawn.
 - A fold mirrors its flap across the crease, in time or in pitch but not both, and makes the map
   smaller that way.
 - Every fold that the hands, a gust or a listener begins crosses the map, and lands on the table.
+- A map gains a fold just as that flap lands, and loses one just as it starts to open.
 - However the map is folded, every note lies on it.
 - The map holds the road and each voice that has joined, note for note as they were composed for its
   number, and nothing else. Its notes change only as a voice joins, or as a new map blows in, flat
@@ -96,10 +100,11 @@ one axis.
 
 ## What's only tested
 
-- **The story.** Under generated meddling, each tick sounds what a plain paper model shows. Nothing
-  sounds while the map moves, only a request cuts a loop short, the chord comes on just a single
-  column, and Open flat soon has the original tune playing. The story has its two gusts and ends in
-  one bass chord, on 40 maps, and the hands can finish it after any meddling that was tried.
+- **The story.** Under generated meddling, each tick sounds what a plain paper model shows. Only a
+  request cuts a loop short, the chord comes on just a single column, and Open flat soon has the
+  original tune playing. The story has its two gusts and ends in one bass chord, on 40 maps, and the
+  hands can finish it after any meddling that was tried. A slap reverses a crease that was ripped,
+  or halves the map.
 - **The picture against the sound.** The beads in the canvas's pixels, the tones sent to a stand-in
   speaker and the paper model agree on four folded maps, three of which have all three voices, and
   on a chord. On two of those, a bead lights in the frame in which it sounds. A bead of twice the

@@ -63,6 +63,7 @@ pub fn Show.column(self) -> Int? {
 // The notes that sound on this tick, which are all those in its column and no others.
 pub fn Show.sounding(self) -> List<Note> {
   claim result == @sheet.notes.filter(note => @column() == @sheet.place(note.home).column)
+  claim if @act is :fold(_, _) | :unfold(_, _) | :blow_away | :blow_in { result.is_empty() }
 
   column = @column() else return []
   @sheet.notes_in(column)
@@ -76,6 +77,14 @@ pub proof fn every_note_gets_its_turn(show: Show, note: Note) {
   spec turn = show.sheet.place(note.home).column - columns.from
   claim 0 <= turn < columns.size()
   claim show.sounding().has(note) == (show.tick % columns.size() == turn)
+
+  sheet.no_note_falls_off(show.sheet, note)
+}
+
+pub proof fn one_column_is_a_chord_of_every_note(show: Show, note: Note) {
+  require show.act == :chord and show.tick == 0 and show.sheet.outline().columns.size() == 1
+  require show.sheet.notes.has(note)
+  claim show.column() == show.sheet.place(note.home).column and show.sounding().has(note)
 
   sheet.no_note_falls_off(show.sheet, note)
 }
@@ -132,6 +141,23 @@ pub fn Show.advance(edit self) {
   // Within an act, no tick is skipped or repeated, and the sheet stays as it is.
   claim @tick == 0 or (@tick == old @tick + 1 and @act == old @act and @sheet == old @sheet)
 
+  // Unless a request is waiting, an act ends just when it has run its length.
+  claim if old @requests.is_empty() { (@tick == 0) == (old @tick + 1 >= old @act_length()) }
+
+  // On one map, a fold is made just as its flap lands, and taken back just as it starts to open.
+  spec landed = if old @act is :fold(fold, _) {
+    old @sheet.folds + [fold]
+  } else {
+    old @sheet.folds
+  }
+
+  claim match @act {
+    _ if @tick > 0 => @sheet.folds == old @sheet.folds
+    :blow_in => @sheet.is_flat()
+    :unfold(_, _) => @sheet.folds == landed[..max(landed.size - 1, 0)]
+    else => @sheet.folds == landed
+  }
+
   // Only a change of maps can take a note away.
   claim @act == :blow_in or @sheet.notes.starts_with(old @sheet.notes)
 
@@ -159,7 +185,9 @@ pub fn Show.advance(edit self) {
 fn Show.grant_a_request(edit self) {
   proved require @act.can_be_interrupted()
   claim if old @is_opening_flat() { @is_opening_flat() or @sheet.is_flat() }
-  claim if old @sheet.is_flat() { @sheet.is_flat() }
+  claim if old @requests.is_empty() { @tick == old @tick }
+  spec opened = (old @sheet.folds)[..max(old @sheet.folds.size - 1, 0)]
+  claim @sheet.folds == if @act is :unfold(_, _) { opened } else { old @sheet.folds }
   claim @number == old @number and @tune == old @tune and @sheet.notes == old @sheet.notes
   claim @tick == 0 or (@tick == old @tick and @act == old @act and @sheet == old @sheet)
   claim @act == old @act or @act is :fold(_, _) | :unfold(_, _) | :blow_away
