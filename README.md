@@ -12,6 +12,13 @@ synthesizes every sound itself.
 
 It's written in Stet, whose pages are experimental. It has been tried only in Chromium.
 
+## Questions for the owner
+
+- Should the piece stop when the browser gives it no sound? It goes on in silence, so notes light
+  that aren't heard. It could pause and say why, but then nobody could watch it without sound.
+- Is "the original tune" the road alone? A map that's opened flat keeps the river and the railway
+  that have joined. They could leave, but then opening the map would lose their notes.
+
 ## Using it
 
 Press **Play**. Every bead is a note: left to right is time, and higher up is higher in pitch. The
