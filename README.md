@@ -12,13 +12,6 @@ synthesizes every sound itself.
 
 It's written in Stet, whose pages are experimental. It has been tried only in Chromium.
 
-## Questions for the owner
-
-- Should the piece stop when the browser gives it no sound? It goes on in silence, so notes light
-  that aren't heard. It could pause and say why, but then nobody could watch it without sound.
-- Is "the original tune" the road alone? A map that's opened flat keeps the river and the railway
-  that have joined. They could leave, but then opening the map would lose their notes.
-
 ## Using it
 
 Press **Play**. Every bead is a note: left to right is time, and higher up is higher in pitch. The
@@ -29,11 +22,30 @@ A digit before an arrow folds that many panels over, if the map and the table ha
 then wait until you turn **Self-playing** back on. **Legend** lists the other keys. A map's number
 is the seed of its tune and its landscape, and the address keeps it, as in `?map=314`.
 
+Turn on **Draw** to make the road your own. A click puts a column's note there or removes it, and a
+drag puts one in every column that it crosses. The arrow keys move a cursor, B clicks there, and Z
+undoes. After the finale, a map with a drawn road blows in again. Next map leaves the drawing
+behind, and the browser's Back returns to it.
+
+The address is a link to the map as it lies. After `map` it has, in this order:
+
+| Part | Holds | When |
+|-|-|-|
+| `road` | 64 letters: a to t for rows 0 to 19, and x for a rest | it differs from the composed road |
+| `voices` | 2 with the river, or 3 with the railway too | Self-playing is off |
+| `folds` | each fold's way (l, r, u or d) and crease, as in `l32d10` | Self-playing is off |
+
+A link opens waiting for Play, with Self-playing off just if it has `voices` or `folds`. If a part
+is malformed, or the page couldn't have made those folds, it says so and opens the plain map.
+
 ## The rules
 
-1. What you hear is exactly what the folded map shows, and each note lights as it sounds.
-2. Folding never loses a note.
-3. Opening the map flat restores the original tune.
+1. What you hear is exactly what the folded map shows, and each note lights as it sounds, even while
+   you draw under the playhead.
+2. Folding never loses a note. No fold, gust or finale loses or changes one that you drew.
+3. Opening the map flat restores the original tune, with your road if you drew one.
+4. With Self-playing off and the map at rest, its address opens to exactly the same notes, voices
+   and folds.
 
 The brief leaves some cases open, and this is how they go.
 
@@ -54,6 +66,20 @@ The brief leaves some cases open, and this is how they go.
   slaps the map in half.
 - Up to four presses wait their turn. More are ignored, except that Open flat never is. A button and
   its key are off if they could do nothing to the map as it will lie by then.
+- Draw starts the music, as a fold does. Turning it off leaves Self-playing off. Clear road, Restore
+  road and Undo are there only while it's on.
+- Until the map is flat, the pointer neither draws nor folds. What the keys and buttons draw
+  meanwhile waits for the flat map, and is never dropped.
+- A change to the road is shown as soon as it could be heard, which is later through slow
+  headphones. A note that's erased as it rings is damped, and the others ring on.
+- A press that stays in its cell, or moves under 6 pixels, is a click. A drag draws once it touches
+  the map, and keeps to the top or bottom row if it strays past them. A second finger or an
+  interruption ends it, and what it drew stays.
+- The glass and the towns stay as they were laid out for the composed road. A road that's drawn just
+  as it was composed counts as no drawing.
+- A part of a link is malformed unless it's written as the page writes it, so `voices=1`, `folds=`
+  and `folds=l032` are. A link that names no map gets one at random, and its other parts apply.
+- Back and Forward open their address as a link: waiting for Play, with Draw off.
 
 ## What's proved
 
