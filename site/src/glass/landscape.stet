@@ -19,6 +19,15 @@ pub data Line { voice: Voice?, points: List<Point> }
 
 pub data Town { name: Text, at: Point }
 
+pub const label_height = 22.0
+
+// A town's church stands above its label, with glass between them.
+pub fn Town.label_at(self) -> Point { @at - point(0.0, 9.0) }
+
+fn Town.church(self) -> List<List<Point>> {
+  terrain.strokes_of(terrain.town_sign, @at + point(0.0, 21.0))
+}
+
 pub data Panel { outline: Outline, panes: List<Pane>, lines: List<Line>, town: Town? }
 
 data Region { center: Point, terrain: Terrain }
@@ -93,10 +102,7 @@ fn Survey.panel(self, outline: Outline, edit rng: Rng) -> Panel {
   rect = rect_of(outline)
   town = @towns.first_where(other => other.at.distance_to(rect.center()) < 50.0)
   var panes = List<Pane>(), strokes = List<List<Point>>()
-  if town is some(here) {
-    strokes = terrain.strokes_of(terrain.town_sign, here.at + point(0.0, 22.0))
-  }
-
+  if town is some(here) { strokes = here.church() }
   for corners in cut_panes(rect, edit rng) {
     middle = middle_of(corners)
     country = @terrain_at(middle)

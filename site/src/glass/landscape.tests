@@ -21,3 +21,14 @@ test "a map has a few towns, with different names" {
   names = glaze(seed, compose(seed)).filter_map(panel => panel.town?.name)
   expect names.size >= 3 and Set.of(names).size == names.size
 }
+
+test "a church is well clear of its label, and both are inside their panel" {
+  seed = each(1..=5)
+  for panel in glaze(seed, compose(seed)) {
+    town = panel.town else continue
+    Rect { low, high } = rect_of(panel.outline)
+    label_top = town.label_at().y + label_height / 2.0
+    expect low.y < label_top - label_height
+    expect town.church().flatten().all(at => label_top + 6.0 < at.y < high.y)
+  }
+}

@@ -92,7 +92,12 @@ fn pile(panels: [Panel], outline: Outline, stack: [Layer]) -> Pile {
     }
 
     if panel.town is some(town) and under < visible_layers and layer.home == panel.outline {
-      labels.push(Label { text: town.name, at: layer.place(town.at), facing: layer.facing, under })
+      labels.push(Label {
+        text: town.name,
+        at: layer.place(town.label_at()),
+        facing: layer.facing,
+        under,
+      })
     }
   }
 

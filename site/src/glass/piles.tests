@@ -62,7 +62,7 @@ test "a town on a flap reads backwards, from the top layer" {
   town = panels.filter_map(panel => panel.town).max_by(other => other.at.x) else panic("no town")
   var sheet = Sheet([])
   sheet.fold(Fold { axis: :sideways, crease: 32, flap: :high })
-  at = point(1280.0 - town.at.x, town.at.y)
+  at = point(1280.0 - town.at.x, town.label_at().y)
   expect piles_of(panels, sheet)
     .flat_map(one => one.labels)
     .has(Label { text: town.name, at, facing: point(-1.0, 1.0), under: 0 })

@@ -2,7 +2,7 @@
 import browser
 import math { tau }
 import ../glass/geometry { Point, center_of, middle_of, point, rect_of }
-import ../glass/landscape { Pane }
+import ../glass/landscape { Pane, label_height }
 import ../glass/piles { Label, Pile }
 import ../rules/beads { Bead }
 import ../rules/sheet { Sheet, Voice }
@@ -138,7 +138,7 @@ fn draw_label(pen: Pen, pose: Pose, pile: Pile, label: Label) {
   pen.text_baseline = :middle
   half = pen.measure_text(label.text).width / 2.0 + 8.0
   pen.begin_path()
-  pen.rect(-half, -11, 2.0 * half, 22)
+  pen.rect(-half, -label_height / 2.0, 2.0 * half, label_height)
   ink.fill(pen, "#fbeecb")
   ink.stroke(pen, lead, 2.0)
   pen.fill_style = lead
