@@ -21,6 +21,9 @@ fn span_of(places: [Int]) -> Span {
   Span { from: sorted[0], to: sorted[sorted.size - 1] + 1 }
 }
 
+// Where the middle of a cell is on the canvas.
+pub fn Eye.pixel_of(self, cell: Cell) -> Point { @camera.to_screen(center_of(cell)) }
+
 pub fn Eye.is_lit(self, cell: Cell) -> Bool {
   color = @color_near(cell, Point {})
   min(color.r, min(color.g, color.b)) > 240
@@ -73,6 +76,6 @@ fn Eye.voice_near(self, cell: Cell, offset: Point) -> Voice? {
 }
 
 fn Eye.color_near(self, cell: Cell, offset: Point) -> TestColor {
-  at = @camera.to_screen(center_of(cell)) + offset
+  at = @pixel_of(cell) + offset
   @tab.color_at(css("canvas"), at.x, at.y)
 }

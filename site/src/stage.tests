@@ -1,5 +1,8 @@
 import test_tabs { BrowserTab, css, role, wait }
 import ./listener { Ear, figures, open_page }
+import ./onlooker { Eye }
+import ./rules/folding { Cell }
+import ./rules/paper { Paper }
 import ./sound/speaker { Speaker }
 
 with test_tabs, Speaker = Ear {}
@@ -59,4 +62,14 @@ test "a touch that's interrupted folds nothing, and the next one works" {
   tab.finger_up()
   wait(2s)
   expect figures(tab) == ["1 fold", "16 beats", "44 notes"]
+}
+
+test "the low pitch names have a dark ground, though the left arm passes behind them" {
+  set_time_limit(120s)
+  eye = Eye(open_page(), Paper {})
+  wait(250ms)
+  for row in 0..6 {
+    ground = eye.tab.color_at(css("canvas"), 13.0, eye.pixel_of(Cell { column: 0, row }).y)
+    expect (ground.r, ground.g, ground.b, ground.a) == (21, 16, 31, 255)
+  }
 }

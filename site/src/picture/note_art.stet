@@ -26,13 +26,22 @@ pub fn draw_stave(pen: Pen, camera: Camera, lights: Map<Bead, F64>) {
   }
 }
 
+// Each name is on a dark plate, so that it can be read over a sleeve or a glove.
 pub fn draw_pitch_names(pen: Pen, camera: Camera, show: Show, lights: Map<Bead, F64>) {
   size = min(camera.scale.y * 16.0, camera.viewport.x * 0.028).clamp(9.0, 15.0)
   pen.font = "{size.round()}px Georgia, serif"
   pen.text_baseline = :middle
+  left = min(camera.viewport.x * 0.012, 16.0)
+  pen.begin_path()
+  for row in 0..table_rows {
+    top = height_of(row, camera) - 0.7 * size
+    pen.round_rect(left - 0.3 * size, top, 2.5 * size, 1.3 * size, 0.3 * size)
+  }
+
+  ink.fill(pen, lead)
   for row, name in pitch_names(show) {
-    pen.fill_style = "rgb(255 241 207 / {0.55 + 0.45 * light_in(row, lights)})"
-    pen.fill_text(name, min(camera.viewport.x * 0.012, 16.0), height_of(row, camera))
+    pen.fill_style = "rgb(255 241 207 / {0.7 + 0.3 * light_in(row, lights)})"
+    pen.fill_text(name, left, height_of(row, camera))
   }
 }
 

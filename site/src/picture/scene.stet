@@ -116,7 +116,11 @@ pub fn Scene.draw(self, pen: Pen, player: Player) {
       note_art.draw_playhead(pen, pose, show, player.tick_progress())
     }
 
-    if is_lifted == (pose.flap is not none) { @draw_handling(pen, pose, player) }
+    if is_lifted == (pose.flap is not none) {
+      @draw_handling(pen, pose, player)
+      note_art.draw_pitch_names(pen, @camera, show, lights)
+    }
+
     note_art.draw_beads(
       pen,
       pose,
@@ -124,8 +128,6 @@ pub fn Scene.draw(self, pen: Pen, player: Player) {
       lights,
     )
   }
-
-  note_art.draw_pitch_names(pen, @camera, show, lights)
 }
 
 // These go over the glass but under its beads, so that they never hide a note that's sounding.
