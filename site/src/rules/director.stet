@@ -68,8 +68,9 @@ pub fn listen(outline: Outline) -> Act {
   :play((bars * panel_columns).ceil_div(width))
 }
 
+// The road is never missing, even if it has no notes.
 fn missing_voice(sheet: Sheet) -> Voice? {
-  Voice.all.first_where(voice => not sheet.has_voice(voice))
+  Voice.all.first_where(voice => voice != :road and not sheet.has_voice(voice))
 }
 
 // The hands take the two axes in turn, and only cram the map once nothing else is left. They fold

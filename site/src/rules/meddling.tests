@@ -1,6 +1,8 @@
 // What a listener might do, for the tests that generate it.
+import random
 import ./director { Request }
 import ./folding { Axis, Fold, Side }
+import ./road { Road }
 
 // Unlike a generated Request, a drag always names a crease between panels, so it's often granted.
 pub type Move =
@@ -30,4 +32,14 @@ pub fn Move.request(self) -> Request? {
     :next_map => :next_map
     :give_back => none
   }
+}
+
+// A road to draw, which may be empty, full or anything between.
+pub fn scribble(seed: Int) -> Road {
+  var rng = random.new(seed), road = Road.empty()
+  for edit row in road.rows {
+    if rng.below(4) < seed % 5 { row = rng.below(20) }
+  }
+
+  road
 }

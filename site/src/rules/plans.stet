@@ -7,7 +7,8 @@ import ./sheet { Sheet, fits_after }
 pub spec fn joins_only_a_new_voice(plan: [Act], sheet: Sheet) -> Bool {
   every at in 0..plan.size {
     if plan[at] is :join(voice) {
-      not sheet.has_voice(voice)
+      voice != :road
+        and not sheet.has_voice(voice)
         and every earlier in 0..at { plan[earlier] is not :join(_) | :blow_in }
     }
   }

@@ -32,6 +32,16 @@ pub fn Sheet.print(edit self, notes: [Note]) {
   @notes.extend(notes)
 }
 
+pub fn Sheet.lay_road(edit self, road: [Note]) {
+  claim @notes == with_road(old @notes, road) and @folds == old @folds
+
+  @notes = with_road(@notes, road)
+}
+
+pub fn with_road(notes: [Note], road: [Note]) -> List<Note> {
+  road.list() + notes.filter(note => note.voice != :road)
+}
+
 pub fn Sheet.fold(edit self, fold: Fold) {
   require @outline().allows(fold)
   claim @notes == old @notes and @folds == old @folds + [fold]

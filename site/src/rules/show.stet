@@ -4,8 +4,9 @@ import ./acts { Act }
 import ./director { Request }
 import ./folding { table_columns }
 import ./plans
+import ./road { Road }
 import ./sheet { Note, Sheet, Voice, fits_after }
-import ./tune { Tune, compose }
+import ./tune { Tune, arrange, as_drawing, compose, composed_road }
 
 pub const last_map = 9999
 
@@ -17,6 +18,7 @@ const most_waiting_requests = 4
 
 pub type Show {
   pub readonly number: MapNumber,
+  pub readonly drawing: Road? = none,
   pub readonly tune: Tune,
   // While a flap is in the air, whichever way it's going, this is the sheet without that fold.
   pub readonly sheet: Sheet,
@@ -25,12 +27,14 @@ pub type Show {
   // The latest act that did something to the map.
   pub readonly last_event: Act = :blow_in,
   pub readonly is_self_playing: Bool = true,
+  // The map that's blowing away won't be back.
+  is_leaving: Bool = false,
   agenda: List<Act> = [],
   requests: List<Request> = [],
   rng: Rng,
 }
-  claim @tune == compose(@number)
-  // The sheet has the road and each voice that has joined, note for note as they were composed.
+  claim @tune == arrange(@number, @drawing)
+  // The sheet has the road and each voice that has joined, note for note as the tune has them.
   claim every voice: Voice {
     if voice == :road or @sheet.has_voice(voice) { @sheet.part(voice) == @tune.part(voice) }
   }
@@ -46,6 +50,21 @@ pub type Show {
 pub fn Show.new(number: MapNumber) -> Show {
   tune = compose(number)
   Show { number, sheet: Sheet(tune.part(:road)), tune, rng: random.stream(number, 1) }
+}
+
+pub fn Show.road(self) -> Road { @drawing else composed_road(@number) }
+
+pub fn Show.redraw(edit self, road: Road) {
+  claim @road() == road and @number == old @number and @sheet.folds == old @sheet.folds
+  claim every voice: Voice {
+    voice == :road or @sheet.part(voice) == (old @sheet).part(voice)
+  }
+
+  claim @tune.transposition == old @tune.transposition and @tune.tempo == old @tune.tempo
+
+  @drawing = as_drawing(@number, road)
+  @tune = arrange(@number, @drawing)
+  @sheet.lay_road(@tune.part(:road))
 }
 
 pub fn Show.act_length(self) -> Int { @act.ticks(@sheet.outline().columns.size()) }
@@ -89,8 +108,8 @@ pub proof fn one_column_is_a_chord_of_every_note(show: Show, note: Note) {
   sheet.no_note_falls_off(show.sheet, note)
 }
 
-// A flat map plays what was composed for its voices and nothing else, each note at its own time and
-// pitch, whatever folds it has been through.
+// A flat map plays what was composed or drawn for its voices and nothing else, each note at its own
+// time and pitch, whatever folds it has been through.
 pub proof fn a_flat_map_plays_the_tune(show: Show, note: Note) {
   require show.sheet.is_flat() and show.act is :play(_)
 
@@ -110,10 +129,16 @@ pub spec fn Show.is_opening_flat(self) -> Bool {
   @requests.has(:open_flat) or @act is :unfold(_, :sprung)
 }
 
+// The map has a drawn road, and nobody has asked for the next one.
+pub spec fn Show.keeps_its_drawing(self) -> Bool {
+  @drawing is not none and not @is_leaving and not @requests.has(:next_map)
+}
+
 // Whoever folds or opens the map has taken it from the hands, who wait until it's given back.
 pub fn Show.ask(edit self, request: Request) {
   claim @sheet == old @sheet
   claim @is_opening_flat() == (request == :open_flat or old @is_opening_flat())
+  claim if old @keeps_its_drawing() and request != :next_map { @keeps_its_drawing() }
 
   if request is not :gust | :next_map { @set_self_playing(false) }
 
@@ -131,6 +156,7 @@ pub fn Show.settled_sheet(self) -> Sheet {
 
 pub fn Show.set_self_playing(edit self, is_on: Bool) {
   claim @sheet == old @sheet and @is_opening_flat() == old @is_opening_flat()
+  claim @keeps_its_drawing() == old @keeps_its_drawing()
 
   // The finale is planned far ahead, and would otherwise take away a map that someone has claimed.
   if not is_on and @agenda.find(:blow_away) is some(at) { @agenda.truncate(at) }
@@ -169,7 +195,15 @@ pub fn Show.advance(edit self) {
     else => @sheet.notes == old @sheet.notes
   }
 
-  claim (@act == :blow_in and @tick == 0) == (@number != old @number)
+  // The map that blows in is the next one, with its composed road, unless a drawing is coming back.
+  claim if @act == :blow_in and @tick == 0 and old @is_leaving {
+    @number == old @number % last_map + 1 and @drawing is none
+  } else {
+    @number == old @number and @drawing == old @drawing
+  }
+
+  // Nothing that happens by itself puts a drawing at risk.
+  claim if old @keeps_its_drawing() { @keeps_its_drawing() and @drawing == old @drawing }
 
   // Opening flat ends only with a flat map.
   claim if old @is_opening_flat() { @is_opening_flat() or @sheet.is_flat() }
@@ -193,8 +227,10 @@ fn Show.grant_a_request(edit self) {
   claim @act == old @act or @act is :fold(_, _) | :unfold(_, _) | :blow_away
 
   while not @requests.is_empty() {
-    acts = director.grant(@requests.remove(0), @sheet, edit @rng)
+    request = @requests.remove(0)
+    acts = director.grant(request, @sheet, edit @rng)
     if acts.is_empty() { continue }
+    if request == :next_map { @is_leaving = true }
     @agenda = acts
     @begin_next_act()
     return
@@ -219,17 +255,25 @@ fn Show.begin_next_act(edit self) {
     :play(_) | :chord => return
     :unfold(_, _) => @sheet.unfold()
     :join(voice) => @sheet.print(@tune.part(voice))
-    :blow_in => @take_next_map()
-    :fold(_, _) | :lift_corner | :blow_away => {}
+    :blow_away => if @drawing is none { @is_leaving = true }
+    :blow_in => @take_fresh_map()
+    :fold(_, _) | :lift_corner => {}
   }
 
   @last_event = @act
 }
 
-fn Show.take_next_map(edit self) {
+fn Show.take_fresh_map(edit self) {
   proved require every act in @agenda { act is not :join(_) | :fold(_, _) | :unfold(_, :sprung) }
   proved require @act == :blow_in
 
-  fresh = Show(@number % last_map + 1)
-  self = Show { ..self, number: fresh.number, tune: fresh.tune, sheet: fresh.sheet, rng: fresh.rng }
+  if @is_leaving {
+    @number = @number % last_map + 1
+    @drawing = none
+    @tune = compose(@number)
+    @is_leaving = false
+  }
+
+  @sheet = Sheet(@tune.part(:road))
+  @rng = random.stream(@number, 1)
 }

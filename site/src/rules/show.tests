@@ -1,5 +1,5 @@
 import ./folding { Fold, Span }
-import ./meddling { Meddling, Move }
+import ./meddling { Meddling, Move, scribble }
 import ./paper { Paper }
 
 // The show as it is at the start of each act, until its first map has blown away.
@@ -212,4 +212,48 @@ test "at any moment, Open flat soon has the original tune playing" (
   run(edit show, 64 - show.tick)
   original = compose(show.number).notes.filter(note => show.sheet.has_voice(note.voice))
   expect one_loop(show) == original.sorted_by(note => note.home.column)
+}
+
+test "the hands tell the whole story with a drawn road, and then its map blows in again" {
+  road = scribble(each(0..5))
+  var show = Show(314)
+  show.redraw(road)
+  scenes = story(show)
+  expect scenes.map(scene => scene.act) == story(Show(314)).map(scene => scene.act)
+  expect scenes.all(scene => scene.sheet.part(:road) == road.notes())
+  chord = scenes.first_where(scene => scene.act == :chord) else panic("there was no chord")
+  expect chord.sounding().size == 40 + road.rows.count(row => row is not none)
+
+  show = scenes[scenes.size - 1]
+  run(edit show, 8)
+  expect show.number == 314 and one_loop(show) == road.notes()
+}
+
+test "Next map leaves a drawing behind, and the finale leaves a road that was restored" {
+  var show = Show(314)
+  show.redraw(scribble(2))
+  if each(true, false) { show.ask(:next_map) } else { show.redraw(composed_road(314)) }
+  while show.act != :blow_in { show.advance() }
+  expect show.number == 315 and show.drawing is none and show.sheet == Show(315).sheet
+}
+
+test "no meddling but Next map changes a drawn road, and opening flat plays it" (
+  seed: u8,
+  start: u16,
+  moves: Meddling,
+) {
+  road = scribble(seed)
+  var show = Show(314)
+  show.redraw(road)
+  run(edit show, start % 800)
+  for (move, pause) in moves {
+    if move != :next_map { make_move(edit show, move) }
+    run(edit show, pause)
+    expect show.sheet.part(:road) == road.notes()
+  }
+
+  show.ask(:open_flat)
+  run(edit show, 5 * 16 + 13 * 2 + 2)
+  run(edit show, 64 - show.tick)
+  expect one_loop(show).filter(note => note.voice == :road) == road.notes()
 }

@@ -1,8 +1,9 @@
 // Composes a map's music from its seed: eight bars each of road, river and railway.
 import random { Rng }
 import ./folding { Cell, panel_columns, table_columns }
+import ./road { Road }
 import ./scale { Transposition }
-import ./sheet { Note, Voice }
+import ./sheet { Note, Voice, with_road }
 
 // `tempo` is in beats a minute, and a beat is two columns.
 pub data Tune { notes: List<Note>, transposition: Transposition, tempo: Int }
@@ -27,6 +28,20 @@ pub fn compose(seed: Int) -> Tune {
     transposition: transpositions[rng.below(transpositions.size)],
     tempo: rng.between(144, 164),
   }
+}
+
+pub fn composed_road(seed: Int) -> Road { Road.through(compose(seed).part(:road)) }
+
+// A drawing takes the place of the composed road, and the rest stays as it was composed.
+pub fn arrange(seed: Int, drawing: Road?) -> Tune {
+  composed = compose(seed)
+  drawn = drawing else return composed
+  Tune { ..composed, notes: with_road(composed.notes, drawn.notes()) }
+}
+
+// A road that's just as it was composed is no drawing.
+pub fn as_drawing(seed: Int, drawn: Road) -> Road? {
+  if drawn == composed_road(seed) { none } else { drawn }
 }
 
 pub fn Tune.part(self, voice: Voice) -> List<Note> { @notes.filter(note => note.voice == voice) }

@@ -24,5 +24,6 @@ test "every map that an address can name has a tune, in three voices" {
   for number in 1..=9999 {
     notes = compose(number).notes
     expect Voice.all.all(voice => notes.any(note => note.voice == voice))
+    expect composed_road(number).notes() == notes.filter(note => note.voice == :road)
   }
 }
