@@ -81,14 +81,14 @@ pub fn stretches_inside(line: [Point], shape: [Point]) -> List<List<Point>> {
   stretches
 }
 
-// A Catmull-Rom curve, which passes through every stop.
+// A Catmull-Rom curve, which passes through every stop. They go from left to right, and so does it.
 pub fn curve_through(stops: [Point]) -> List<Point> {
   pieces = 6
   var curve = stops.first_items(1).list()
   for i in 1..stops.size {
     (from, to) = (stops[i - 1], stops[i])
-    leaving = from + (to - stops[max(i - 2, 0)]) / 6.0
-    arriving = to - (stops[min(i + 1, stops.size - 1)] - from) / 6.0
+    leaving = from + no_wider_than((to - stops[max(i - 2, 0)]) / 6.0, to.x - from.x)
+    arriving = to - no_wider_than((stops[min(i + 1, stops.size - 1)] - from) / 6.0, to.x - from.x)
     for piece in 1..=pieces {
       curve.push(bezier(from, leaving, arriving, to, F64(piece) / F64(pieces)))
     }
@@ -96,6 +96,8 @@ pub fn curve_through(stops: [Point]) -> List<Point> {
 
   curve
 }
+
+fn no_wider_than(step: Point, width: F64) -> Point { step * min(width / step.x, 1.0) }
 
 pub fn bezier(a: Point, b: Point, c: Point, d: Point, t: F64) -> Point {
   u = 1.0 - t

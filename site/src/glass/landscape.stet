@@ -43,6 +43,15 @@ pub fn glaze(seed: Int, tune: Tune) -> List<Panel> {
   tiles(panel_columns).map(outline => survey.panel(outline, edit rng))
 }
 
+// Only the road changes, so that the glass and the towns stay still under someone who's drawing.
+pub fn reroute(edit panels: List<Panel>, tune: Tune) {
+  road = route(tune, :road)
+  for edit panel in panels {
+    panel.lines.retain(line => line.voice != :road)
+    panel.lines.append(road.inside(rect_of(panel.outline)))
+  }
+}
+
 // The flat map, cut into pieces that are a panel high and `width` columns wide.
 pub fn tiles(width: Int) -> List<Outline> {
   across = table_columns / width
@@ -62,9 +71,14 @@ pub fn Line.inside(self, rect: Rect) -> List<Line> {
 // A route runs through each of its voice's notes, and off both edges of the map.
 fn route(tune: Tune, voice: Voice) -> Line {
   var stops = tune.part(voice).map(note => center_of(note.home))
+  if stops.is_empty() { return Line { voice, points: [] } }
+  corner = rect_of(whole_table).high
   stops.insert(0, point(-10.0, stops[0].y))
-  stops.push(point(rect_of(whole_table).high.x + 10.0, stops[stops.size - 1].y))
-  Line { voice, points: geometry.curve_through(stops) }
+  stops.push(point(corner.x + 10.0, stops[stops.size - 1].y))
+
+  // A leap to the top or bottom row would otherwise swing off the glass.
+  points = geometry.curve_through(stops).map(at => point(at.x, at.y.clamp(6.0, corner.y - 6.0)))
+  Line { voice, points }
 }
 
 fn regions(edit rng: Rng) -> List<Region> {

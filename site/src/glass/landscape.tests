@@ -1,4 +1,5 @@
-import ../rules/tune { compose }
+import ../rules/meddling { scribble }
+import ../rules/tune { arrange, compose }
 
 test "each note lies on its own voice's route" {
   seed = each(1..=5)
@@ -31,4 +32,20 @@ test "a church is well clear of its label, and both are inside their panel" {
     expect low.y < label_top - label_height
     expect town.church().flatten().all(at => label_top + 6.0 < at.y < high.y)
   }
+}
+
+test "a drawn road runs through its notes without turning back, and moves nothing else" {
+  drawn = scribble(each(0..10))
+  before = glaze(314, compose(314))
+  var panels = copy before
+  reroute(edit panels, arrange(314, drawn))
+  stretches = panels.flat_map(panel => panel.lines.filter(line => line.voice == :road))
+  expect stretches.is_empty() == drawn.notes().is_empty()
+  expect drawn.notes().all(note => stretches.any(line => line.points.has(center_of(note.home))))
+  expect stretches.all(line => line.points == line.points.sorted_by(at => at.x))
+  expect panels.map(without_road) == before.map(without_road)
+}
+
+fn without_road(panel: Panel) -> Panel {
+  Panel { ..panel, lines: panel.lines.filter(line => line.voice != :road) }
 }

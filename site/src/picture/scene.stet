@@ -7,7 +7,9 @@ import ../rules/beads { Bead }
 import ../rules/folding { Fold, Side, panel_columns }
 import ../rules/gale
 import ../rules/player { Player }
+import ../rules/road { Road }
 import ../rules/show { Show }
+import ../rules/tune { compose }
 import ./camera { Camera }
 import ./corner_art
 import ./glass_art
@@ -19,7 +21,7 @@ import ./pose { Pose, drift_during, flap_during }
 import ./sky_art { Wind }
 
 // All that the piles depend on, which are too costly to work out for each frame.
-data Layout { number: Int, folds: List<Fold>, pile_width: Int }
+data Layout { number: Int, drawing: Road?, folds: List<Fold>, pile_width: Int }
 
 pub type Scene {
   pub readonly camera: Camera,
@@ -31,7 +33,8 @@ pub type Scene {
 }
 
 pub fn Scene.new(show: Show, viewport: Point) -> Scene {
-  panels = landscape.glaze(show.number, show.tune)
+  var panels = landscape.glaze(show.number, compose(show.number))
+  if show.drawing is not none { landscape.reroute(edit panels, show.tune) }
   layout = layout_of(show)
   camera = Camera(rect_of(show.sheet.outline()), viewport)
   Scene {
@@ -52,7 +55,7 @@ fn layout_of(show: Show) -> Layout {
   }
 
   pile_width = min(narrowest.columns.size(), panel_columns)
-  Layout { number: show.number, folds: show.sheet.folds, pile_width }
+  Layout { number: show.number, drawing: show.drawing, folds: show.sheet.folds, pile_width }
 }
 
 // A flap may overhang, and has to be in the picture by the time that it lands and sounds.
@@ -68,6 +71,7 @@ pub fn Scene.follow(edit self, player: Player, viewport: Point, seconds: F64) {
   if layout.number != @layout.number {
     self = Scene { ..Scene(show, viewport), hands: @hands, wind: @wind }
   } else if layout != @layout {
+    if layout.drawing != @layout.drawing { landscape.reroute(edit @panels, show.tune) }
     @piles = piles.pile_up(@panels, show.sheet, layout.pile_width)
     @layout = layout
   }
