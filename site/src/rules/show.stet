@@ -3,6 +3,7 @@ import random { Rng }
 import ./acts { Act }
 import ./director { Request }
 import ./folding { table_columns }
+import ./link { Link }
 import ./plans
 import ./road { Road }
 import ./sheet { Note, Sheet, Voice, fits_after }
@@ -22,7 +23,7 @@ pub type Show {
   pub readonly tune: Tune,
   // While a flap is in the air, whichever way it's going, this is the sheet without that fold.
   pub readonly sheet: Sheet,
-  pub readonly act: Act = :play(1),
+  pub readonly act: Act,
   pub readonly tick: Size = 0,
   // The latest act that did something to the map.
   pub readonly last_event: Act = :blow_in,
@@ -47,9 +48,28 @@ pub type Show {
   claim plans.its_fold_fits(@agenda, @sheet.folds)
   claim if @act is :fold(fold, _) { fits_after(@sheet.folds, fold) and plans.folds_none(@agenda) }
 
-pub fn Show.new(number: MapNumber) -> Show {
-  tune = compose(number)
-  Show { number, sheet: Sheet(tune.part(:road)), tune, rng: random.stream(number, 1) }
+pub fn Show.new(number: MapNumber) -> Show { Show.open(Link { number }) }
+
+pub fn Show.open(link: Link) -> Show {
+  tune = arrange(link.number, link.drawing)
+  var sheet = Sheet(tune.part(:road))
+  if link.voices >= 2 { sheet.print(tune.part(:river)) }
+  if link.voices >= 3 { sheet.print(tune.part(:railway)) }
+  for fold in link.folds { sheet.fold(fold) }
+  Show {
+    number: link.number,
+    drawing: link.drawing,
+    tune,
+    act: director.listen(sheet.outline()),
+    sheet,
+    is_self_playing: link.voices == 1 and link.folds.is_empty(),
+    rng: random.stream(link.number, 1),
+  }
+}
+
+pub fn Show.link(self) -> Link {
+  voices = if @sheet.has_voice(:railway) { 3 } else if @sheet.has_voice(:river) { 2 } else { 1 }
+  Link { number: @number, drawing: @drawing, voices, folds: @sheet.folds }
 }
 
 pub fn Show.road(self) -> Road { @drawing else composed_road(@number) }
