@@ -19,9 +19,10 @@ claim never uses Speaker.play except [speaker.perform]
 claim never uses Speaker.damp_notes except [speaker.perform]
 
 const invitation = "The road is a tune. Press Play to hear it, and drag the map to fold it."
+const apology = "That link is damaged, so here is the plain map."
 
 live caption = if playback.state == :waiting {
-  invitation
+  if playback.is_link_damaged { apology } else { invitation }
 } else {
   commentary.caption(playback.shown)
 }

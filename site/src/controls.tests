@@ -1,16 +1,12 @@
 import random
 import test_tabs { BrowserTab, becomes_true, css, role, wait }
 import ./commands { Command }
-import ./listener { Ear, figures, open_page, pitches_heard }
+import ./listener { Ear, comes_to, figures, open_page, pitches_heard }
 import ./rules/director { can_grant }
 import ./rules/show { Show }
 import ./sound/speaker { Speaker }
 
 with test_tabs, Speaker = Ear {}
-
-fn comes_to(tab: BrowserTab, expected: Str) -> Bool {
-  becomes_true(12s, () => figures(tab).join(", ") == expected)
-}
 
 test "folding down turns the tune over, and opening it flat brings it back" {
   set_time_limit(120s)

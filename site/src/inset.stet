@@ -26,7 +26,7 @@ pub view Inset() {
     <figcaption>
       <span>{playback.shown.sheet.folds.size.with_noun("fold", "folds")}</span>
       <span>{commentary.loop_length(playback.shown.sheet)}</span>
-      <span>"{@notes.size} notes"</span>
+      <span>{@notes.size.with_noun("note", "notes")}</span>
     </figcaption>
   </figure>
 }

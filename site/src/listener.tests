@@ -1,5 +1,5 @@
 // Helpers for the page's tests, which listen in place of the browser's speaker.
-import test_tabs { BrowserTab, css, open_tab }
+import test_tabs { BrowserTab, becomes_true, css, open_tab }
 import ./sound/score { Strike }
 import ./sound/speaker { Levels, Speaker }
 
@@ -31,3 +31,10 @@ pub fn pitches_heard() -> List<Int> {
 }
 
 pub fn figures(tab: BrowserTab) -> List<Text> { tab.texts(css("figcaption span")) }
+
+pub fn comes_to(tab: BrowserTab, expected: Str) -> Bool {
+  becomes_true(12s, () => figures(tab).join(", ") == expected)
+}
+
+// Map 314, with a road of E♭4 and C6 in its first two columns, and G4 in its last.
+pub const three_notes = "/?map=314&road=gp{"x".repeat(61)}i"

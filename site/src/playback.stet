@@ -2,6 +2,7 @@
 import router
 import ./rules/director { Request }
 import ./rules/gale
+import ./rules/link { Link, Query }
 import ./rules/player { Player }
 import ./rules/show { MapNumber, last_map }
 import ./sound/speaker { Levels, Speaker }
@@ -16,24 +17,37 @@ const patience = 1.5
 
 pub type State = waiting | playing | paused
 
-pub var player = Player(map_in_address() else (1 + Random.below(last_map)))
+// `link` is what the address holds, or the plain map if that was damaged.
+data Address { link: Link, is_damaged: Bool = false }
+
+var address = read_address()
+pub var player = Player.open(@address.link)
 pub var state = State.waiting
 pub var volume_percent = 90
 var started_at = 0.0
 
 pub live is_playing = @state == :playing
 pub live shown = @player.current.show
+pub live is_link_damaged = @address.is_damaged
+live shown_link = @player.link()
 
 // A request waits its turn, so this is the sheet that it has to fit, and not the one that's shown.
 pub live settled_sheet = @player.settled_sheet()
 
 fn map_in_address() -> MapNumber? { MapNumber.of(try router.query("map")?.to_int()) }
 
+fn read_address() -> Address {
+  number = map_in_address() else (1 + Random.below(last_map))
+  query = Query { road: router.query("road"), voices: router.query("voices"), folds: router.query("folds") }
+  link = Link.read(number, query) else return Address { link: Link { number }, is_damaged: true }
+  Address { link }
+}
+
 // The address always names the map that's showing, so that it can be sent to someone.
 task keep_address {
-  restart on @shown.number
+  restart on @shown_link
 
-  router.replace("?map={@shown.number}")
+  router.replace(@shown_link.address())
 }
 
 pub fn toggle() {

@@ -13,6 +13,7 @@ pub fn caption(show: Show) -> Str {
     :join(_) => "And now, of course, the railway."
     :lift_corner => "A corner begins to lift."
     :blow_away => "Oh well. There's another in the glovebox."
+    :blow_in if not show.sheet.is_flat() or show.sheet.has_voice(:river) => "Just as it was left."
     :blow_in | :play(_) | :chord => "First, the road."
   }
 }

@@ -1,6 +1,7 @@
 // Puts the show's ticks on a clock. Sound has to be ordered a little before it's due, so each tick
 // becomes a cue, which is first handed to the speaker and then shown when its time comes.
 import ./director { Request }
+import ./link { Link }
 import ./sheet { Note, Sheet }
 import ./show { MapNumber, Show }
 
@@ -26,9 +27,17 @@ pub type Player {
   glows: List<Glow> = [],
 }
 
-pub fn Player.new(number: MapNumber) -> Player {
-  opening = Cue { at: 0.0, length: 0.0, show: Show(number) }
-  Player { current: opening, latest: opening }
+pub fn Player.new(number: MapNumber) -> Player { Player.open(Link { number }) }
+
+pub fn Player.open(link: Link, now: F64 = 0.0) -> Player {
+  opening = Cue { at: now, length: 0.0, show: Show.open(link) }
+  Player { now, current: opening, latest: opening }
+}
+
+// The link to the map that's showing. While the hands have it, its voices and folds are their own.
+pub fn Player.link(self) -> Link {
+  whole = @current.show.link()
+  if @is_self_playing() { Link { number: whole.number, drawing: whole.drawing } } else { whole }
 }
 
 pub fn Player.ask(edit self, request: Request) { @latest.show.ask(request) }
