@@ -66,3 +66,29 @@ test "a damaged link opens the plain map, and says so" {
   expect tab.texts(role(:status)) == ["That link is damaged, so here is the plain map."]
   expect tab.address() == "/?map=314"
 }
+
+test "Back returns to a drawing that Next map left behind, and nothing else adds history" {
+  set_time_limit(5m)
+  tab = open_page(address: "/?map=7")
+  tab.visit(three_notes)
+  tab.press("left")
+  wait(2s)
+  expect tab.address() == "{three_notes}&folds=l32"
+  tab.click("Next map")
+  expect comes_to(tab, "0 folds, 32 beats, 41 notes") and tab.address() == "/?map=315"
+  tab.click("Next map")
+  wait(3s)
+  expect tab.address() == "/?map=316" and tab.count(css(".lit")) > 0
+
+  (heard, damped) = (strikes_heard().size, Speaker.damp_notes.calls.size)
+  tab.back()
+  expect tab.count(css(".lit")) == 0 and Speaker.damp_notes.calls.size == damped + 1
+  wait(500ms)
+  expect tab.address() == "{three_notes}&folds=l32" and tab.is_visible("Map No. 314")
+  expect figures(tab) == ["1 fold", "16 beats", "3 notes"] and strikes_heard().size == heard
+
+  tab.forward()
+  expect tab.address() == "/?map=316" and tab.is_visible("Map No. 316")
+  for _ in 0..2 { tab.back() }
+  expect tab.address() == "/?map=7" and tab.is_visible("Map No. 7")
+}

@@ -14,9 +14,9 @@ import ./stage { Stage }
 
 with Speaker = WebAudio {}
 
-// Nothing on the page plays or damps a sound, except by performing a cue.
+// Nothing on the page plays or damps a sound, except by performing a cue or jumping to another map.
 claim never uses Speaker.play except [speaker.perform]
-claim never uses Speaker.damp_notes except [speaker.perform]
+claim never uses Speaker.damp_notes except [speaker.perform, speaker.hush]
 
 const invitation = "The road is a tune. Press Play to hear it, and drag the map to fold it."
 const apology = "That link is damaged, so here is the plain map."

@@ -47,7 +47,22 @@ fn read_address() -> Address {
 task keep_address {
   restart on @shown_link
 
-  router.replace(@shown_link.address())
+  left_a_drawing = @address.link.drawing is not none and @shown_link.number != @address.link.number
+  to = @shown_link.address()
+  if left_a_drawing { router.step(to) } else { router.replace(to) }
+  @address.link = @shown_link
+}
+
+task follow_history {
+  restart on router.url
+
+  if router.arrival != :back_forward { return }
+  visited = read_address()
+  if visited.link == @address.link { return }
+  speaker.hush(@player.now)
+  @player = Player.open(visited.link, now: @player.now)
+  @state = :waiting
+  @address = visited
 }
 
 pub fn toggle() {

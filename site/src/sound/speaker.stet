@@ -32,3 +32,6 @@ pub fn perform(cue: Cue) {
   if cue.damps_notes() { Speaker.damp_notes(cue.at) }
   for strike in strikes(cue) { Speaker.play(strike) }
 }
+
+// For when the page jumps to another map, over which the old one's notes mustn't ring.
+pub fn hush(now: F64) { Speaker.damp_notes(now) }
