@@ -14,8 +14,10 @@ import ./stage { Stage }
 
 with Speaker = WebAudio {}
 
-// Nothing on the page plays or damps a sound, except by performing a cue or jumping to another map.
-claim never uses Speaker.play except [speaker.perform]
+// Nothing on the page plays or damps a sound, except by performing a cue, revising the road or
+// jumping to another map.
+claim never uses Speaker.play except [speaker.perform, speaker.revise]
+claim never uses Speaker.erase except [speaker.revise]
 claim never uses Speaker.damp_notes except [speaker.perform, speaker.hush]
 
 const invitation = "The road is a tune. Press Play to hear it, and drag the map to fold it."

@@ -10,6 +10,7 @@ pub Ear is Speaker {
   fn keep_time(self, _now: F64, _levels: Levels) -> F64? { @latency }
   fn play(self, _strike: Strike) {}
   fn damp_notes(self, _at: F64) {}
+  fn erase(self, _struck_at: F64, _at: F64) {}
 }
 
 // This is the lowest frame rate at which the piece keeps its tempo.

@@ -3,7 +3,7 @@ import router
 import ./rules/director { Request }
 import ./rules/gale
 import ./rules/link { Link, Query }
-import ./rules/player { Player }
+import ./rules/player { Player, Revision }
 import ./rules/show { MapNumber, last_map }
 import ./sound/speaker { Levels, Speaker }
 
@@ -89,9 +89,13 @@ pub fn pass_time(seconds: F64) {
   wind = if @is_playing { gale.strength(@player) } else { 0.0 }
   levels = Levels { volume: F64(@volume_percent) / 100.0, wind }
   latency = Speaker.keep_time(@player.now, levels)
-  if not @is_playing or (latency is none and @player.now < @started_at + patience) { return }
-
   delay = latency else 0.0
+  if @player.take_revision(notice + delay) is some(revision) {
+    // A speaker that has been stopped takes no new notes, but may still be holding erased ones.
+    speaker.revise(if latency is none { Revision { ..revision, redrawn: none } } else { revision })
+  }
+
+  if not @is_playing or (latency is none and @player.now < @started_at + patience) { return }
   while @player.take_cue(notice + delay, lead + delay) is some(cue) {
     if latency is not none { speaker.perform(cue) }
   }

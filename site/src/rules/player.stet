@@ -2,6 +2,7 @@
 // becomes a cue, which is first handed to the speaker and then shown when its time comes.
 import ./director { Request }
 import ./link { Link }
+import ./road { Road }
 import ./sheet { Note, Sheet }
 import ./show { MapNumber, Show }
 
@@ -15,6 +16,13 @@ pub const chord_length = 3.0
 // A cue's times are in seconds.
 pub data Cue { at: F64, length: F64, show: Show }
 
+// What the speaker has to put right, for a road that changes at `at`. A flat road plays one note at
+// a time, so `erased` names its notes by when they're struck. `redrawn` is a cue that was already
+// handed out, and now has a new note of the road.
+pub data Revision { at: F64, erased: List<F64>, redrawn: Cue? }
+
+type Change = tick(Cue) | road(at: F64, Road)
+
 data Glow { note: Note, from: F64, length: F64 }
 
 pub type Player {
@@ -23,8 +31,11 @@ pub type Player {
   pub readonly current: Cue,
   latest: Cue,
   has_begun: Bool = false,
-  waiting: List<Cue> = [],
+  // What has been handed out but not yet shown, in the order that it's due.
+  waiting: List<Change> = [],
   glows: List<Glow> = [],
+  // Roads that have been drawn, and will be laid as soon as their maps are here and flat.
+  unlaid: Map<MapNumber, Road> = Map(),
 }
 
 pub fn Player.new(number: MapNumber) -> Player { Player.open(Link { number }) }
@@ -41,9 +52,43 @@ pub fn Player.link(self) -> Link {
 }
 
 pub fn Player.ask(edit self, request: Request) { @latest.show.ask(request) }
-pub fn Player.settled_sheet(self) -> Sheet { @latest.show.settled_sheet() }
+pub fn Player.settled_sheet(self) -> Sheet { @latest.show.settled().sheet }
 pub fn Player.is_self_playing(self) -> Bool { @latest.show.is_self_playing }
 pub fn Player.set_self_playing(edit self, is_on: Bool) { @latest.show.set_self_playing(is_on) }
+
+// The map that someone who started now would be drawing on, and the road that it will have.
+pub fn Player.settled_road(self) -> (MapNumber, Road) {
+  settled = @latest.show.settled()
+  (settled.number, @unlaid.get(settled.number) else settled.road())
+}
+
+pub fn Player.redraw(edit self, number: MapNumber, road: Road) { @unlaid[number] = road }
+
+// Lays the road that has been drawn, if there is one. It's heard and shown from the same moment,
+// which is at least `notice` seconds from now.
+pub fn Player.take_revision(edit self, notice: F64) -> Revision? {
+  if not @latest.show.sheet.is_flat() { return none }
+  road = try @unlaid.swap_remove(@latest.show.number)
+  handed_out = @glows + @waiting.flat_map(change => change.glows())
+  was_due = @latest.show.sounding()
+  @latest.show.redraw(road)
+
+  // The latest cue moves behind the new road, if there's still time to change how it sounds.
+  is_in_time =
+    @waiting.last() is some(:tick(cue)) and cue.show.act is :play(_) and cue.at >= @now + notice
+  if is_in_time { @waiting.pop() }
+  at = max(@now + notice, @waiting.last()?.at() else @now)
+  @waiting.push(:road(at, road))
+  if is_in_time { @waiting.push(:tick(@latest)) }
+
+  has_new_note = @latest.show.sounding().any(note => not was_due.has(note))
+  erased = handed_out.filter(glow => not @latest.show.sheet.notes.has(glow.note))
+  Revision {
+    at,
+    erased: erased.map(glow => glow.from),
+    redrawn: if is_in_time and has_new_note { @latest } else { none },
+  }
+}
 
 // Hands out the next cue if it's due within `lead` seconds. It's never sooner than `notice`
 // seconds from now, so after a pause the music picks up where it left off.
@@ -54,21 +99,42 @@ pub fn Player.take_cue(edit self, notice: F64, lead: F64) -> Cue? {
   @has_begun = true
   @latest.at = at
   @latest.length = tick_length(@latest.show)
-  @waiting.push(@latest)
+  @waiting.push(:tick(@latest))
   @latest
 }
 
 pub fn Player.pass_time(edit self, seconds: F64) {
   @now += seconds
-  while @waiting.first() is some(cue) and cue.at <= @now {
-    @current = @waiting.remove(0)
-    if @current.damps_notes() { @glows.clear() }
-    length = if @current.show.act == :chord { chord_length } else { note_length }
-    for note in @current.show.sounding() { @glows.push(Glow { note, from: @current.at, length }) }
+  while @waiting.first() is some(next) and next.at() <= @now {
+    change = @waiting.remove(0)
+    match change {
+      :tick(cue) => {
+        @current = cue
+        if cue.damps_notes() { @glows.clear() }
+        @glows.append(change.glows())
+      }
+      :road(_, road) => {
+        @current.show.redraw(road)
+        @glows = @glows.filter(glow => @current.show.sheet.notes.has(glow.note))
+      }
+    }
   }
 
   now = @now
   @glows.retain(glow => now < glow.from + glow.length)
+}
+
+fn Change.at(self) -> F64 {
+  match self {
+    :tick(cue) => cue.at
+    :road(at, _) => at
+  }
+}
+
+fn Change.glows(self) -> List<Glow> {
+  :tick(cue) = self else return []
+  length = if cue.show.act == :chord { chord_length } else { note_length }
+  cue.show.sounding().map(note => Glow { note, from: cue.at, length })
 }
 
 // The notes that are lit, each with a brightness that falls from 1 to 0.

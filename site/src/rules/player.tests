@@ -1,3 +1,6 @@
+import random
+import ./meddling { scribble }
+
 fn take_cues(edit player: Player) -> List<Cue> {
   var cues = List<Cue>()
   while player.take_cue(0.02, 0.2) is some(cue) { cues.push(cue) }
@@ -52,4 +55,111 @@ test "a pause skips no tick and repeats none" {
   // The short half of a beat fits within the lead, so two cues come at once.
   expect after.map(cue => cue.show.tick) == [1, 2]
   expect after[0].at.is_near(60.02, 0.0001)
+}
+
+// Does what the page does in each frame, and keeps its own account of what the speaker is playing.
+data Session { player: Player, latency: F64 = 0.0, tones: List<Glow> = [] }
+
+fn Session.frame(edit self, seconds: F64) {
+  @player.pass_time(seconds)
+  if @player.take_revision(0.02 + @latency) is some(revision) {
+    expect revision.at >= @player.now + @latency
+    for edit tone in @tones {
+      if tone.note.voice == :road and revision.erased.has(tone.from) { tone.cut_off(revision.at) }
+    }
+
+    if revision.redrawn is some(cue) {
+      @strike(cue.show.sounding().filter(note => note.voice == :road), cue.at)
+    }
+  }
+
+  while @player.take_cue(0.02 + @latency, 0.15 + @latency) is some(cue) {
+    if cue.damps_notes() {
+      for edit tone in @tones { tone.cut_off(cue.at) }
+    }
+
+    @strike(cue.show.sounding(), cue.at)
+  }
+}
+
+fn Glow.cut_off(edit self, at: F64) { @length = min(@length, at - @from) }
+
+fn Session.strike(edit self, notes: [Note], at: F64) {
+  expect at >= @player.now + @latency
+  for note in notes { @tones.push(Glow { note, from: at, length: 0.5 }) }
+}
+
+fn Session.ringing(self) -> List<Glow> {
+  @tones.filter(tone => tone.from <= @player.now < tone.from + tone.length)
+}
+
+test "whatever is drawn under the playhead, just the lit notes ring, and no bead is passed over" (
+  seed: u32,
+) {
+  set_time_limit(120s)
+  var rng = random.new(seed)
+  var session = Session {
+    player: Player.open(Link { number: 314, voices: 3 }),
+    latency: [0.0, 0.04, 0.3][rng.below(3)],
+  }
+
+  var road = session.player.settled_road().1
+  for _ in 0..150 {
+    before = copy session.player.current
+    if rng.chance(0.4) {
+      road.rows[(before.show.tick + rng.between(-2, 3)).floor_mod(64)] =
+        [none, some(6), some(9)][rng.below(3)]
+      session.player.redraw(314, road)
+    }
+
+    session.frame(rng.float() * (if rng.chance(0.1) { 0.4 } else { 0.03 }))
+    Cue { at, show, .. } = session.player.current
+    (ringing, lit) = (session.ringing(), session.player.lights())
+    expect ringing.size == lit.size and Set.of(ringing.map(tone => tone.note)) == Set.of(lit.keys())
+    expect ringing.all(tone => show.sheet.notes.has(tone.note))
+
+    // A column that the playhead has just reached was struck as it's shown.
+    if at != before.at and session.player.now - at < 0.01 and show.sheet == before.show.sheet {
+      expect show.sheet.notes_in(show.tick).all(note => lit.has(note))
+    }
+  }
+
+  for _ in 0..2 { session.frame(0.5) }
+  expect session.player.current.show.road() == road
+}
+
+test "erasing a note that rings leaves the others ringing, and one that's drawn just in time sounds" {
+  var session = Session { player: Player.open(Link { number: 314, voices: 3 }) }
+  while session.player.latest.show.tick < 1 { session.frame(0.01) }
+  expect session.ringing().map(tone => tone.note.voice) == [:road, :railway]
+
+  var road = Road.empty()
+  road.rows[1] = 19
+  session.player.redraw(314, road)
+  while session.player.current.show.tick < 1 { session.frame(0.01) }
+  expect session.ringing().map(tone => (tone.note.voice, tone.note.home.column))
+    == [(:railway, 0), (:river, 1), (:road, 1)]
+}
+
+test "a road that's drawn in haste waits until its own map is here and flat" {
+  var session = Session { player: Player(314) }, seen = List<Link>()
+  session.player.ask(:halve(:sideways, :high))
+  for _ in 0..30 { session.frame(0.1) }
+  for (number, then) in [(314, Request.next_map), (315, :halve(:upright, :high))] {
+    session.player.ask(:open_flat)
+    expect session.player.settled_road() == (number, Show(number).road())
+    session.player.redraw(number, scribble(number))
+    expect session.player.settled_road() == (number, scribble(number))
+    session.player.ask(then)
+  }
+
+  for _ in 0..60 {
+    session.frame(0.1)
+    seen.push_unique(session.player.link())
+  }
+
+  expect seen
+      .map(link => (link.number, link.drawing == scribble(link.number), link.folds.size))
+      .filter(it => it.1)
+    == [(314, true, 0), (315, true, 0), (315, true, 1)]
 }

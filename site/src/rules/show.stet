@@ -168,10 +168,10 @@ pub fn Show.ask(edit self, request: Request) {
 }
 
 // How the map will lie once it has stopped moving, and the waiting requests have had their turns.
-pub fn Show.settled_sheet(self) -> Sheet {
+pub fn Show.settled(self) -> Show {
   var later = copy self
   while not (later.act.can_be_interrupted() and later.requests.is_empty()) { later.advance() }
-  later.sheet
+  later
 }
 
 pub fn Show.set_self_playing(edit self, is_on: Bool) {

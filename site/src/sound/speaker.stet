@@ -1,5 +1,5 @@
 // The only way out for sound. It's a port so that a test can listen.
-import ../rules/player { Cue }
+import ../rules/player { Cue, Revision }
 import ./score { Strike, strikes }
 
 // Each of these runs from 0 to 1.
@@ -17,6 +17,10 @@ pub port Speaker {
 
   // Cuts off all the notes that have been played so far, at this time. Other sounds go on.
   damp_notes(at: F64)
+
+  // Cuts off just the road's note that was played for `struck_at`. If it hasn't begun by `at`, it
+  // never sounds.
+  erase(struck_at: F64, at: F64)
 }
 
 pub fn perform(cue: Cue) {
@@ -31,6 +35,14 @@ pub fn perform(cue: Cue) {
 
   if cue.damps_notes() { Speaker.damp_notes(cue.at) }
   for strike in strikes(cue) { Speaker.play(strike) }
+}
+
+pub fn revise(revision: Revision) {
+  for struck_at in revision.erased { Speaker.erase(struck_at, revision.at) }
+  cue = revision.redrawn else return
+  for strike in strikes(cue) {
+    if strike.sound is :tone(:road, _) { Speaker.play(strike) }
+  }
 }
 
 // For when the page jumps to another map, over which the old one's notes mustn't ring.

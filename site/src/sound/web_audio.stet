@@ -8,6 +8,9 @@ import ./speaker { Levels, Speaker }
 // If the clocks are further apart than this many seconds, one of them has stalled.
 const largest_jitter = 0.04
 
+// `struck_at` is on the player's clock.
+data RoadNote { struck_at: F64, source: AudioBufferSourceNode, level: GainNode }
+
 type Mixer {
   context: AudioContext,
   band: GainNode,
@@ -16,6 +19,8 @@ type Mixer {
   wind: GainNode,
   howl: BiquadFilterNode,
   buffers: Map<Sound, AudioBuffer> = Map(),
+  // These may still be heard, and so may have to be erased.
+  road_notes: List<RoadNote> = [],
   // What to add to a time on the player's clock, to get when a sound has to start on the browser's.
   clock_offset: F64 = 0.0,
 }
@@ -37,6 +42,10 @@ pub WebAudio is Speaker {
 
   fn damp_notes(self, at: F64) {
     if edit web_audio.mixer is some(it) { it.damp_notes(at) }
+  }
+
+  fn erase(self, struck_at: F64, at: F64) {
+    if edit web_audio.mixer is some(it) { it.erase(struck_at, at) }
   }
 }
 
@@ -97,6 +106,7 @@ fn Mixer.keep_time(edit self, now: F64, levels: Levels) -> F64? {
   // If the browser's clock has stood still, as in a phone call, the notes that it held have already
   // been shown.
   if error < -note_length { @damp_notes(now) }
+  @road_notes.retain(note => now < note.struck_at + note_length)
   delay
 }
 
@@ -106,16 +116,29 @@ fn Mixer.play(edit self, strike: Strike) {
   }
 
   source = AudioBufferSourceNode(@context, buffer: @buffers.get(strike.sound))
+  level = GainNode(@context, gain: strike.gain)
   source
-    .connect(GainNode(@context, gain: strike.gain))
+    .connect(level)
     .connect(StereoPannerNode(@context, pan: strike.pan))
     .connect(if strike.sound is :tone(_, _) | :organ(_) { @damper } else { @band })
   source.start(max(strike.at + @clock_offset, 0.0))
+  if strike.sound is :tone(:road, _) { @road_notes.push(RoadNote { struck_at: strike.at, source, level }) }
+}
+
+fn Mixer.erase(self, struck_at: F64, at: F64) {
+  for note in @road_notes {
+    if note.struck_at != struck_at { continue }
+    if at <= struck_at { note.source.stop() } else { @fade(note.level, at) }
+  }
+}
+
+fn Mixer.fade(self, node: GainNode, at: F64) {
+  node.gain.set_target_at_time(0, max(at + @clock_offset, 0.0), 0.015)
 }
 
 // Later notes go through a fresh damper, so the old one never has to open again.
 fn Mixer.damp_notes(edit self, at: F64) {
-  @damper.gain.set_target_at_time(0, max(at + @clock_offset, 0.0), 0.015)
+  @fade(@damper, at)
   @damper = damper_into(@band)
 }
 
