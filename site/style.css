@@ -74,8 +74,36 @@ main > footer {
   background: var(--night);
 }
 
-footer [role="status"] {
+/* The tools fit in the caption's height, so that the map doesn't jump as Draw comes on. */
+.caption {
   grid-column: 1 / -1;
+  display: flex;
+  justify-content: center;
+  align-items: center;
+  gap: 1rem;
+  min-height: 1.875rem;
+}
+
+.tools {
+  display: flex;
+  align-items: center;
+  gap: 0.35rem;
+  white-space: nowrap;
+}
+
+.tools button {
+  min-height: 0;
+  height: 1.875rem;
+}
+
+.pitch {
+  width: 2.75rem;
+  color: #f4b942;
+  font-size: 1.25rem;
+  line-height: 1;
+}
+
+footer [role="status"] {
   margin: 0;
   font-size: 1.5rem;
   font-style: italic;
@@ -88,11 +116,11 @@ footer [role="status"] {
   grid-template-columns: 7.5rem auto;
   justify-content: start;
   align-items: center;
-  gap: 0.5rem 1rem;
+  gap: 0.15rem 1rem;
 }
 
 .transport button {
-  grid-row: span 2;
+  grid-row: span 3;
   height: 3.5rem;
   font-size: 1.25rem;
 }
@@ -219,9 +247,21 @@ figure .lit {
   }
 
   /* There's room for two lines, so that the map doesn't jump as the caption changes. */
+  .caption {
+    min-height: 2.875rem;
+  }
+
+  /* The tools take the caption's place, and leave it to a screen reader. */
+  .caption:has(.tools) p {
+    position: absolute;
+    clip-path: inset(50%);
+  }
+
+  .tools button {
+    height: 2.25rem;
+  }
+
   footer [role="status"] {
-    min-height: 2.5em;
-    align-content: center;
     font-size: 1.15rem;
     text-wrap: balance;
   }

@@ -3,8 +3,9 @@ import icons { Icon }
 import widgets/shortcuts
 import widgets/tooltips
 import ./about { About }
-import ./commands { all_shortcuts }
-import ./controls { CommandButton, Folds, Transport }
+import ./commands
+import ./controls { CommandButton, Folds, Tools, Transport }
+import ./drawing
 import ./inset { Inset }
 import ./playback
 import ./rules/commentary
@@ -25,6 +26,8 @@ const apology = "That link is damaged, so here is the plain map."
 
 live caption = if playback.state == :waiting {
   if playback.is_link_damaged { apology } else { invitation }
+} else if drawing.is_on and playback.shown.sheet.is_flat() {
+  "Click or drag to draw the road."
 } else {
   commentary.caption(playback.shown)
 }
@@ -34,12 +37,15 @@ view Page() {
 
   <main
     class="dark"
-    on.keydown={if @keys.press(event, all_shortcuts) is some(shortcut) { shortcut.run() }}
+    on.keydown={if @keys.press(event, commands.all_shortcuts) is some(shortcut) { shortcut.run() }}
   >
     <Masthead/>
     <div class="stage"><Stage/></div>
     <footer>
-      <p role="status">{@caption}</p>
+      <div class="caption">
+        <p role="status">{@caption}</p>
+        if drawing.is_on { <Tools/> }
+      </div>
       <Transport/>
       <Inset/>
       <Folds/>

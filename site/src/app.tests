@@ -70,6 +70,11 @@ test "every control is in view on a phone either way up, and on a tablet" {
   (width, height) = each((390, 740), (667, 375), (844, 390), (768, 1024), (1024, 768))
   tab = open_page()
   tab.resize(width, height)
+  canvas = tab.bounding_box(css("canvas"))
+
+  // Draw brings out more controls, which mustn't move the map.
+  tab.press("d")
+  expect tab.bounding_box(css("canvas")) == canvas
   for box in tab.bounding_boxes(css("button, input")) {
     expect box.x >= 0.0 and box.x + box.width <= F64(width) and box.y + box.height <= F64(height)
   }

@@ -1,5 +1,6 @@
 import icons { Icon }
-import ./commands { Command }
+import ./commands { Command, Tool }
+import ./drawing
 import ./playback
 
 pub view Transport() {
@@ -19,6 +20,10 @@ pub view Transport() {
         on.change={playback.set_self_playing(checked)}
       />
       "Self-playing"
+    </label>
+    <label>
+      <input type="checkbox" role="switch" checked={drawing.is_on} on.change={drawing.toggle()}/>
+      {Tool.draw.label}
     </label>
     <div class="volume">
       <Icon name={icons.volume_2}/>
@@ -49,6 +54,15 @@ pub view Folds() {
       <CommandButton command={:open_flat}><Icon name={icons.map}/></CommandButton>
       <CommandButton command={:gust}><Icon name={icons.wind}/></CommandButton>
     </div>
+  </div>
+}
+
+pub view Tools() {
+  <div class="tools" role="group" aria-label="Drawing">
+    <b class="pitch" aria-live="polite">{drawing.pitch_name else ""}</b>
+    for tool in [Tool.undo, :clear, :restore] {
+      <button class="small" disabled={tool.mark() is none} on.click={tool.run()}>{tool.label}</button>
+    }
   </div>
 }
 

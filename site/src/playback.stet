@@ -1,9 +1,11 @@
 // The page's state: one player, whether it's running, and how loud it is.
 import router
+import ./drawing
 import ./rules/director { Request }
 import ./rules/gale
 import ./rules/link { Link, Query }
 import ./rules/player { Player, Revision }
+import ./rules/road { Road }
 import ./rules/show { MapNumber, last_map }
 import ./sound/speaker { Levels, Speaker }
 
@@ -59,6 +61,7 @@ task follow_history {
   if router.arrival != :back_forward { return }
   visited = read_address()
   if visited.link == @address.link { return }
+  drawing.stop()
   speaker.hush(@player.now)
   @player = Player.open(visited.link, now: @player.now)
   @state = :waiting
@@ -76,11 +79,17 @@ fn play() {
 }
 
 pub fn ask(request: Request) {
+  drawing.stop()
   @player.ask(request)
   play()
 }
 
-pub fn set_self_playing(is_on: Bool) { @player.set_self_playing(is_on) }
+pub fn set_self_playing(is_on: Bool) {
+  if is_on { drawing.stop() }
+  @player.set_self_playing(is_on)
+}
+
+pub fn redraw(number: MapNumber, road: Road) { @player.redraw(number, road) }
 pub fn set_volume(percent: Int) { @volume_percent = percent }
 
 // The clock runs on during a pause, so the last notes that were sent to the speaker still light.

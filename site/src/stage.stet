@@ -1,9 +1,11 @@
 // The canvas, and the loop that moves the piece on and draws it.
 import browser
+import ./drawing
 import ./glass/geometry { Point, point }
 import ./picture/camera { Camera }
 import ./picture/drag { Drag, draw_preview }
 import ./picture/ink { Pen }
+import ./picture/note_art
 import ./picture/scene { Scene }
 import ./playback
 import ./rules/folding { Fold }
@@ -80,6 +82,10 @@ fn animate(canvas: HTMLCanvasElement) {
     @camera = scene.camera
     if @dragged_fold is some(fold) {
       draw_preview(pen, scene.camera, playback.shown.sheet.outline(), fold)
+    }
+
+    if drawing.draft is some(draft) {
+      note_art.draw_cursor(pen, scene.pose(playback.player), draft.cursor, "white")
     }
   }
 }

@@ -1,7 +1,7 @@
-// Draws what has to do with the music: the stave, the playhead and the beads.
+// Draws what has to do with the music: the stave, the playhead, the beads and the cursor.
 import browser
 import ../glass/color { Color, tint }
-import ../glass/geometry { Point, center_of, column_width, point, rect_of }
+import ../glass/geometry { Point, Rect, center_of, column_width, point, rect_of, row_height }
 import ../rules/beads { Bead }
 import ../rules/folding { Cell, table_rows }
 import ../rules/scale
@@ -72,6 +72,15 @@ pub fn draw_playhead(pen: Pen, pose: Pose, show: Show, tick_progress: F64) {
   ink.stroke(pen, "rgb(255 244 214 / 0.16)", 18.0 * weight)
   ink.stroke(pen, "rgb(255 250 235 / 0.85)", 2.0)
   ink.shine(pen, top, 22.0 * weight, tint(90.0, 28.0, 92.0), 1.0)
+}
+
+// This frames a cell, and leaves its bead in view.
+pub fn draw_cursor(pen: Pen, pose: Pose, cell: Cell, style: Str) {
+  (center, reach) = (center_of(cell), point(column_width, row_height) * 0.6)
+  corners = Rect { low: center - reach, high: center + reach }.corners()
+  ink.trace_shape(pen, corners.map(corner => pose.project(corner)))
+  ink.stroke(pen, lead, 7.0 * pose.camera.weight())
+  ink.stroke(pen, style, 3.5 * pose.camera.weight())
 }
 
 pub fn draw_beads(pen: Pen, pose: Pose, counts: Map<Bead, Int>, lights: Map<Bead, F64>) {

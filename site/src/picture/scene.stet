@@ -91,7 +91,7 @@ pub fn Scene.blow(edit self, player: Player, seconds: F64) {
   @wind.blow(gale.strength(player), seconds)
 }
 
-fn Scene.pose(self, player: Player) -> Pose {
+pub fn Scene.pose(self, player: Player) -> Pose {
   (act, progress) = (player.current.show.act, player.act_progress())
   Pose {
     camera: @camera,
