@@ -64,6 +64,10 @@ canvas.dragging {
   cursor: grabbing;
 }
 
+canvas.drawing {
+  cursor: crosshair;
+}
+
 main > footer {
   display: grid;
   grid-template-columns: 1fr minmax(0, 30rem) 1fr;

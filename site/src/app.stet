@@ -26,7 +26,7 @@ const apology = "That link is damaged, so here is the plain map."
 
 live caption = if playback.state == :waiting {
   if playback.is_link_damaged { apology } else { invitation }
-} else if drawing.is_on and playback.shown.sheet.is_flat() {
+} else if drawing.is_ready {
   "Click or drag to draw the road."
 } else {
   commentary.caption(playback.shown)

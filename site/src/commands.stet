@@ -88,6 +88,7 @@ pub fn Tool.mark(self) -> Mark? {
 }
 
 pub fn Tool.run(self) {
+  if self == :bead { drawing.point_at(none) }
   match self {
     :draw => drawing.toggle()
     :left => drawing.move_cursor(-1, 0)

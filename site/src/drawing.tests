@@ -1,18 +1,12 @@
 import test_tabs { BrowserTab, css, wait }
 import ./listener {
-  Ear, comes_to, figures, now, open_page, pitches_heard, strikes_heard, three_notes,
+  Ear, comes_to, figures, notes_shown, now, open_page, pitches_heard, strikes_heard, three_notes,
 }
 import ./onlooker { Eye }
 import ./rules/paper { Paper }
 import ./sound/speaker { Speaker }
 
 with test_tabs, Speaker = Ear {}
-
-// A change is handed to the speaker in one frame, and shown in the next.
-fn notes_shown(tab: BrowserTab) -> Text {
-  wait(250ms)
-  figures(tab)[2]
-}
 
 fn press_all(tab: BrowserTab, keys: Str) {
   for key in keys.words() { tab.press(key) }

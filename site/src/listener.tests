@@ -1,5 +1,5 @@
 // Helpers for the page's tests, which listen in place of the browser's speaker.
-import test_tabs { BrowserTab, becomes_true, css, open_tab }
+import test_tabs { BrowserTab, becomes_true, css, open_tab, wait }
 import ./sound/score { Strike }
 import ./sound/speaker { Levels, Speaker }
 
@@ -35,6 +35,12 @@ pub fn figures(tab: BrowserTab) -> List<Text> { tab.texts(css("figcaption span")
 
 pub fn comes_to(tab: BrowserTab, expected: Str) -> Bool {
   becomes_true(12s, () => figures(tab).join(", ") == expected)
+}
+
+// A change to the road is handed to the speaker in one frame, and shown in the next.
+pub fn notes_shown(tab: BrowserTab) -> Text {
+  wait(250ms)
+  figures(tab)[2]
 }
 
 // Map 314, with a road of E♭4 and C6 in its first two columns, and G4 in its last.

@@ -2,10 +2,12 @@
 import browser
 import ./drawing
 import ./glass/geometry { Point, point }
+import ./pencil
 import ./picture/camera { Camera }
 import ./picture/drag { Drag, draw_preview }
 import ./picture/ink { Pen }
 import ./picture/note_art
+import ./picture/pose { Pose }
 import ./picture/scene { Scene }
 import ./playback
 import ./rules/folding { Fold }
@@ -15,21 +17,23 @@ const highest_density = 2.0
 
 var dragging: Drag? = none
 
-// This is the camera of the latest frame, by which the pointer finds its place on the map.
-var camera: Camera? = none
+// This is the pose of the latest frame, by which the pointer finds its place on the map.
+var seen: Pose? = none
 
-live dragged_fold = fold_of(@dragging, @camera)
+live dragged_fold = if drawing.is_on { none } else { fold_of(@dragging, @seen?.camera) }
 
 pub view Stage() {
   <canvas
     role="img"
     aria-label="The stained-glass map"
     class.dragging={@dragging is not none}
+    class.drawing={drawing.is_on}
     on.mount={await animate(element)}
     on.pointerdown={grab(event)}
     on.pointermove={pull(event)}
     on.pointerup={let_go(event)}
-    on.pointercancel={@dragging = none}
+    on.pointercancel={lose_grip()}
+    on.pointerleave={if not event.touch { drawing.point_at(none) }}
   ></canvas>
 }
 
@@ -39,6 +43,7 @@ fn fold_of(gesture: Drag?, seen_by: Camera?) -> Fold? {
 
 fn grab(event: PointerEvent) {
   if event.button != 0 { return }
+  if drawing.is_on { return pencil.put_down(event, @seen else return) }
   at = point(event.x, event.y)
 
   // A second finger means a pinch or a slip, and not a fold.
@@ -46,12 +51,14 @@ fn grab(event: PointerEvent) {
 }
 
 fn pull(event: PointerEvent) {
+  if @seen is some(pose) { pencil.move(event, pose) }
   if edit @dragging is some(gesture) and gesture.pointer == event.id {
     gesture.to = point(event.x, event.y)
   }
 }
 
 fn let_go(event: PointerEvent) {
+  if @seen is some(pose) { pencil.lift(event, pose) }
   if @dragging?.pointer != event.id { return }
   if @dragged_fold is some(fold) {
     playback.ask(:fold(fold))
@@ -60,6 +67,11 @@ fn let_go(event: PointerEvent) {
   }
 
   @dragging = none
+}
+
+fn lose_grip() {
+  @dragging = none
+  pencil.cancel()
 }
 
 fn animate(canvas: HTMLCanvasElement) {
@@ -79,14 +91,14 @@ fn animate(canvas: HTMLCanvasElement) {
     if is_windy() { scene.blow(playback.player, seconds) }
     wipe(canvas, pen)
     scene.draw(pen, playback.player)
-    @camera = scene.camera
+    pose = scene.pose(playback.player)
+    @seen = pose
     if @dragged_fold is some(fold) {
       draw_preview(pen, scene.camera, playback.shown.sheet.outline(), fold)
     }
 
-    if drawing.draft is some(draft) {
-      note_art.draw_cursor(pen, scene.pose(playback.player), draft.cursor, "white")
-    }
+    if drawing.pointed is some(cell) { note_art.draw_cursor(pen, pose, cell, "#f4b942") }
+    if drawing.draft is some(draft) { note_art.draw_cursor(pen, pose, draft.cursor, "white") }
   }
 }
 

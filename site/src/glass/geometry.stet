@@ -56,6 +56,14 @@ pub fn center_of(cell: Cell) -> Point {
   point((F64(cell.column) + 0.5) * column_width, (F64(cell.row) + 0.5) * row_height)
 }
 
+// This may be off the table.
+pub fn cell_at(at: Point) -> Cell {
+  Cell {
+    column: (at.x / column_width).floor().to_int_clamped(),
+    row: (at.y / row_height).floor().to_int_clamped(),
+  }
+}
+
 pub fn middle_of(corners: [Point]) -> Point {
   point(corners.sum(corner => corner.x), corners.sum(corner => corner.y)) / F64(corners.size)
 }

@@ -1,6 +1,6 @@
 // How the map hangs in the air at one instant: rippling in the wind, and perhaps with a flap up.
 import math { pi }
-import ../glass/geometry { Point, column_width, point, row_height }
+import ../glass/geometry { Point, cell_at, column_width, point, row_height }
 import ../rules/acts { Act }
 import ../rules/folding { Cell, Fold }
 import ./camera { Camera }
@@ -59,6 +59,12 @@ pub fn Pose.project(self, at: Point, is_lifted: Bool = false) -> Point {
   seen = point(flat.x * @camera.paunch(turned.y), flat.y + ripple)
     * (distance / (distance - height - 4.0 * ripple))
   viewport / 2.0 + seen + point(viewport.x * 1.05, -0.5 * seen.x - 0.3 * viewport.y) * @drift
+}
+
+// The cell that's seen at a pixel, while no flap is up. Ripples move nearby points nearly alike.
+pub fn Pose.cell_under(self, pixel: Point) -> Cell {
+  rippled_by = @project(@camera.to_table(pixel)) - pixel
+  cell_at(@camera.to_table(pixel - rippled_by))
 }
 
 // How much lighter or darker the glass is at a point of the canvas. The sun is behind the middle of

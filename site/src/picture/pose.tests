@@ -25,3 +25,13 @@ test "a flap carries a note between the cells where it sounds" (
   expect is_drawn_over(:unfold(fold, opening), 0.0, fold.carry(cell))
   expect is_drawn_over(:unfold(fold, opening), 1.0, cell)
 }
+
+test "the pointer finds the cell that's drawn under it, even near its corner on a rippling map" {
+  pose = Pose { camera: camera(), ripple_phase: F64(each(0..6)), ripple_height: 3.5 }
+  for column in 0..64 {
+    for row in 0..20 {
+      seen = pose.project(center_of(Cell { column, row }) + point(9.0, -14.0))
+      expect pose.cell_under(seen) == Cell { column, row }
+    }
+  }
+}
