@@ -1,6 +1,6 @@
 import widgets/dialog
 import widgets/shortcuts
-import ./commands { listed_shortcuts }
+import ./commands { listed_shortcuts, tool_shortcuts }
 
 pub view About(on.close) {
   <dialog.Dialog aria-label="How to read this map" on.close={on.close()}>
@@ -21,6 +21,20 @@ pub view About(on.close) {
       "The hands will wait until you turn Self-playing back on."
     </p>
     <shortcuts.Sheet commands={listed_shortcuts}/>
+    <h3>"Drawing your own road"</h3>
+    <p>
+      "Turn on Draw, and the map opens flat and loops. Each column holds one note of the road. "
+      "Click to put it there, click it again to remove it, or drag to draw a stretch. Clear road "
+      "empties the road, and Restore road brings back the composed one. Then fold it, or turn "
+      "Self-playing on and let the hands try. While Draw is on, the arrow keys move a cursor."
+    </p>
+    <shortcuts.Sheet commands={tool_shortcuts}/>
+    <h3>"Keeping it in a link"</h3>
+    <p>
+      "The page's address holds your road. While Self-playing is off, it holds the voices and the "
+      "folds too. Bookmark it or send it, and it opens just as the map lies now. If Next map "
+      "leaves your drawing behind, the browser's Back returns to it."
+    </p>
     <footer><button on.click={on.close()}>"Close"</button></footer>
   </dialog.Dialog>
 }

@@ -61,7 +61,9 @@ pub view Tools() {
   <div class="tools" role="group" aria-label="Drawing">
     <b class="pitch" aria-live="polite">{drawing.pitch_name else ""}</b>
     for tool in [Tool.undo, :clear, :restore] {
-      <button class="small" disabled={tool.mark() is none} on.click={tool.run()}>{tool.label}</button>
+      <button class="small" disabled={tool.mark() is none} on.click={tool.run()}>
+        {tool.label}
+      </button>
     }
   </div>
 }

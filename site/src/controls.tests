@@ -79,6 +79,10 @@ test "the legend lists the keys, which do nothing while it's open" {
   tab = open_page()
   tab.click("Legend")
   expect tab.has_text(role(:dialog), "Play or pause")
+  for words in ["Drawing your own road", "Put or remove a note", "Keeping it in a link"] {
+    expect tab.has_text(role(:dialog), words)
+  }
+
   tab.press("p")
   tab.click("Close")
   expect tab.is_visible("Play") and not tab.is_visible(role(:dialog))
