@@ -160,6 +160,10 @@ footer [role="status"] {
   white-space: nowrap;
 }
 
+h2:focus {
+  outline: none;
+}
+
 .legend {
   display: flex;
   flex-wrap: wrap;

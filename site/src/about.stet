@@ -4,7 +4,8 @@ import ./commands { listed_shortcuts, tool_shortcuts }
 
 pub view About(on.close) {
   <dialog.Dialog aria-label="How to read this map" on.close={on.close()}>
-    <h2>"How to read this map"</h2>
+    // Close would otherwise take the focus, and scroll the start out of view.
+    <h2 tabindex="-1" autofocus>"How to read this map"</h2>
     <p>
       "Every bead is a note. Left to right is time, and higher up is higher in pitch. A bead lights "
       "as it sounds, through however many layers of glass. The band holds its breath whenever "

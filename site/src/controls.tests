@@ -83,6 +83,7 @@ test "the legend lists the keys, which do nothing while it's open" {
     expect tab.has_text(role(:dialog), words)
   }
 
+  expect tab.bounding_box(css("h2")).y > 0.0
   tab.press("p")
   tab.click("Close")
   expect tab.is_visible("Play") and not tab.is_visible(role(:dialog))
