@@ -12,6 +12,8 @@ data Press { pointer: Int, from: Point, start: Cell, is_drag: Bool = false }
 
 var pressed: Press? = none
 
+pub live is_dragging = drawing.is_ready and @pressed?.is_drag == true
+
 pub fn put_down(event: PointerEvent, pose: Pose) {
   // A second finger means a pinch or a slip.
   if @pressed is not none { return cancel() }

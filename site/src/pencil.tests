@@ -98,10 +98,11 @@ test "a finger taps though it wobbles, and drags until a second finger comes" {
 
   tab.finger_down(css("canvas"), at.x, at.y)
   tab.finger_move(css("canvas"), at.x + 64.0, at.y)
+  expect notes_shown(tab) == "5 notes" and tab.address().contains("xkx")
   tab.finger_down(css("canvas"), at.x - 200.0, at.y, finger: 2)
   tab.finger_move(css("canvas"), at.x + 128.0, at.y)
   tab.cancel_touch()
-  expect notes_shown(tab) == "5 notes"
+  expect notes_shown(tab) == "5 notes" and tab.address().contains("xkkkkkx")
 }
 
 test "a drag neither draws nor folds while the map is still opening" {

@@ -1,6 +1,7 @@
 // The page's state: one player, whether it's running, and how loud it is.
 import router
 import ./drawing
+import ./pencil
 import ./rules/director { Request }
 import ./rules/gale
 import ./rules/link { Link, Query }
@@ -45,8 +46,10 @@ fn read_address() -> Address {
   Address { link }
 }
 
-// The address always names the map that's showing, so that it can be sent to someone.
+// The address names the map that's showing, so that it can be sent to someone. A browser rations
+// changes of address, so a drag makes just one, as it ends.
 task keep_address {
+  run while not pencil.is_dragging
   restart on @shown_link
 
   left_a_drawing = @address.link.drawing is not none and @shown_link.number != @address.link.number
