@@ -1,4 +1,4 @@
-// Records map 1 of the built page in the studio, and measures what was heard and what lit.
+// Records the built page in the studio, and measures what was heard and what lit.
 import assert from "node:assert/strict"
 import { readFile } from "node:fs/promises"
 import { after } from "node:test"
@@ -13,11 +13,18 @@ const studioSource = await readFile(new URL("studio.js", import.meta.url), "utf8
 const chromium = await startChromium(process.env.SITE)
 after(() => chromium.close())
 
-// `steps` runs in the page. That has been open for a second, so its clock is ahead of the audio's.
-export async function record(settings, steps) {
+// The page has been open for a second, so its clock is ahead of the audio's. This gives a function
+// that evaluates an expression there.
+export async function visit({ address = "/?map=1", ...settings }) {
   const prepare = `${studioSource}; openStudio(${JSON.stringify({ rate, ...settings })})`
-  const evaluate = await chromium.open("/?map=1", prepare)
+  const evaluate = await chromium.open(address, prepare)
   await evaluate("studio.load().then(() => studio.wait(1))")
+  return evaluate
+}
+
+// `steps` runs in the page.
+export async function record(settings, steps) {
+  const evaluate = await visit(settings)
   await evaluate(`(${steps})(studio)`)
   const { left, right, ...times } = await evaluate("studio.finish()")
   return { ...times, left, right, both: left.map((sample, i) => (sample + right[i]) / 2) }

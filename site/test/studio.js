@@ -104,6 +104,14 @@ function openStudio(settings) {
       await settle()
     },
 
+    async press(...keys) {
+      for (const key of keys) {
+        const event = new KeyboardEvent("keydown", { key, bubbles: true })
+        document.querySelector("main").dispatchEvent(event)
+        await settle()
+      }
+    },
+
     async stopTheHands() {
       document.querySelector("[role=switch]:checked").click()
       await settle()
