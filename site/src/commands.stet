@@ -21,16 +21,16 @@ pub table Command | label: Str          | keys: Str | request: Request? {
 }
 
 // All but the first of these need Draw to be on.
-pub table Tool | label: Str | keys: Str {
-  draw | "Draw" | "d"
-  left | "Cursor left" | "left"
-  right | "Cursor right" | "right"
-  down | "Cursor down" | "down"
-  up | "Cursor up" | "up"
-  bead | "Put or remove a note" | "b"
-  undo | "Undo" | "z"
-  clear | "Clear road" | ""
-  restore | "Restore road" | ""
+pub table Tool | label: Str             | keys: Str {
+  draw         | "Draw"                 | "d"
+  left         | "Cursor left"          | "left"
+  right        | "Cursor right"         | "right"
+  down         | "Cursor down"          | "down"
+  up           | "Cursor up"            | "up"
+  bead         | "Put or remove a note" | "b"
+  undo         | "Undo"                 | "z"
+  clear        | "Clear road"           | ""
+  restore      | "Restore road"         | ""
 }
 
 pub type Shortcut = command(Command) | tool(Tool) | fold_panels(Axis, Side, count: Int)

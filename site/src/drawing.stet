@@ -34,7 +34,9 @@ pub fn stop() {
   @pointed = none
 }
 
-pub fn point_at(cell: Cell?) { @pointed = if cell is some(it) and whole_table.has(it) { it } else { none } }
+pub fn point_at(cell: Cell?) {
+  @pointed = if cell is some(it) and whole_table.has(it) { it } else { none }
+}
 
 pub fn move_cursor(columns: Int, rows: Int) {
   @pointed = none

@@ -41,7 +41,12 @@ fn map_in_address() -> MapNumber? { MapNumber.of(try router.query("map")?.to_int
 
 fn read_address() -> Address {
   number = map_in_address() else (1 + Random.below(last_map))
-  query = Query { road: router.query("road"), voices: router.query("voices"), folds: router.query("folds") }
+  query = Query {
+    road: router.query("road"),
+    voices: router.query("voices"),
+    folds: router.query("folds"),
+  }
+
   link = Link.read(number, query) else return Address { link: Link { number }, is_damaged: true }
   Address { link }
 }

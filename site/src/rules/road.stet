@@ -23,7 +23,9 @@ pub fn Road.notes(self) -> List<Note> {
 
   var notes = List<Note>()
   for column, entry in @rows {
-    if entry is some(row) { notes.push(Note { voice: :road, home: Cell { column, row } }) }
+    if entry is some(row) {
+      notes.push(Note { voice: :road, home: Cell { column, row } })
+    }
   }
 
   notes

@@ -33,12 +33,24 @@ pub fn Sheet.print(edit self, notes: [Note]) {
 }
 
 pub fn Sheet.lay_road(edit self, road: [Note]) {
-  claim @notes == with_road(old @notes, road) and @folds == old @folds
+  proved require every note in road { note.voice == :road }
+  claim @part(:road) == road and @folds == old @folds
+  claim every voice: Voice { voice == :road or @part(voice) == (old self).part(voice) }
+  claim every voice: Voice {
+    voice == :road or @has_voice(voice) == (old self).has_voice(voice)
+  }
 
   @notes = with_road(@notes, road)
 }
 
 pub fn with_road(notes: [Note], road: [Note]) -> List<Note> {
+  proved require every note in road { note.voice == :road }
+  claim result.filter(note => note.voice == :road) == road
+  claim every voice: Voice {
+    voice == :road
+      or result.filter(note => note.voice == voice) == notes.filter(note => note.voice == voice)
+  }
+
   road.list() + notes.filter(note => note.voice != :road)
 }
 

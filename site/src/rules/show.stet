@@ -34,7 +34,17 @@ pub type Show {
   requests: List<Request> = [],
   rng: Rng,
 }
-  claim @tune == arrange(@number, @drawing)
+  // The tune is as it was composed, but for a road that has been drawn.
+  claim if @drawing is some(drawn) {
+    @tune.part(:road) == drawn.notes()
+  } else {
+    @tune == compose(@number)
+  }
+  claim every voice: Voice {
+    voice == :road or @tune.part(voice) == compose(@number).part(voice)
+  }
+  claim @tune.transposition == compose(@number).transposition
+    and @tune.tempo == compose(@number).tempo
   // The sheet has the road and each voice that has joined, note for note as the tune has them.
   claim every voice: Voice {
     if voice == :road or @sheet.has_voice(voice) { @sheet.part(voice) == @tune.part(voice) }
@@ -52,10 +62,14 @@ pub fn Show.new(number: MapNumber) -> Show { Show.open(Link { number }) }
 
 pub fn Show.open(link: Link) -> Show {
   tune = arrange(link.number, link.drawing)
-  var sheet = Sheet(tune.part(:road))
-  if link.voices >= 2 { sheet.print(tune.part(:river)) }
-  if link.voices >= 3 { sheet.print(tune.part(:railway)) }
-  for fold in link.folds { sheet.fold(fold) }
+  var sheet = Sheet(tune.first_voices(link.voices))
+  spec printed = sheet.notes
+  for made, fold in link.folds {
+    invariant sheet.notes == printed and sheet.folds == link.folds[..made]
+
+    sheet.fold(fold)
+  }
+
   Show {
     number: link.number,
     drawing: link.drawing,
@@ -79,8 +93,6 @@ pub fn Show.redraw(edit self, road: Road) {
   claim every voice: Voice {
     voice == :road or @sheet.part(voice) == (old @sheet).part(voice)
   }
-
-  claim @tune.transposition == old @tune.transposition and @tune.tempo == old @tune.tempo
 
   @drawing = as_drawing(@number, road)
   @tune = arrange(@number, @drawing)
@@ -222,6 +234,9 @@ pub fn Show.advance(edit self) {
     @number == old @number and @drawing == old @drawing
   }
 
+  claim if @act == :blow_away and @tick == 0 and @drawing is none { @is_leaving }
+  claim if old @is_leaving { @is_leaving or (@act == :blow_in and @tick == 0) }
+
   // Nothing that happens by itself puts a drawing at risk.
   claim if old @keeps_its_drawing() { @keeps_its_drawing() and @drawing == old @drawing }
 
@@ -244,6 +259,8 @@ fn Show.grant_a_request(edit self) {
   claim @sheet.folds == if @act is :unfold(_, _) { opened } else { old @sheet.folds }
   claim @number == old @number and @tune == old @tune and @sheet.notes == old @sheet.notes
   claim @tick == 0 or (@tick == old @tick and @act == old @act and @sheet == old @sheet)
+  claim @drawing == old @drawing and if old @keeps_its_drawing() { @keeps_its_drawing() }
+  claim if old @is_leaving or (@act == :blow_away and @drawing is none) { @is_leaving }
   claim @act == old @act or @act is :fold(_, _) | :unfold(_, _) | :blow_away
 
   while not @requests.is_empty() {
@@ -259,6 +276,16 @@ fn Show.grant_a_request(edit self) {
 
 // A flap that's in the air lands first.
 fn Show.begin_next_act(edit self) {
+  claim if @act == :blow_in and old @is_leaving {
+    @number == old @number % last_map + 1 and @drawing is none
+  } else {
+    @number == old @number and @drawing == old @drawing
+  }
+
+  claim @is_leaving
+    == (@act != :blow_in and (old @is_leaving or (@act == :blow_away and @drawing is none)))
+  claim @tick == 0 and @requests == old @requests
+
   // allow(slow-guard): A sheet has only a few folds.
   if @act is :fold(fold, _) { @sheet.fold(fold) }
   if @agenda.is_empty() {

@@ -34,6 +34,11 @@ pub fn composed_road(seed: Int) -> Road { Road.through(compose(seed).part(:road)
 
 // A drawing takes the place of the composed road, and the rest stays as it was composed.
 pub fn arrange(seed: Int, drawing: Road?) -> Tune {
+  spec original = compose(seed)
+  claim if drawing is some(it) { result.part(:road) == it.notes() } else { result == original }
+  claim every voice: Voice { voice == :road or result.part(voice) == original.part(voice) }
+  claim result.transposition == original.transposition and result.tempo == original.tempo
+
   composed = compose(seed)
   drawn = drawing else return composed
   Tune { ..composed, notes: with_road(composed.notes, drawn.notes()) }
@@ -45,6 +50,16 @@ pub fn as_drawing(seed: Int, drawn: Road) -> Road? {
 }
 
 pub fn Tune.part(self, voice: Voice) -> List<Note> { @notes.filter(note => note.voice == voice) }
+
+pub fn Tune.first_voices(self, count: Int) -> List<Note> {
+  claim every voice: Voice {
+    if Int(voice) < count { result.filter(note => note.voice == voice) == @part(voice) }
+  }
+
+  claim every note in result { Int(note.voice) < count }
+
+  @notes.filter(note => Int(note.voice) < count)
+}
 
 // The second half starts as the first did, so that the ear knows the tune before it's folded.
 fn road(edit rng: Rng) -> List<Note> {

@@ -122,7 +122,9 @@ fn Mixer.play(edit self, strike: Strike) {
     .connect(StereoPannerNode(@context, pan: strike.pan))
     .connect(if strike.sound is :tone(_, _) | :organ(_) { @damper } else { @band })
   source.start(max(strike.at + @clock_offset, 0.0))
-  if strike.sound is :tone(:road, _) { @road_notes.push(RoadNote { struck_at: strike.at, source, level }) }
+  if strike.sound is :tone(:road, _) {
+    @road_notes.push(RoadNote { struck_at: strike.at, source, level })
+  }
 }
 
 fn Mixer.erase(self, struck_at: F64, at: F64) {
