@@ -47,7 +47,7 @@ fn read_address() -> Address {
     folds: router.query("folds"),
   }
 
-  link = Link.read(number, query) else return Address { link: Link { number }, is_damaged: true }
+  link = Link.read(number, query) else return Address { link: Link(number), is_damaged: true }
   Address { link }
 }
 

@@ -3,7 +3,7 @@
 import ./folding { Axis, Fold, Outline, Side, panel_columns, panel_rows, table_columns }
 
 pub fn folds_of(outline: Outline, axis: Axis, flap: Side) -> List<Fold> {
-  claim every fold in result { outline.allows(fold) }
+  claim every fold in result { can_take(outline, fold) }
 
   List
     .filled_by(table_columns, crease => Fold { axis, crease, flap })
@@ -11,6 +11,8 @@ pub fn folds_of(outline: Outline, axis: Axis, flap: Side) -> List<Fold> {
 }
 
 pub fn can_take(outline: Outline, fold: Fold) -> Bool {
+  claim if result { outline.allows(fold) }
+
   columns = outline.columns
   is_creased = match fold.axis {
     :upright => fold.crease % panel_rows == 0
@@ -34,7 +36,7 @@ pub fn shortfall(outline: Outline, fold: Fold) -> Int {
 
 // The fold that comes nearest to halving the map without overhanging it.
 pub fn neatest(outline: Outline, axis: Axis, flap: Side) -> Fold? {
-  claim if result is some(chosen) { outline.allows(chosen) }
+  claim if result is some(chosen) { can_take(outline, chosen) }
 
   folds_of(outline, axis, flap)
     .filter(fold => shortfall(outline, fold) >= 0)
@@ -51,7 +53,7 @@ pub fn of_panels(outline: Outline, axis: Axis, flap: Side, count: Int) -> Fold? 
 
 // A fold that misses the middle. There has to be room on the table for the wind to reverse it.
 pub fn botched(outline: Outline, axis: Axis, flap: Side) -> Fold? {
-  claim if result is some(chosen) { outline.allows(chosen) }
+  claim if result is some(chosen) { can_take(outline, chosen) }
 
   folds_of(outline, axis, flap)
     .first_where(fold => shortfall(outline, fold) > 0 and outline.allows(fold.reversed()))
@@ -60,7 +62,7 @@ pub fn botched(outline: Outline, axis: Axis, flap: Side) -> Fold? {
 // One of the creases that a gust has ripped open, folded the wrong way, along `axis` if possible.
 // If the table has no room for any of them, the wind folds the map in half instead.
 pub fn wrong_way(outline: Outline, ripped: [Fold], axis: Axis) -> Fold? {
-  claim if result is some(chosen) { outline.allows(chosen) }
+  claim if result is some(chosen) { can_take(outline, chosen) }
 
   var reversed = List<Fold>()
   for at, fold in ripped {

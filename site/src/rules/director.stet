@@ -76,7 +76,7 @@ fn missing_voice(sheet: Sheet) -> Voice? {
 // The hands take the two axes in turn, and only cram the map once nothing else is left. They fold
 // neatly until the first gust has rattled them.
 fn hands_choice(sheet: Sheet, edit rng: Rng) -> Fold? {
-  claim if result is some(fold) { sheet.outline().allows(fold) }
+  claim if result is some(fold) { creases.can_take(sheet.outline(), fold) }
 
   outline = sheet.outline()
   is_tall = creases.neatest(outline, :upright, :high) is not none

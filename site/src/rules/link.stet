@@ -2,18 +2,30 @@
 import ./creases { can_take }
 import ./folding { Axis, Crease, Fold, Side, table_columns }
 import ./road { Road, Row }
-import ./sheet { Sheet }
-import ./show { MapNumber }
+import ./sheet { Sheet, each_fits }
+import ./show { MapNumber, Show }
 import ./tune { as_drawing }
 
 // The road is the first voice, the river the second and the railway the third.
 pub type VoiceCount = Int where 1 <= it <= 3
 
-pub data Link {
-  number: MapNumber,
-  drawing: Road? = none,
-  voices: VoiceCount = 1,
-  folds: List<Fold> = [],
+pub type Link {
+  pub readonly number: MapNumber,
+  pub readonly drawing: Road? = none,
+  pub readonly voices: VoiceCount = 1,
+  pub readonly folds: List<Fold> = [],
+}
+  // The page could have made these folds, in this order.
+  claim each_fits(@folds)
+
+pub fn Link.new(number: MapNumber, drawing: Road? = none, voices: VoiceCount = 1) -> Link {
+  Link { number, drawing, voices }
+}
+
+pub fn Link.to(shown: Show) -> Link {
+  lying = shown.sheet
+  voices = if lying.has_voice(:railway) { 3 } else if lying.has_voice(:river) { 2 } else { 1 }
+  Link { number: shown.number, drawing: shown.drawing, voices, folds: lying.folds }
 }
 
 // The parts of an address that follow `map`.
@@ -45,7 +57,15 @@ pub fn Link.read(number: MapNumber, query: Query) -> Link? {
   link
 }
 
+spec fn spells_road(text: [u8], drawn: Road) -> Bool {
+  text.size == 64 and every column in 0..64 {
+    text[column] == if drawn.rows[column] is some(row) { 'a' + row } else { 'x' }
+  }
+}
+
 fn write_road(drawn: Road) -> Text {
+  claim spells_road(result, drawn)
+
   var text = ""
   for entry in drawn.rows {
     text.push(if entry is some(row) { u8('a' + row) } else { 'x' })
@@ -55,6 +75,8 @@ fn write_road(drawn: Road) -> Text {
 }
 
 fn read_road(text: [u8]) -> Road? {
+  claim every other: Road { (result == other) == spells_road(text, other) }
+
   if text.size != table_columns { return none }
   var drawn = Road.empty()
   for column, letter in text {
@@ -98,8 +120,12 @@ fn write_folds(folds: [Fold]) -> Text {
 
 // There's at least one, and each is a fold that the page could make after those before it.
 fn read_folds(text: [u8]) -> List<Fold>? {
+  claim if result is some(folds) { each_fits(folds) }
+
   var blank = Sheet([]), at = 0
   loop {
+    invariant each_fits(blank.folds)
+
     (fold, length) = try read_fold(text[at..])
     if not can_take(blank.outline(), fold) { return none }
     blank.fold(fold)

@@ -1,7 +1,6 @@
 import ./creases { folds_of }
 import ./folding { Outline, Span, whole_table }
 import ./meddling { Meddling, scribble }
-import ./show { Show }
 import ./tune { composed_road }
 
 test "an address has the road, the voices and the folds, in that order" {
@@ -27,7 +26,7 @@ test "a link opens already folded, and with Self-playing off just if it has voic
 
   show = Show.open(Link.read(2718, query) else panic("it was refused"))
   expect show.is_self_playing == (query.voices is none and query.folds is none)
-  expect show.link().query() == query
+  expect Link.to(show).query() == query
   expect show.sheet.outline().columns
     == Span { from: if query.folds is none { 0 } else { 32 }, to: 64 }
 }
@@ -103,7 +102,7 @@ test "after any meddling, a map's link opens to the same notes, voices and folds
   for (move, pause) in moves {
     if move.request() is some(request) { show.ask(request) } else { show.set_self_playing(true) }
     for _ in 0..pause { show.advance() }
-    opened = Show.open(Link.read(show.number, show.link().query()) else panic("it was refused"))
+    opened = Show.open(Link.read(show.number, Link.to(show).query()) else panic("it was refused"))
     expect opened.sheet == show.sheet and opened.tune == show.tune
   }
 }

@@ -3,11 +3,11 @@ import ./acts { Act }
 import ./folding { Fold }
 import ./sheet { Sheet, fits_after }
 
-// A plan brings in at most one voice, which isn't on this sheet yet.
+// A plan brings in at most one voice, which isn't on this sheet yet. The river comes first.
 pub spec fn joins_only_a_new_voice(plan: [Act], sheet: Sheet) -> Bool {
   every at in 0..plan.size {
     if plan[at] is :join(voice) {
-      voice != :road
+      (voice == :river or (voice == :railway and sheet.has_voice(:river)))
         and not sheet.has_voice(voice)
         and every earlier in 0..at { plan[earlier] is not :join(_) | :blow_in }
     }

@@ -38,7 +38,7 @@ pub type Player {
   unlaid: Map<MapNumber, Road> = Map(),
 }
 
-pub fn Player.new(number: MapNumber) -> Player { Player.open(Link { number }) }
+pub fn Player.new(number: MapNumber) -> Player { Player.open(Link(number)) }
 
 pub fn Player.open(link: Link, now: F64 = 0.0) -> Player {
   opening = Cue { at: now, length: 0.0, show: Show.open(link) }
@@ -47,8 +47,8 @@ pub fn Player.open(link: Link, now: F64 = 0.0) -> Player {
 
 // The link to the map that's showing. While the hands have it, its voices and folds are their own.
 pub fn Player.link(self) -> Link {
-  whole = @current.show.link()
-  if @is_self_playing() { Link { number: whole.number, drawing: whole.drawing } } else { whole }
+  shown = @current.show
+  if @is_self_playing() { Link(shown.number, drawing: shown.drawing) } else { Link.to(shown) }
 }
 
 pub fn Player.ask(edit self, request: Request) { @latest.show.ask(request) }

@@ -1,5 +1,6 @@
 // A sheet is the notes that are printed on a map, and the folds that have been made in it. Nothing
 // else says where a note lies, so the sound and the picture both have to ask here.
+import ./creases { can_take }
 import ./folding { Cell, Fold, Outline, whole_table }
 
 pub type Voice = road | river | railway
@@ -80,9 +81,15 @@ fn place_after(folds: [Fold], home: Cell) -> Cell {
   latest.carry(place_after(folds[..folds.size - 1], home))
 }
 
-// The fold crosses the map that these folds leave, and lands on the table.
+// The fold crosses the map that these folds leave, along a crease, and lands on the table.
 pub spec fn fits_after(folds: [Fold], fold: Fold) -> Bool {
-  if outline_after(folds) returns outline and outline.allows(fold) returns is_allowed { is_allowed }
+  if outline_after(folds) returns outline and can_take(outline, fold) returns is_allowed {
+    is_allowed
+  }
+}
+
+pub spec fn each_fits(folds: [Fold]) -> Bool {
+  every made, fold in folds { fits_after(folds[..made], fold) }
 }
 
 spec fn can_be_made(folds: [Fold]) -> Bool {

@@ -6,7 +6,7 @@ import ./folding { table_columns }
 import ./link { Link }
 import ./plans
 import ./road { Road }
-import ./sheet { Note, Sheet, Voice, fits_after }
+import ./sheet { Note, Sheet, Voice, each_fits, fits_after }
 import ./tune { Tune, arrange, as_drawing, compose, composed_road }
 
 pub const last_map = 9999
@@ -49,6 +49,9 @@ pub type Show {
   claim every voice: Voice {
     if voice == :road or @sheet.has_voice(voice) { @sheet.part(voice) == @tune.part(voice) }
   }
+  // A link can name its voices and its folds.
+  claim if @sheet.has_voice(:railway) { @sheet.part(:river) == @tune.part(:river) }
+  claim each_fits(@sheet.folds)
   claim plans.joins_only_a_new_voice(@agenda, @sheet)
   // Once the map has begun to spring open, all of its other folds are next.
   claim if @act is :unfold(_, :sprung) { plans.springs_open(@agenda, @sheet.folds.size) }
@@ -58,9 +61,21 @@ pub type Show {
   claim plans.its_fold_fits(@agenda, @sheet.folds)
   claim if @act is :fold(fold, _) { fits_after(@sheet.folds, fold) and plans.folds_none(@agenda) }
 
-pub fn Show.new(number: MapNumber) -> Show { Show.open(Link { number }) }
+pub fn Show.new(number: MapNumber) -> Show { Show.open(Link(number)) }
 
 pub fn Show.open(link: Link) -> Show {
+  claim result.number == link.number and result.drawing == link.drawing
+  claim result.sheet.folds == link.folds
+  claim every voice: Voice {
+    if Int(voice) < link.voices {
+      result.sheet.part(voice) == result.tune.part(voice)
+    } else {
+      not result.sheet.has_voice(voice)
+    }
+  }
+
+  claim result.is_self_playing == not (link.voices > 1 or link.folds.size > 0)
+
   tune = arrange(link.number, link.drawing)
   var sheet = Sheet(tune.first_voices(link.voices))
   spec printed = sheet.notes
@@ -81,9 +96,12 @@ pub fn Show.open(link: Link) -> Show {
   }
 }
 
-pub fn Show.link(self) -> Link {
-  voices = if @sheet.has_voice(:railway) { 3 } else if @sheet.has_voice(:river) { 2 } else { 1 }
-  Link { number: @number, drawing: @drawing, voices, folds: @sheet.folds }
+pub proof fn its_link_opens_the_same_map(show: Show, voice: Voice) {
+  claim if Link.to(show) returns its_link and Show.open(its_link) returns opened {
+    opened.sheet.part(voice) == show.sheet.part(voice)
+      and opened.sheet.folds == show.sheet.folds
+      and opened.tune.transposition == show.tune.transposition
+  }
 }
 
 pub fn Show.road(self) -> Road { @drawing else composed_road(@number) }
