@@ -57,6 +57,20 @@ pub fn Link.read(number: MapNumber, query: Query) -> Link? {
   link
 }
 
+pub proof fn a_link_is_read_back(link: Link) {
+  claim if link.query() returns query and Link.read(link.number, query) returns answer {
+    answer is some(found)
+      and found.number == link.number
+      and found.voices == link.voices
+      and found.folds == link.folds
+      and if link.drawing is some(drawn) {
+        found.drawing == as_drawing(link.number, drawn)
+      } else {
+        found.drawing is none
+      }
+  }
+}
+
 spec fn spells_road(text: [u8], drawn: Road) -> Bool {
   text.size == 64 and every column in 0..64 {
     text[column] == if drawn.rows[column] is some(row) { 'a' + row } else { 'x' }
@@ -108,7 +122,28 @@ table way_of(letter: u8) -> (Axis, Side)? {
   else => none
 }
 
+spec fn spelling(fold: Fold) -> [u8] {
+  [letter_of(fold.axis, fold.flap)] + signed_decimal(fold.crease)
+}
+
+spec fn spells_folds(text: [u8], folds: [Fold]) -> Bool {
+  folds.size > 0 and each_fits(folds) and text == folds.flat_map(spelling)
+}
+
+// A fold's spelling ends just where the digits do, since the next one begins with a letter.
+spec fn begins_with_fold(text: [u8], fold: Fold) -> Bool {
+  text.starts_with(spelling(fold)) and text.get(spelling(fold).size) is not some('0'..='9')
+}
+
+proof fn spelled_from(folds: [Fold], at: Int) {
+  require 0 <= at < folds.size
+  claim folds[at..].flat_map(spelling) == spelling(folds[at]) + folds[at + 1..].flat_map(spelling)
+  claim begins_with_fold(folds[at..].flat_map(spelling), folds[at])
+}
+
 fn write_folds(folds: [Fold]) -> Text {
+  claim result == folds.flat_map(spelling)
+
   var text = ""
   for fold in folds {
     text.push(letter_of(fold.axis, fold.flap))
@@ -120,13 +155,41 @@ fn write_folds(folds: [Fold]) -> Text {
 
 // There's at least one, and each is a fold that the page could make after those before it.
 fn read_folds(text: [u8]) -> List<Fold>? {
-  claim if result is some(folds) { each_fits(folds) }
+  claim if result is some(folds) { spells_folds(text, folds) }
+  claim every folds: List<Fold> {
+    if spells_folds(text, folds) { result == folds }
+  }
 
   var blank = Sheet([]), at = 0
   loop {
+    spec made = blank.folds.size
+
     invariant each_fits(blank.folds)
+      and 0 <= at <= text.size
+      and text[..at] == blank.folds.flat_map(spelling)
+    invariant every folds: List<Fold> {
+      if spells_folds(text, folds) {
+        made < folds.size
+          and folds[..made] == blank.folds
+          and text[at..] == folds[made..].flat_map(spelling)
+      }
+    }
+
+    prove every folds: List<Fold> {
+      if spells_folds(text, folds) { begins_with_fold(text[at..], folds[made]) }
+    } by {
+      if made < folds.size { spelled_from(folds, made) }
+    }
 
     (fold, length) = try read_fold(text[at..])
+    prove every folds: List<Fold> {
+      if spells_folds(text, folds) {
+        folds[made] == fold and text[at + length..] == folds[made + 1..].flat_map(spelling)
+      }
+    } by {
+      if made < folds.size { spelled_from(folds, made) }
+    }
+
     if not can_take(blank.outline(), fold) { return none }
     blank.fold(fold)
     at += length
@@ -136,8 +199,16 @@ fn read_folds(text: [u8]) -> List<Fold>? {
 
 // The first fold, and the length of its spelling: a letter, and then one digit or two.
 fn read_fold(text: [u8]) -> (Fold, Int)? {
-  if text is not [letter, '1'..='9', ..] { return none }
+  claim if result is some((found, size)) {
+    0 < size <= text.size and text[..size] == spelling(found)
+  }
+
+  claim every first: Fold {
+    if begins_with_fold(text, first) { result is some((found, _)) and found == first }
+  }
+
+  if text is not [letter, '0'..='9', ..] { return none }
   (axis, flap) = try way_of(letter)
-  length = if text.get(2) is some('0'..='9') { 3 } else { 2 }
+  length = if text is [_, '1'..='9', '0'..='9', ..] { 3 } else { 2 }
   (Fold { axis, crease: try Crease.of(try text[1..length].to_int()), flap }, length)
 }

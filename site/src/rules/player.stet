@@ -67,6 +67,17 @@ pub fn Player.redraw(edit self, number: MapNumber, road: Road) { @unlaid[number]
 // Lays the road that has been drawn, if there is one. It's heard and shown from the same moment,
 // which is at least `notice` seconds from now.
 pub fn Player.take_revision(edit self, notice: F64) -> Revision? {
+  // A road is laid just if its map is here and flat, and until then it goes on waiting.
+  spec here = old @latest.show.number
+  claim (result is not none) == (old @latest.show.sheet.is_flat() and (old @unlaid).has(here))
+  claim every number, drawn in old @unlaid {
+    if number == here and result is not none {
+      @latest.show.road() == drawn
+    } else {
+      @unlaid.get(number) == drawn
+    }
+  }
+
   if not @latest.show.sheet.is_flat() { return none }
   road = try @unlaid.swap_remove(@latest.show.number)
   handed_out = @glows + @waiting.flat_map(change => change.glows())

@@ -38,11 +38,21 @@ pub fn perform(cue: Cue) {
 }
 
 pub fn revise(revision: Revision) {
+  // Just the erased notes are cut off, as the road changes, and only the road is struck again.
+  claim identical(Speaker.erase.calls.map(call => call.args.struck_at), revision.erased)
+  claim before Speaker.erase(_, at) { identical(at, revision.at) }
+  claim if revision.redrawn is some(again) {
+    identical(
+      Speaker.play.calls.map(call => call.args.strike),
+      strikes(again).filter(it => it.sound is :tone(:road, _)),
+    )
+  } else {
+    Speaker.play never called
+  }
+
   for struck_at in revision.erased { Speaker.erase(struck_at, revision.at) }
   cue = revision.redrawn else return
-  for strike in strikes(cue) {
-    if strike.sound is :tone(:road, _) { Speaker.play(strike) }
-  }
+  for strike in strikes(cue).filter(it => it.sound is :tone(:road, _)) { Speaker.play(strike) }
 }
 
 // For when the page jumps to another map, over which the old one's notes mustn't ring.
