@@ -186,8 +186,6 @@ fn read_folds(text: [u8]) -> List<Fold>? {
       if spells_folds(text, folds) {
         folds[made] == fold and text[at + length..] == folds[made + 1..].flat_map(spelling)
       }
-    } by {
-      if made < folds.size { spelled_from(folds, made) }
     }
 
     if not can_take(blank.outline(), fold) { return none }

@@ -282,6 +282,8 @@ fn Show.grant_a_request(edit self) {
   claim @act == old @act or @act is :fold(_, _) | :unfold(_, _) | :blow_away
 
   while not @requests.is_empty() {
+    invariant identical(self, Show { ..old self, requests: @requests, rng: @rng })
+
     request = @requests.remove(0)
     acts = director.grant(request, @sheet, edit @rng)
     if acts.is_empty() { continue }
