@@ -79,6 +79,7 @@ The brief leaves some cases open, and this is how they go.
   as it was composed counts as no drawing.
 - A part of a link is malformed unless it's written as the page writes it, so `voices=1`, `folds=`
   and `folds=l032` are. A link that names no map gets one at random, and its other parts apply.
+- The address follows a drag as it ends, since browsers ration changes of address.
 - Back and Forward open their address as a link: waiting for Play, with Draw off.
 
 ## What's proved
@@ -98,7 +99,10 @@ claims are in site/src/rules, site/src/sound and site/src/app.stet.
   instrument or, in the chord, for the organ. No other note is scored. A higher row has a higher
   pitch.
 - Performing a tick sends the speaker just what was scored. It asks for the notes to be damped as
-  the map starts to move, and at no other time. No other code asks the speaker to play or to damp.
+  the map starts to move, and at no other time.
+- A change of road cuts off just the notes that are listed as erased, and strikes only the road's
+  note of a tick that's listed as redrawn. Making those lists is only tested. No other code asks the
+  speaker to play or to damp, except to hush it on Back or Forward.
 
 This stops at the `Speaker` port. Nothing is proved about the clock that hands out the ticks, about
 loudness, the samples or Web Audio, or about what's drawn.
@@ -110,20 +114,44 @@ loudness, the samples or Web Audio, or about what's drawn.
 - Every fold that the hands, a gust or a listener begins crosses the map, and lands on the table.
 - A map gains a fold just as that flap lands, and loses one just as it starts to open.
 - However the map is folded, every note lies on it.
-- The map holds the road and each voice that has joined, note for note as they were composed for its
-  number, and nothing else. Its notes change only as a voice joins, or as a new map blows in, flat
-  and with just its road.
+- The map holds the road and each voice that has joined, note for note as they were drawn or
+  composed for its number, and nothing else. As time passes, its notes change only as a voice joins,
+  or as a map blows in, flat and with just its road.
 
 **Opening flat**
 
 - Unfolding takes back just the latest fold.
 - A request to open flat is always taken, and stays waiting or under way until the map is flat. Once
   the finale has begun to spring the map open, that too goes on until it's flat.
-- A flat map's loop has the composed notes of its voices and no others, each in its own column and
-  row.
+- A flat map's loop has the drawn or composed notes of its voices and no others, each in its own
+  column and row.
 
 That the button and its key make that request, that the opening ever finishes, and that a loop then
 plays, is only tested.
+
+**Drawing**
+
+- A click puts or removes its column's note. A drag leaves a note in every column from its start to
+  its end. Neither changes another column.
+- Each click, drag, Clear and Restore is one step, and Undo gives back the road from before the
+  latest. The cursor stays on the map.
+- The river, the railway, the key and the tempo are always as composed.
+- Unless Next map is asked for, no fold, gust or finale changes a drawn road, and the map that blows
+  in has the same number. A map that blows away with no drawing is followed by the next.
+
+Which cell the pointer is in, whether a press is a click, which rows a drag picks, and that the
+drawing reaches the map, are only tested.
+
+**Links**
+
+- Any map's link opens to the same notes in each voice, and the same folds. Self-playing is off just
+  if it has voices or folds.
+- Its `road`, `voices` and `folds` are read back as they were written.
+- A `road` is accepted just if it's 64 of the right letters. `folds` is accepted just if it spells
+  folds that pass, in that order, the rule that the page's own folds are held to.
+
+Joining those parts into an address, keeping the browser's address up to date, and Back, are only
+tested.
 
 ## What's checked as it runs
 
@@ -153,14 +181,20 @@ one axis.
   unfolded, a bead of two notes is louder, and a chord of all three voices doesn't clip.
   site/test/interruptions.mjs stops the audio's clock, and hears no old note afterward. No test
   uses a real sound card.
+- **Drawing under the playhead.** With generated changes, frames and latencies, the notes that ring
+  are just the lit ones, and are all on the map that's shown. site/test/drawn_road.mjs hears an
+  erased note stop and a moved one sound at its new pitch, and a chord of 104 notes doesn't clip.
+- **A drawn road's story.** site/test/drawn_story.mjs watches the built page tell it with three
+  notes and with none, and then goes to the next map and Back.
+- That a church is clear of its label, and that the low pitch names have a dark ground.
 - That the routes on the folded glass pass through their notes.
 - The buttons, the keys, dragging, the address and the layout on small screens. Hasty presses leave
   the same buttons on offer as patient ones do.
 
 ## The code
 
-In site/src, rules/ has the folds, the tune, the story and its clock, and knows nothing of the
-browser. glass/ cuts and folds the landscape, picture/ draws it, and sound/ synthesizes and plays.
-The files beside those folders are the page's state and views.
+In site/src, rules/ has the folds, the tune, the story and its clock, drawing and links, and knows
+nothing of the browser. glass/ cuts and folds the landscape, picture/ draws it, and sound/
+synthesizes and plays. The files beside those folders are the page's state and views.
 
 The page uses Stet's look, icons, dialog, tooltips and shortcuts.
