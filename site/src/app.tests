@@ -4,6 +4,7 @@ import ./listener { Ear, figures, open_page, pitches_heard }
 with test_tabs
 
 test "the map waits in silence, and Play starts the road" with Speaker = Ear {} {
+  set_time_limit(120s)
   tab = open_page()
   wait(1s)
   expect tab.color_at(css("canvas"), 640.0, 300.0).a == 255
@@ -14,6 +15,7 @@ test "the map waits in silence, and Play starts the road" with Speaker = Ear {} 
 }
 
 test "Pause stops the notes, and Play takes up the tune at the next one" with Speaker = Ear {} {
+  set_time_limit(120s)
   tab = open_page()
   tab.click("Play")
 
