@@ -27,12 +27,15 @@ drag puts one in every column that it crosses. The arrow keys move a cursor, B c
 undoes. After the finale, a map with a drawn road blows in again. Next map leaves the drawing
 behind, and the browser's Back returns to it.
 
+**River** (R) and **Railway** (T) each lay their voice on the map, or take it off. Like a fold, they
+turn Self-playing off and start the music, but they leave Draw on, and Undo doesn't take them back.
+
 The address is a link to the map as it lies. After `map` it has, in this order:
 
 | Part | Holds | When |
 |-|-|-|
 | `road` | 64 letters: a to t for rows 0 to 19, and x for a rest | it differs from the composed road |
-| `voices` | 2 with the river, or 3 with the railway too | Self-playing is off |
+| `voices` | 2 with the river, 3 with the railway too, or `railway` with no river | Self-playing is off |
 | `folds` | each fold's way (l, r, u or d) and crease, as in `l32d10` | Self-playing is off |
 
 A link opens waiting for Play, with Self-playing off just if it has `voices` or `folds`. If a part
@@ -46,6 +49,9 @@ is malformed, or the page couldn't have made those folds, it says so and opens t
 3. Opening the map flat restores the original tune, with your road if you drew one.
 4. With Self-playing off and the map at rest, its address opens to exactly the same notes, voices
    and folds.
+5. A switch changes only its own voice. The folds, the road and the other voice stay as they were.
+6. Switching a voice off and on again brings back just the notes that it had, and no voice is ever
+   on the map twice.
 
 The brief leaves some cases open, and this is how they go.
 
@@ -60,8 +66,18 @@ The brief leaves some cases open, and this is how they go.
   louder than any bead of fewer notes on the map as it lies. Folding turns the whole band down, so
   that thick chords don't clip. Beads of different voices on one spot are set one inside another.
 - Once the map is a single column, an organ holds all of its notes.
-- A river or a railway that has joined stays. When the map opens flat, it accompanies the original
-  road.
+- A river or a railway stays until it's switched off or a map blows in. When the map opens flat, it
+  accompanies the original road.
+- A switch takes effect as soon as that could be heard, or once the map has come to rest, and the
+  loop goes on. Until then it shows what was asked for, and pressing it again takes that back.
+- A voice that's switched off is damped, and the others ring on. One that's switched on during the
+  chord joins it partway through, and dies away with it.
+- Next map forgets a switch that's still waiting. One that's pressed after it is for the new map.
+- A gust blows in a voice that's missing, the river first. If a switch is pressed while that voice
+  is on its way, the gust brings whichever is missing then, if any. A gust that began with both
+  voices on the map brings none.
+- A switch doesn't stop what has begun. So once a corner is lifting, the map still springs flat,
+  though it doesn't blow away.
 - A gust that you ask for rips up to three creases. If none of them has room to be reversed, it
   slaps the map in half.
 - Up to four presses wait their turn. More are ignored, except that Open flat never is. A button and
