@@ -29,6 +29,7 @@ test "a link brings its voices" {
   set_time_limit(120s)
   (address, expected) = each(
     ("/?map=314&voices=2", "0 folds, 32 beats, 56 notes"),
+    ("/?map=314&voices=railway", "0 folds, 32 beats, 64 notes"),
     ("/?map=2718&voices=3&folds=r32", "1 fold, 16 beats, 84 notes"),
     ("/?map=314&voices=3&folds=l32d10l16d5l8l4l2l1", "8 folds, 1 chord, 80 notes"),
     (

@@ -2,29 +2,43 @@
 import ./creases { can_take }
 import ./folding { Axis, Crease, Fold, Side, table_columns }
 import ./road { Road, Row }
-import ./sheet { Sheet, each_fits }
+import ./sheet { Sheet, Voice, each_fits }
 import ./show { MapNumber, Show }
 import ./tune { as_drawing }
 
-// The road is the first voice, the river the second and the railway the third.
-pub type VoiceCount = Int where 1 <= it <= 3
+// Which voices are on the map beside the road.
+pub type Voices = neither | river | railway | both
+
+pub table Voices.has(self, voice: Voice) -> Bool {
+  _                 | :road    => true
+  :river or :both   | :river   => true
+  :railway or :both | :railway => true
+  _                 | _        => false
+}
+
+table voices_with(river: Bool, railway: Bool) -> Voices {
+  false | false => :neither
+  true  | false => :river
+  false | true  => :railway
+  true  | true  => :both
+}
 
 pub type Link {
   pub readonly number: MapNumber,
   pub readonly drawing: Road? = none,
-  pub readonly voices: VoiceCount = 1,
+  pub readonly voices: Voices = :neither,
   pub readonly folds: List<Fold> = [],
 }
   // The page could have made these folds, in this order.
   claim each_fits(@folds)
 
-pub fn Link.new(number: MapNumber, drawing: Road? = none, voices: VoiceCount = 1) -> Link {
+pub fn Link.new(number: MapNumber, drawing: Road? = none, voices: Voices = :neither) -> Link {
   Link { number, drawing, voices }
 }
 
 pub fn Link.to(shown: Show) -> Link {
   lying = shown.sheet
-  voices = if lying.has_voice(:railway) { 3 } else if lying.has_voice(:river) { 2 } else { 1 }
+  voices = voices_with(lying.has_voice(:river), lying.has_voice(:railway))
   Link { number: shown.number, drawing: shown.drawing, voices, folds: lying.folds }
 }
 
@@ -43,7 +57,7 @@ pub fn Link.address(self) -> Href {
 pub fn Link.query(self) -> Query {
   Query {
     road: @drawing.map(drawn => write_road(drawn)),
-    voices: if @voices == 1 { none } else { "{@voices}" },
+    voices: write_voices(@voices),
     folds: if @folds.is_empty() { none } else { write_folds(@folds) },
   }
 }
@@ -100,10 +114,19 @@ fn read_road(text: [u8]) -> Road? {
   drawn
 }
 
-table read_voices(text: Str) -> VoiceCount? {
-  "2"  => 2
-  "3"  => 3
-  else => none
+// A number counts the voices in the order that gusts bring them, which can't leave out the river.
+table write_voices(voices: Voices) -> Text? {
+  :neither => none
+  :river   => "2"
+  :both    => "3"
+  :railway => "railway"
+}
+
+table read_voices(text: Str) -> Voices? {
+  "2"       => :river
+  "3"       => :both
+  "railway" => :railway
+  else      => none
 }
 
 // A fold goes away from its flap's side.

@@ -12,7 +12,7 @@ test "an address has the road, the voices and the folds, in that order" {
     Fold { axis: :sideways, crease: 8, flap: :low },
     Fold { axis: :upright, crease: 5, flap: :low },
   ]
-  expect Link { number: 314, drawing: drawn, voices: 2, folds }.address()
+  expect Link { number: 314, drawing: drawn, voices: :river, folds }.address()
     == "?map=314&road=gt{"x".repeat(61)}a&voices=2&folds=l32d10r8u5"
   expect Link { number: 314 }.address() == "?map=314"
 }
@@ -20,7 +20,7 @@ test "an address has the road, the voices and the folds, in that order" {
 test "a link opens already folded, and with Self-playing off just if it has voices or folds" {
   query = Query {
     road: each(none, some("a".repeat(64))),
-    voices: each(none, some("3")),
+    voices: each(none, some("2"), some("3"), some("railway")),
     folds: each(none, some("r32")),
   }
 
@@ -40,9 +40,11 @@ test "a road is 64 letters, from a to t or x" {
   expect Link.read(314, Query { road: text, voices: "2", folds: "l32" }) is none
 }
 
-test "voices are 2 or 3" {
-  expect Link.read(314, Query { voices: each("", "1", "4", "02", "+2", "2 "), folds: "l32" })
-    is none
+test "voices are 2, 3 or railway" {
+  expect Link.read(314, Query {
+    voices: each("", "1", "4", "02", "+2", "2 ", "river", "Railway"),
+    folds: "l32",
+  }) is none
 }
 
 test "folds that are misspelled, or that the page couldn't have made, are refused" {

@@ -99,7 +99,7 @@ test "whatever is drawn under the playhead, just the lit notes ring, and no bead
   set_time_limit(120s)
   var rng = random.new(seed)
   var session = Session {
-    player: Player.open(Link(314, voices: 3)),
+    player: Player.open(Link(314, voices: :both)),
     latency: [0.0, 0.04, 0.3][rng.below(3)],
   }
 
@@ -129,7 +129,7 @@ test "whatever is drawn under the playhead, just the lit notes ring, and no bead
 }
 
 test "erasing a note that rings leaves the others ringing, and one that's drawn just in time sounds" {
-  var session = Session { player: Player.open(Link(314, voices: 3)) }
+  var session = Session { player: Player.open(Link(314, voices: :both)) }
   while session.player.latest.show.tick < 1 { session.frame(0.01) }
   expect session.ringing().map(tone => tone.note.voice) == [:road, :railway]
 

@@ -49,8 +49,7 @@ pub type Show {
   claim every voice: Voice {
     if voice == :road or @sheet.has_voice(voice) { @sheet.part(voice) == @tune.part(voice) }
   }
-  // A link can name its voices and its folds.
-  claim if @sheet.has_voice(:railway) { @sheet.part(:river) == @tune.part(:river) }
+  // A link can name its folds.
   claim each_fits(@sheet.folds)
   claim plans.joins_only_a_new_voice(@agenda, @sheet)
   // Once the map has begun to spring open, all of its other folds are next.
@@ -67,17 +66,17 @@ pub fn Show.open(link: Link) -> Show {
   claim result.number == link.number and result.drawing == link.drawing
   claim result.sheet.folds == link.folds
   claim every voice: Voice {
-    if Int(voice) < link.voices {
+    if link.voices.has(voice) {
       result.sheet.part(voice) == result.tune.part(voice)
     } else {
       not result.sheet.has_voice(voice)
     }
   }
 
-  claim result.is_self_playing == not (link.voices > 1 or link.folds.size > 0)
+  claim result.is_self_playing == not (link.voices != :neither or link.folds.size > 0)
 
   tune = arrange(link.number, link.drawing)
-  var sheet = Sheet(tune.first_voices(link.voices))
+  var sheet = Sheet(tune.parts(link.voices))
   spec printed = sheet.notes
   for made, fold in link.folds {
     invariant sheet.notes == printed and sheet.folds == link.folds[..made]
@@ -91,7 +90,7 @@ pub fn Show.open(link: Link) -> Show {
     tune,
     act: director.listen(sheet.outline()),
     sheet,
-    is_self_playing: link.voices == 1 and link.folds.is_empty(),
+    is_self_playing: link.voices == :neither and link.folds.is_empty(),
     rng: random.stream(link.number, 1),
   }
 }

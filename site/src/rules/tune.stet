@@ -1,6 +1,7 @@
 // Composes a map's music from its seed: eight bars each of road, river and railway.
 import random { Rng }
 import ./folding { Cell, panel_columns, table_columns }
+import ./link { Voices }
 import ./road { Road }
 import ./scale { Transposition }
 import ./sheet { Note, Voice, with_road }
@@ -51,14 +52,14 @@ pub fn as_drawing(seed: Int, drawn: Road) -> Road? {
 
 pub fn Tune.part(self, voice: Voice) -> List<Note> { @notes.filter(note => note.voice == voice) }
 
-pub fn Tune.first_voices(self, count: Int) -> List<Note> {
+pub fn Tune.parts(self, voices: Voices) -> List<Note> {
   claim every voice: Voice {
-    if Int(voice) < count { result.filter(note => note.voice == voice) == @part(voice) }
+    if voices.has(voice) { result.filter(note => note.voice == voice) == @part(voice) }
   }
 
-  claim every note in result { Int(note.voice) < count }
+  claim every note in result { voices.has(note.voice) }
 
-  @notes.filter(note => Int(note.voice) < count)
+  @notes.filter(note => voices.has(note.voice))
 }
 
 // The second half starts as the first did, so that the ear knows the tune before it's folded.
