@@ -1,11 +1,12 @@
 // Says in words what's happening to the map, and what that does to the music.
 import ./acts { Folding, Opening }
 import ./folding { Axis, Side }
-import ./sheet { Sheet }
+import ./sheet { Sheet, Voice }
 import ./show { Show }
 
 pub fn caption(show: Show) -> Str {
   if show.act == :chord { return "There. Every note of it, in one fat chord." }
+  if show.last_switched is some(voice) { return switch_caption(voice, show.sheet.has_voice(voice)) }
   match show.last_event {
     :fold(fold, folding) => fold_caption(folding, fold.axis, fold.flap)
     :unfold(_, opening) => unfold_caption(opening, show.sheet.is_flat())
@@ -13,7 +14,8 @@ pub fn caption(show: Show) -> Str {
     :join(_) => "And now, of course, the railway."
     :lift_corner => "A corner begins to lift."
     :blow_away => "Oh well. There's another in the glovebox."
-    :blow_in if not show.sheet.is_flat() or show.sheet.has_voice(:river) => "Just as it was left."
+    :blow_in if not show.sheet.is_flat() or show.sheet.notes.any(note => note.voice != :road) =>
+      "Just as it was left."
     :blow_in | :play(_) | :chord => "First, the road."
   }
 }
@@ -35,6 +37,13 @@ table unfold_caption(opening: Opening, is_flat: Bool) -> Str {
   _                                      | true  => "Flat again, and every note is back where it began."
   :by_hand                               | false => "No, that's not how it came."
   :sprung                                | false => "Out it all comes."
+}
+
+table switch_caption(voice: Voice, is_on: Bool) -> Str {
+  :river | true  => "The river joins in."
+  :river | false => "The river runs dry."
+  _      | true  => "The railway joins in."
+  _      | false => "The railway is closed."
 }
 
 pub fn loop_length(sheet: Sheet) -> Text {

@@ -60,6 +60,18 @@ pub fn grant(request: Request, sheet: Sheet, edit rng: Rng) -> List<Act> {
   }
 }
 
+// A gust's voice blows in some time after its slap, and a switch may have changed which is missing.
+pub fn replan(plan: [Act], sheet: Sheet) -> List<Act> {
+  plan.map(act => match act {
+    :join(_) => if missing_voice(sheet) is some(voice) {
+      Act.join(voice)
+    } else {
+      listen(sheet.outline())
+    }
+    else => act
+  })
+}
+
 // Plays the map for long enough to hear what's become of it.
 pub fn listen(outline: Outline) -> Act {
   width = outline.columns.size()

@@ -1,6 +1,6 @@
 import ./creases { folds_of }
 import ./folding { Outline, Span, whole_table }
-import ./meddling { Meddling, scribble }
+import ./meddling { Meddling, make_move, scribble }
 import ./tune { composed_road }
 
 test "an address has the road, the voices and the folds, in that order" {
@@ -102,9 +102,10 @@ test "after any meddling, a map's link opens to the same notes, voices and folds
   if seed is some(it) { show.redraw(scribble(it)) }
   for _ in 0..start % 800 { show.advance() }
   for (move, pause) in moves {
-    if move.request() is some(request) { show.ask(request) } else { show.set_self_playing(true) }
+    make_move(edit show, move)
     for _ in 0..pause { show.advance() }
     opened = Show.open(Link.read(show.number, Link.to(show).query()) else panic("it was refused"))
-    expect opened.sheet == show.sheet and opened.tune == show.tune
+    expect opened.sheet.notes == show.sheet.notes.sorted_by(note => Int(note.voice))
+    expect opened.sheet.folds == show.sheet.folds and opened.tune == show.tune
   }
 }

@@ -3,6 +3,8 @@ import random
 import ./director { Request }
 import ./folding { Axis, Fold, Side }
 import ./road { Road }
+import ./sheet { Accompaniment }
+import ./show { Show }
 
 // Unlike a generated Request, a drag always names a crease between panels, so it's often granted.
 pub type Move =
@@ -13,12 +15,13 @@ pub type Move =
   | gust
   | next_map
   | give_back
+  | switch(Accompaniment, is_on: Bool)
 
 // Each move is followed by a pause of so many ticks.
 pub type Pause = Int where 0 <= it <= 20
 pub type Meddling = List<(Move, Pause)> where it.size <= 16
 
-// Giving the map back to the hands is the one move that's no request.
+// Giving the map back to the hands is no request, and nor is a switch.
 pub fn Move.request(self) -> Request? {
   match self {
     :halve(axis, flap) => :halve(axis, flap)
@@ -30,8 +33,15 @@ pub fn Move.request(self) -> Request? {
     :open_flat => :open_flat
     :gust => :gust
     :next_map => :next_map
-    :give_back => none
+    :give_back | :switch(_, _) => none
   }
+}
+
+// A switch is made at once here, even while the map moves. It's the player that has it wait.
+pub fn make_move(edit show: Show, move: Move) {
+  if move.request() is some(request) { return show.ask(request) }
+  show.set_self_playing(move == :give_back)
+  if move is :switch(voice, is_on) { show.switch(voice, is_on) }
 }
 
 // A road to draw, which may be empty, full or anything between.

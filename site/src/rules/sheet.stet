@@ -5,6 +5,9 @@ import ./folding { Cell, Fold, Outline, whole_table }
 
 pub type Voice = road | river | railway
 
+// A voice that can come and go.
+pub type Accompaniment = Voice where it != :road
+
 // `home` is where the note lies while the map is flat.
 pub data Note { voice: Voice, home: Cell } where whole_table.has(home)
 
@@ -31,6 +34,13 @@ pub fn Sheet.print(edit self, notes: [Note]) {
   claim @notes == old @notes + notes and @folds == old @folds
 
   @notes.extend(notes)
+}
+
+pub fn Sheet.take_off(edit self, voice: Voice) {
+  claim not @has_voice(voice) and @folds == old @folds
+  claim every other: Voice { other == voice or @part(other) == (old self).part(other) }
+
+  @notes = @notes.filter(note => note.voice != voice)
 }
 
 pub fn Sheet.lay_road(edit self, road: [Note]) {

@@ -6,7 +6,7 @@ import ./folding { table_columns }
 import ./link { Link }
 import ./plans
 import ./road { Road }
-import ./sheet { Note, Sheet, Voice, each_fits, fits_after }
+import ./sheet { Accompaniment, Note, Sheet, Voice, each_fits, fits_after }
 import ./tune { Tune, arrange, as_drawing, compose, composed_road }
 
 pub const last_map = 9999
@@ -27,6 +27,8 @@ pub type Show {
   pub readonly tick: Size = 0,
   // The latest act that did something to the map.
   pub readonly last_event: Act = :blow_in,
+  // The latest voice to be switched on or off since then.
+  pub readonly last_switched: Accompaniment? = none,
   pub readonly is_self_playing: Bool = true,
   // The map that's blowing away won't be back.
   is_leaving: Bool = false,
@@ -114,6 +116,29 @@ pub fn Show.redraw(edit self, road: Road) {
   @drawing = as_drawing(@number, road)
   @tune = arrange(@number, @drawing)
   @sheet.lay_road(@tune.part(:road))
+}
+
+pub fn Show.switch(edit self, voice: Accompaniment, is_on: Bool) {
+  claim if is_on {
+    @sheet.part(voice) == compose(@number).part(voice)
+  } else {
+    not @sheet.has_voice(voice)
+  }
+
+  // Nothing else on the map changes, and the loop goes on from where it is.
+  claim every other: Voice {
+    other == voice or @sheet.part(other) == (old @sheet).part(other)
+  }
+
+  claim @sheet.folds == old @sheet.folds and @number == old @number and @drawing == old @drawing
+  claim @act == old @act and @tick == old @tick
+  claim @is_opening_flat() == old @is_opening_flat()
+  claim @keeps_its_drawing() == old @keeps_its_drawing()
+
+  if @sheet.has_voice(voice) == is_on { return }
+  if is_on { @sheet.print(@tune.part(voice)) } else { @sheet.take_off(voice) }
+  @agenda = director.replan(@agenda, @sheet)
+  @last_switched = voice
 }
 
 pub fn Show.act_length(self) -> Int { @act.ticks(@sheet.outline().columns.size()) }
@@ -327,6 +352,7 @@ fn Show.begin_next_act(edit self) {
   }
 
   @last_event = @act
+  @last_switched = none
 }
 
 fn Show.take_fresh_map(edit self) {

@@ -1,5 +1,5 @@
 import ./folding { Fold, Span }
-import ./meddling { Meddling, Move, scribble }
+import ./meddling { Meddling, make_move, scribble }
 import ./paper { Paper }
 
 // The show as it is at the start of each act, until its first map has blown away.
@@ -145,17 +145,23 @@ fn Understudy.perform(edit self, act: Act) {
       expect fold == latest
       @paper = earlier
     }
-    :join(voice) => @voices.push(voice)
+    :join(voice) => {
+      expect not @voices.has(voice) and (voice == :river or @voices.has(:river))
+      @voices.push(voice)
+    }
     :blow_in => self = Understudy { number: if @number == 9999 { 1 } else { @number + 1 } }
     :play(_) | :chord => expect (act == :chord) == (@paper.covered().size == 1)
     :lift_corner | :blow_away => {}
   }
 }
 
+fn Understudy.switch(edit self, voice: Voice, is_on: Bool) {
+  if is_on { @voices.push_unique(voice) } else { @voices.retain(other => other != voice) }
+}
+
 fn Understudy.follow(edit self, edit show: Show, ticks: Int) {
   for _ in 0..ticks {
-    if show.tick == 0 { @perform(show.act) }
-    notes = show.tune.notes.filter(note => @voices.has(note.voice))
+    notes = @voices.flat_map(voice => show.tune.part(voice))
     covered = @paper.covered()
     playhead = covered[show.tick % covered.size]
     due: List<Note> = match show.act {
@@ -172,11 +178,8 @@ fn Understudy.follow(edit self, edit show: Show, ticks: Int) {
       show.act is :play(_) and playhead != covered.last() and show.requests.is_empty()
     show.advance()
     if has_more_to_play { expect show.tick > 0 }
+    if show.tick == 0 { @perform(show.act) }
   }
-}
-
-fn make_move(edit show: Show, move: Move) {
-  if move.request() is some(request) { show.ask(request) } else { show.set_self_playing(true) }
 }
 
 test "after any meddling, each tick sounds what a paper map shows" (
@@ -186,6 +189,7 @@ test "after any meddling, each tick sounds what a paper map shows" (
   var show = Show(number), understudy = Understudy { number }
   for (move, pause) in moves {
     make_move(edit show, move)
+    if move is :switch(voice, is_on) { understudy.switch(voice, is_on) }
     understudy.follow(edit show, pause)
   }
 
@@ -210,7 +214,8 @@ test "at any moment, Open flat soon has the original tune playing" (
   run(edit show, 5 * 16 + 13 * 2 + 2)
   expect show.sheet.is_flat() and show.act is :play(_)
   run(edit show, 64 - show.tick)
-  original = compose(show.number).notes.filter(note => show.sheet.has_voice(note.voice))
+  joined = Set.of(show.sheet.notes.map(note => note.voice)).keys()
+  original = joined.flat_map(voice => compose(show.number).part(voice))
   expect one_loop(show) == original.sorted_by(note => note.home.column)
 }
 
@@ -256,4 +261,49 @@ test "no meddling but Next map changes a drawn road, and opening flat plays it" 
   run(edit show, 5 * 16 + 13 * 2 + 2)
   run(edit show, 64 - show.tick)
   expect one_loop(show).filter(note => note.voice == :road) == road.notes()
+}
+
+test "a gust brings whichever voice is missing as it blows in, the river first" {
+  (before, switches, expected): (link.Voices, List<(Accompaniment, Bool)>, List<Act>) = each(
+    (:railway, [], [:join(:river)]),
+    (:neither, [(:river, true)], [:join(:railway)]),
+    (:neither, [(:river, true), (:river, false)], [:join(:river)]),
+    (:neither, [(:railway, true)], [:join(:river)]),
+    (:river, [(:river, false)], [:join(:river)]),
+    (:river, [(:railway, true)], []),
+    (:both, [(:river, false)], []),
+  )
+  var show = Show.open(Link(314, voices: before)), joined = List<Act>()
+  show.ask(:gust)
+  while show.last_event is not :fold(_, _) or show.act is not :play(_) { show.advance() }
+  for (voice, is_on) in switches { make_move(edit show, :switch(voice, is_on)) }
+  for _ in 0..200 {
+    show.advance()
+    if show.tick == 0 and show.act is :join(_) { joined.push(show.act) }
+  }
+
+  expect joined == expected and Set.of(show.sheet.notes).size == show.sheet.notes.size
+}
+
+test "whatever was switched, and whenever, the story ends in one bass chord of all three voices" (
+  number: MapNumber,
+  start: u16,
+  moves: Meddling,
+  off: Accompaniment,
+) {
+  var show = Show(number)
+  run(edit show, start % 800)
+  for (move, pause) in moves {
+    make_move(edit show, move)
+    run(edit show, pause)
+  }
+
+  show.set_self_playing(false)
+  run(edit show, 200)
+  show.switch(off, false)
+  show.set_self_playing(true)
+  last = story(show).first_where(scene => scene.act == :lift_corner) else panic("no finale")
+  expect last.sheet.notes.sorted_by(note => Int(note.voice)) == compose(show.number).notes
+  expect last.sheet.outline().rows == Span { from: 0, to: 5 }
+  expect last.sheet.outline().columns.size() == 1
 }
