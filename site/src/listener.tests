@@ -1,5 +1,6 @@
 // Helpers for the page's tests, which listen in place of the browser's speaker.
 import test_tabs { BrowserTab, becomes_true, css, open_tab, wait }
+import ./rules/sheet { Voice }
 import ./sound/score { Strike }
 import ./sound/speaker { Levels, Speaker }
 
@@ -10,7 +11,7 @@ pub Ear is Speaker {
   fn keep_time(self, _now: F64, _levels: Levels) -> F64? { @latency }
   fn play(self, _strike: Strike) {}
   fn damp_notes(self, _at: F64) {}
-  fn erase(self, _struck_at: F64, _at: F64) {}
+  fn erase(self, _voice: Voice, _struck_at: F64, _at: F64) {}
 }
 
 // This is the lowest frame rate at which the piece keeps its tempo.

@@ -2,6 +2,7 @@ import ../glass/geometry { center_of, point }
 import ../rules/director { Request }
 import ../rules/meddling { Meddling }
 import ../rules/paper { Paper }
+import ../rules/player { Cue, Revision }
 import ../rules/show { MapNumber }
 
 const viewport = point(1280.0, 600.0)
@@ -52,17 +53,33 @@ fn Rehearsal.listen(edit self) {
       for edit tone in @ringing { tone.to = min(tone.to, cue.at) }
     }
 
-    paper = Paper.after(cue.show.sheet.folds)
-    length = if cue.show.act == :chord { 3.0 } else { 0.5 }
-    for note in cue.show.sounding() {
-      bead = Bead { voice: note.voice, cell: paper.place(note.home) }
-      @ringing.push(Ringing { bead, from: cue.at, to: cue.at + length })
+    @ringing.append(struck_in(cue))
+  }
+}
+
+fn Rehearsal.hear_revision(edit self, revision: Revision) {
+  for edit tone in @ringing {
+    if tone.bead.voice == revision.voice and revision.erased.has(tone.from) {
+      tone.to = min(tone.to, revision.at)
     }
   }
+
+  cue = revision.redrawn else return
+  @ringing.append(struck_in(cue).filter(tone => tone.bead.voice == revision.voice))
+}
+
+fn struck_in(cue: Cue) -> List<Ringing> {
+  paper = Paper.after(cue.show.sheet.folds)
+  length = if cue.show.act == :chord { 3.0 } else { 0.5 }
+  cue.show.sounding().map(note => {
+    bead = Bead { voice: note.voice, cell: paper.place(note.home) }
+    Ringing { bead, from: cue.at, to: cue.at + length }
+  })
 }
 
 fn Rehearsal.check_next_frame(edit self) {
   size = @scene.camera.viewport
+  while @player.take_switch(0.02) is some(revision) { @hear_revision(revision) }
   @listen()
   @player.pass_time(0.05)
   @scene.follow(@player, size, 0.05)
@@ -92,6 +109,7 @@ test "so are they after any meddling" (number: MapNumber, screen: Screen, moves:
   for (move, pause) in moves {
     match move.request() {
       some(request) => rehearsal.player.ask(request)
+      none if move is :switch(voice, is_on) => rehearsal.player.switch(voice, is_on)
       none => rehearsal.player.set_self_playing(true)
     }
 

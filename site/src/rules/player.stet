@@ -3,7 +3,7 @@
 import ./director { Request }
 import ./link { Link }
 import ./road { Road }
-import ./sheet { Note, Sheet }
+import ./sheet { Accompaniment, Note, Sheet, Voice }
 import ./show { MapNumber, Show }
 
 // The first half of a beat takes this share of it, which is what makes the tune jaunty.
@@ -16,12 +16,15 @@ pub const chord_length = 3.0
 // A cue's times are in seconds.
 pub data Cue { at: F64, length: F64, show: Show }
 
-// What the speaker has to put right, for a road that changes at `at`. A flat road plays one note at
-// a time, so `erased` names its notes by when they're struck. `redrawn` is a cue that was already
-// handed out, and now has a new note of the road.
-pub data Revision { at: F64, erased: List<F64>, redrawn: Cue? }
+// What the speaker has to put right, for a voice that changes at `at`. A flat road plays one note
+// at a time, and the others come and go whole, so `erased` names notes by when they're struck.
+// `redrawn` is a cue that was already handed out, and now has new notes of that voice.
+pub data Revision { voice: Voice, at: F64, erased: List<F64>, redrawn: Cue? }
 
-type Change = tick(Cue) | road(at: F64, Road)
+// What a listener can do to the notes while the loop goes on.
+type Edit = road(Road) | switch(Accompaniment, is_on: Bool)
+
+type Change = tick(Cue) | edited(at: F64, Edit)
 
 data Glow { note: Note, from: F64, length: F64 }
 
@@ -36,6 +39,8 @@ pub type Player {
   glows: List<Glow> = [],
   // Roads that have been drawn, and will be laid as soon as their maps are here and flat.
   unlaid: Map<MapNumber, Road> = Map(),
+  // Switches that have been pressed, and will take effect as soon as the map is at rest.
+  switches: Map<Accompaniment, Bool> = Map(),
 }
 
 pub fn Player.new(number: MapNumber) -> Player { Player.open(Link(number)) }
@@ -51,7 +56,14 @@ pub fn Player.link(self) -> Link {
   if @is_self_playing() { Link(shown.number, drawing: shown.drawing) } else { Link.to(shown) }
 }
 
-pub fn Player.ask(edit self, request: Request) { @latest.show.ask(request) }
+pub fn Player.ask(edit self, request: Request) {
+  maps_asked_for = @latest.show.maps_asked_for()
+  @latest.show.ask(request)
+
+  // A switch that's still waiting was meant for the map that's now being left.
+  if @latest.show.maps_asked_for() > maps_asked_for { @switches.clear() }
+}
+
 pub fn Player.settled_sheet(self) -> Sheet { @latest.show.settled().sheet }
 pub fn Player.is_self_playing(self) -> Bool { @latest.show.is_self_playing }
 pub fn Player.set_self_playing(edit self, is_on: Bool) { @latest.show.set_self_playing(is_on) }
@@ -80,21 +92,56 @@ pub fn Player.take_revision(edit self, notice: F64) -> Revision? {
 
   if not @latest.show.sheet.is_flat() { return none }
   road = try @unlaid.swap_remove(@latest.show.number)
+  @revise(:road(road), notice)
+}
+
+pub fn Player.switch(edit self, voice: Accompaniment, is_on: Bool) {
+  @set_self_playing(false)
+  @switches[voice] = is_on
+}
+
+// Whether the voice is on the map that's showing, or else what a switch that's waiting asked for.
+pub fn Player.is_switched_on(self, voice: Accompaniment) -> Bool {
+  if @switches.get(voice) is some(is_on) { return is_on }
+  for change in reverse @waiting {
+    if change is :edited(_, :switch(switched, is_on)) and switched == voice { return is_on }
+  }
+
+  @current.show.sheet.has_voice(voice)
+}
+
+// Carries out one switch that has been pressed, if the map is at rest and isn't about to be left.
+pub fn Player.take_switch(edit self, notice: F64) -> Revision? {
+  if @latest.show.act.moves_the_map() or @latest.show.maps_asked_for() > 0 { return none }
+  voice = try @switches.keys().first()
+  is_on = try @switches.swap_remove(voice)
+  @revise(:switch(voice, is_on), notice)
+}
+
+fn Player.revise(edit self, made: Edit, notice: F64) -> Revision {
+  voice = made.voice()
   handed_out = @glows + @waiting.flat_map(change => change.glows())
   was_due = @latest.show.sounding()
-  @latest.show.redraw(road)
+  made.apply(edit @latest.show)
 
-  // The latest cue moves behind the new road, if there's still time to change how it sounds.
-  is_in_time =
-    @waiting.last() is some(:tick(cue)) and cue.show.act is :play(_) and cue.at >= @now + notice
+  // The latest cue moves behind the edit, if there's still time to change how it sounds.
+  is_in_time = @waiting.last() is some(:tick(cue))
+    and cue.show.act is :play(_) | :chord
+    and cue.at >= @now + notice
   if is_in_time { @waiting.pop() }
-  at = max(@now + notice, @waiting.last()?.at() else @now)
-  @waiting.push(:road(at, road))
+
+  // A switch then waits for that cue, since the map may be moving until it's due.
+  soonest = if is_in_time and made is :switch(_, _) { @latest.at } else { @now + notice }
+  at = max(soonest, @waiting.last()?.at() else @now)
+  @waiting.push(:edited(at, made))
   if is_in_time { @waiting.push(:tick(@latest)) }
 
   has_new_note = @latest.show.sounding().any(note => not was_due.has(note))
-  erased = handed_out.filter(glow => not @latest.show.sheet.notes.has(glow.note))
+  erased = handed_out.filter(
+    glow => glow.note.voice == voice and not @latest.show.sheet.notes.has(glow.note)
+  )
   Revision {
+    voice,
     at,
     erased: erased.map(glow => glow.from),
     redrawn: if is_in_time and has_new_note { @latest } else { none },
@@ -124,8 +171,8 @@ pub fn Player.pass_time(edit self, seconds: F64) {
         if cue.damps_notes() { @glows.clear() }
         @glows.append(change.glows())
       }
-      :road(_, road) => {
-        @current.show.redraw(road)
+      :edited(_, made) => {
+        made.apply(edit @current.show)
         @glows = @glows.filter(glow => @current.show.sheet.notes.has(glow.note))
       }
     }
@@ -135,10 +182,21 @@ pub fn Player.pass_time(edit self, seconds: F64) {
   @glows.retain(glow => now < glow.from + glow.length)
 }
 
+fn Edit.voice(self) -> Voice {
+  if self is :switch(voice, _) { voice } else { :road }
+}
+
+fn Edit.apply(self, edit show: Show) {
+  match self {
+    :road(road) => show.redraw(road)
+    :switch(voice, is_on) => show.switch(voice, is_on)
+  }
+}
+
 fn Change.at(self) -> F64 {
   match self {
     :tick(cue) => cue.at
-    :road(at, _) => at
+    :edited(at, _) => at
   }
 }
 

@@ -58,19 +58,19 @@ test "a pause skips no tick and repeats none" {
 }
 
 // Does what the page does in each frame, and keeps its own account of what the speaker is playing.
-data Session { player: Player, latency: F64 = 0.0, tones: List<Glow> = [] }
+data Session {
+  player: Player,
+  latency: F64 = 0.0,
+  tones: List<Glow> = [],
+  switched: List<Revision> = [],
+}
 
 fn Session.frame(edit self, seconds: F64) {
   @player.pass_time(seconds)
-  if @player.take_revision(0.02 + @latency) is some(revision) {
-    expect revision.at >= @player.now + @latency
-    for edit tone in @tones {
-      if tone.note.voice == :road and revision.erased.has(tone.from) { tone.cut_off(revision.at) }
-    }
-
-    if revision.redrawn is some(cue) {
-      @strike(cue.show.sounding().filter(note => note.voice == :road), cue.at)
-    }
+  if @player.take_revision(0.02 + @latency) is some(revision) { @revise(revision) }
+  while @player.take_switch(0.02 + @latency) is some(revision) {
+    @revise(revision)
+    @switched.push(revision)
   }
 
   while @player.take_cue(0.02 + @latency, 0.15 + @latency) is some(cue) {
@@ -79,6 +79,19 @@ fn Session.frame(edit self, seconds: F64) {
     }
 
     @strike(cue.show.sounding(), cue.at)
+  }
+}
+
+fn Session.revise(edit self, revision: Revision) {
+  expect revision.at >= @player.now + @latency
+  for edit tone in @tones {
+    if tone.note.voice == revision.voice and revision.erased.has(tone.from) {
+      tone.cut_off(revision.at)
+    }
+  }
+
+  if revision.redrawn is some(cue) {
+    @strike(cue.show.sounding().filter(note => note.voice == revision.voice), cue.at)
   }
 }
 
@@ -93,7 +106,11 @@ fn Session.ringing(self) -> List<Glow> {
   @tones.filter(tone => tone.from <= @player.now < tone.from + tone.length)
 }
 
-test "whatever is drawn under the playhead, just the lit notes ring, and no bead is passed over" (
+fn any_accompaniment(edit rng: random.Rng) -> Accompaniment {
+  if rng.chance(0.5) { :river } else { :railway }
+}
+
+test "whatever is drawn or switched, just the lit notes ring, and no bead is passed over" (
   seed: u32,
 ) {
   set_time_limit(120s)
@@ -112,6 +129,10 @@ test "whatever is drawn under the playhead, just the lit notes ring, and no bead
       session.player.redraw(314, road)
     }
 
+    if rng.chance(0.2) {
+      session.player.switch(any_accompaniment(edit rng), rng.chance(0.6))
+    }
+
     session.frame(rng.float() * (if rng.chance(0.1) { 0.4 } else { 0.03 }))
     Cue { at, show, .. } = session.player.current
     (ringing, lit) = (session.ringing(), session.player.lights())
@@ -120,7 +141,9 @@ test "whatever is drawn under the playhead, just the lit notes ring, and no bead
 
     // A column that the playhead has just reached was struck as it's shown.
     if at != before.at and session.player.now - at < 0.01 and show.sheet == before.show.sheet {
-      expect show.sheet.notes_in(show.tick).all(note => lit.has(note))
+      // A voice that was off just then may have come back since, all in this one frame.
+      back = session.switched.filter(it => at < it.at <= session.player.now).map(it => it.voice)
+      expect show.sheet.notes_in(show.tick).all(note => lit.has(note) or back.has(note.voice))
     }
   }
 
@@ -162,4 +185,63 @@ test "a road that's drawn in haste waits until its own map is here and flat" {
       .map(link => (link.number, link.drawing == scribble(link.number), link.folds.size))
       .filter(it => it.1)
     == [(314, true, 0), (315, true, 0), (315, true, 1)]
+}
+
+fn Session.pass(edit self, frames: Int) {
+  for _ in 0..frames { @frame(0.02) }
+}
+
+fn Session.has(self, voice: Voice) -> Bool { @player.current.show.sheet.has_voice(voice) }
+
+test "a switch comes within a second, and the rest is heard just as if it hadn't been pressed" {
+  is_on = each(true, false)
+  var untouched = Session {
+    player: Player.open(Link(314, voices: if is_on { :railway } else { :both })),
+    latency: each(0.0, 0.3),
+  }
+
+  untouched.pass(each(0..20))
+  var session = copy untouched
+  session.player.switch(:river, is_on)
+  for _ in 0..50 {
+    expect session.player.is_switched_on(:river) == is_on
+      and session.player.is_switched_on(:railway)
+    session.pass(1)
+    untouched.pass(1)
+  }
+
+  expect session.has(:river) == is_on
+  expect session.tones.filter(tone => tone.note.voice != :river)
+    == untouched.tones.filter(tone => tone.note.voice != :river)
+}
+
+test "a switch waits while the map moves, and a second press takes it back" {
+  var session = Session { player: Player(314), latency: each(0.0, 0.3) }
+  for request in [Request.halve(:sideways, :high), :halve(:upright, :high)] {
+    session.player.ask(request)
+  }
+
+  while session.player.current.show.act is :play(_) { session.pass(1) }
+  session.player.switch(:river, true)
+  for is_on in [true, false] { session.player.switch(:railway, is_on) }
+  while session.player.current.show.act is not :play(_) {
+    expect not session.has(:river) and session.player.is_switched_on(:river)
+    session.pass(1)
+  }
+
+  expect session.has(:river) and not session.has(:railway)
+  expect session.player.current.show.sheet.folds.size == 2
+}
+
+test "Next map forgets a switch that's waiting, and one that's pressed after it is for the new map" {
+  var session = Session { player: Player(314) }
+  if each(true, false) { session.player.ask(:halve(:sideways, :high)) }
+  session.pass(30)
+  session.player.switch(:river, true)
+  session.player.ask(:next_map)
+  session.pass(each(0, 30, 60))
+  session.player.switch(:railway, true)
+  session.pass(200)
+  expect session.player.link() == Link(315, voices: :railway)
+  expect not session.player.is_switched_on(:river)
 }

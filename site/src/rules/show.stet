@@ -221,6 +221,9 @@ pub fn Show.ask(edit self, request: Request) {
   if @requests.size < most_waiting_requests or is_way_out { @requests.push(request) }
 }
 
+// How many presses of Next map are waiting their turn.
+pub fn Show.maps_asked_for(self) -> Int { @requests.count(request => request == :next_map) }
+
 // How the map will lie once it has stopped moving, and the waiting requests have had their turns.
 pub fn Show.settled(self) -> Show {
   var later = copy self

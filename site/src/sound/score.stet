@@ -18,8 +18,9 @@ pub table Smear | from: Int | to: Int | length: F64 {
   lowest        | 55        | 43      | 1.25
 }
 
-// `at` is on the player's clock, and `pan` runs from -1 on the left to 1 on the right.
-pub data Strike { sound: Sound, at: F64, gain: F64, pan: F64 = 0.0 }
+// `at` is on the player's clock, and `pan` runs from -1 on the left to 1 on the right. An effect
+// has no voice.
+pub data Strike { sound: Sound, at: F64, gain: F64, pan: F64 = 0.0, voice: Voice? = none }
 
 pub fn Sound.render(self, rate: F64) -> List<F32> {
   match self {
@@ -47,9 +48,11 @@ pub fn strikes(cue: Cue) -> List<Strike> {
   spec due = tally(cue.show.sheet, cue.show.sounding()).keys()
   claim due.size <= result.size and every i, strike in result {
     if i < due.size {
-      is_heard_as(due[i], strike.sound, cue.show) and identical(strike.at, cue.at)
+      is_heard_as(due[i], strike.sound, cue.show)
+        and identical(strike.at, cue.at)
+        and strike.voice == due[i].voice
     } else {
-      strike.sound is :smear(_, _) | :noise(_)
+      strike.sound is :smear(_, _) | :noise(_) and strike.voice is none
     }
   }
 
@@ -65,6 +68,7 @@ fn notes(cue: Cue) -> List<Strike> {
     at: cue.at,
     gain: level * F64(count).sqrt(),
     pan: pan_of(bead, cue.show),
+    voice: bead.voice,
   })
 }
 
@@ -87,7 +91,9 @@ fn pan_of(bead: Bead, show: Show) -> F64 {
 }
 
 fn effects(cue: Cue) -> List<Strike> {
-  claim every strike in result { strike.sound is :smear(_, _) | :noise(_) }
+  claim every strike in result {
+    strike.sound is :smear(_, _) | :noise(_) and strike.voice is none
+  }
 
   if cue.show.act is :fold(_, folding) { return folding_effects(cue, folding) }
   if cue.show.tick > 0 { return [] }

@@ -1,5 +1,6 @@
 // The only way out for sound. It's a port so that a test can listen.
 import ../rules/player { Cue, Revision }
+import ../rules/sheet { Voice }
 import ./score { Strike, strikes }
 
 // Each of these runs from 0 to 1.
@@ -18,9 +19,9 @@ pub port Speaker {
   // Cuts off all the notes that have been played so far, at this time. Other sounds go on.
   damp_notes(at: F64)
 
-  // Cuts off just the road's note that was played for `struck_at`. If it hasn't begun by `at`, it
-  // never sounds.
-  erase(struck_at: F64, at: F64)
+  // Cuts off just the notes of one voice that were played for `struck_at`. If they haven't begun by
+  // `at`, they never sound.
+  erase(voice: Voice, struck_at: F64, at: F64)
 }
 
 pub fn perform(cue: Cue) {
@@ -38,21 +39,24 @@ pub fn perform(cue: Cue) {
 }
 
 pub fn revise(revision: Revision) {
-  // Just the erased notes are cut off, as the road changes, and only the road is struck again.
+  // Just the erased notes are cut off, as their voice changes, and only that is struck again.
   claim identical(Speaker.erase.calls.map(call => call.args.struck_at), revision.erased)
-  claim before Speaker.erase(_, at) { identical(at, revision.at) }
+  claim before Speaker.erase(voice, _, at) {
+    voice == revision.voice and identical(at, revision.at)
+  }
+
   claim if revision.redrawn is some(again) {
     identical(
       Speaker.play.calls.map(call => call.args.strike),
-      strikes(again).filter(it => it.sound is :tone(:road, _)),
+      strikes(again).filter(it => it.voice == revision.voice),
     )
   } else {
     Speaker.play never called
   }
 
-  for struck_at in revision.erased { Speaker.erase(struck_at, revision.at) }
+  for struck_at in revision.erased { Speaker.erase(revision.voice, struck_at, revision.at) }
   cue = revision.redrawn else return
-  for strike in strikes(cue).filter(it => it.sound is :tone(:road, _)) { Speaker.play(strike) }
+  for strike in strikes(cue).filter(it => it.voice == revision.voice) { Speaker.play(strike) }
 }
 
 // For when the page jumps to another map, over which the old one's notes mustn't ring.

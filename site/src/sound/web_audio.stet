@@ -1,6 +1,7 @@
 // Plays the synthesized samples through the browser.
 import browser
-import ../rules/player { note_length }
+import ../rules/player { chord_length, note_length }
+import ../rules/sheet { Voice }
 import ./noises
 import ./score { Sound, Strike }
 import ./speaker { Levels, Speaker }
@@ -9,7 +10,7 @@ import ./speaker { Levels, Speaker }
 const largest_jitter = 0.04
 
 // `struck_at` is on the player's clock.
-data RoadNote { struck_at: F64, source: AudioBufferSourceNode, level: GainNode }
+data PlayedNote { voice: Voice, struck_at: F64, source: AudioBufferSourceNode, level: GainNode }
 
 type Mixer {
   context: AudioContext,
@@ -20,7 +21,7 @@ type Mixer {
   howl: BiquadFilterNode,
   buffers: Map<Sound, AudioBuffer> = Map(),
   // These may still be heard, and so may have to be erased.
-  road_notes: List<RoadNote> = [],
+  notes: List<PlayedNote> = [],
   // What to add to a time on the player's clock, to get when a sound has to start on the browser's.
   clock_offset: F64 = 0.0,
 }
@@ -44,8 +45,8 @@ pub WebAudio is Speaker {
     if edit web_audio.mixer is some(it) { it.damp_notes(at) }
   }
 
-  fn erase(self, struck_at: F64, at: F64) {
-    if edit web_audio.mixer is some(it) { it.erase(struck_at, at) }
+  fn erase(self, voice: Voice, struck_at: F64, at: F64) {
+    if edit web_audio.mixer is some(it) { it.erase(voice, struck_at, at) }
   }
 }
 
@@ -106,7 +107,7 @@ fn Mixer.keep_time(edit self, now: F64, levels: Levels) -> F64? {
   // If the browser's clock has stood still, as in a phone call, the notes that it held have already
   // been shown.
   if error < -note_length { @damp_notes(now) }
-  @road_notes.retain(note => now < note.struck_at + note_length)
+  @notes.retain(note => now < note.struck_at + chord_length)
   delay
 }
 
@@ -122,14 +123,14 @@ fn Mixer.play(edit self, strike: Strike) {
     .connect(StereoPannerNode(@context, pan: strike.pan))
     .connect(if strike.sound is :tone(_, _) | :organ(_) { @damper } else { @band })
   source.start(max(strike.at + @clock_offset, 0.0))
-  if strike.sound is :tone(:road, _) {
-    @road_notes.push(RoadNote { struck_at: strike.at, source, level })
+  if strike.voice is some(voice) {
+    @notes.push(PlayedNote { voice, struck_at: strike.at, source, level })
   }
 }
 
-fn Mixer.erase(self, struck_at: F64, at: F64) {
-  for note in @road_notes {
-    if note.struck_at != struck_at { continue }
+fn Mixer.erase(self, voice: Voice, struck_at: F64, at: F64) {
+  for note in @notes {
+    if note.voice != voice or note.struck_at != struck_at { continue }
     if at <= struck_at { note.source.stop() } else { @fade(note.level, at) }
   }
 }
