@@ -38,7 +38,7 @@ table Screen        | size: Point {
 }
 
 // A bead, as it lay when it was struck, and how long it sounds for.
-data Ringing { bead: Bead, from: F64, to: F64 }
+data Ringing { bead: Bead, struck_at: F64, from: F64, to: F64 }
 
 // Does what the page does in each frame, and keeps its own account of what can be heard.
 data Rehearsal { player: Player, scene: Scene, ringing: List<Ringing> = [] }
@@ -59,13 +59,15 @@ fn Rehearsal.listen(edit self) {
 
 fn Rehearsal.hear_revision(edit self, revision: Revision) {
   for edit tone in @ringing {
-    if tone.bead.voice == revision.voice and revision.erased.has(tone.from) {
+    if tone.bead.voice == revision.voice and revision.erased.has(tone.struck_at) {
       tone.to = min(tone.to, revision.at)
     }
   }
 
   cue = revision.redrawn else return
-  @ringing.append(struck_in(cue).filter(tone => tone.bead.voice == revision.voice))
+  for tone in struck_in(cue).filter(tone => tone.bead.voice == revision.voice) {
+    @ringing.push(Ringing { ..tone, from: max(tone.from, revision.at) })
+  }
 }
 
 fn struck_in(cue: Cue) -> List<Ringing> {
@@ -73,7 +75,7 @@ fn struck_in(cue: Cue) -> List<Ringing> {
   length = if cue.show.act == :chord { 3.0 } else { 0.5 }
   cue.show.sounding().map(note => {
     bead = Bead { voice: note.voice, cell: paper.place(note.home) }
-    Ringing { bead, from: cue.at, to: cue.at + length }
+    Ringing { bead, struck_at: cue.at, from: cue.at, to: cue.at + length }
   })
 }
 

@@ -18,13 +18,14 @@ pub data Cue { at: F64, length: F64, show: Show }
 
 // What the speaker has to put right, for a voice that changes at `at`. A flat road plays one note
 // at a time, and the others come and go whole, so `erased` names notes by when they're struck.
-// `redrawn` is a cue that was already handed out, and now has new notes of that voice.
+// `redrawn` is a cue that was already handed out, and now has new notes of that voice. If it's a
+// chord, it may have been struck before `at`, and they join it partway through.
 pub data Revision { voice: Voice, at: F64, erased: List<F64>, redrawn: Cue? }
 
 // What a listener can do to the notes while the loop goes on.
 type Edit = road(Road) | switch(Accompaniment, is_on: Bool)
 
-type Change = tick(Cue) | edited(at: F64, Edit)
+type Change = tick(Cue) | edited(at: F64, Edit, joining: List<Glow>)
 
 data Glow { note: Note, from: F64, length: F64 }
 
@@ -34,6 +35,8 @@ pub type Player {
   pub readonly current: Cue,
   latest: Cue,
   has_begun: Bool = false,
+  // The cue that struck the chord, if that's the latest act.
+  held: Cue? = none,
   // What has been handed out but not yet shown, in the order that it's due.
   waiting: List<Change> = [],
   glows: List<Glow> = [],
@@ -104,7 +107,7 @@ pub fn Player.switch(edit self, voice: Accompaniment, is_on: Bool) {
 pub fn Player.is_switched_on(self, voice: Accompaniment) -> Bool {
   if @switches.get(voice) is some(is_on) { return is_on }
   for change in reverse @waiting {
-    if change is :edited(_, :switch(switched, is_on)) and switched == voice { return is_on }
+    if change is :edited(_, :switch(switched, is_on), _) and switched == voice { return is_on }
   }
 
   @current.show.sheet.has_voice(voice)
@@ -122,7 +125,9 @@ fn Player.revise(edit self, made: Edit, notice: F64) -> Revision {
   voice = made.voice()
   handed_out = @glows + @waiting.flat_map(change => change.glows())
   was_due = @latest.show.sounding()
+  was_there = @latest.show.sheet.has_voice(voice)
   made.apply(edit @latest.show)
+  if edit @held is some(chord) { made.apply(edit chord.show) }
 
   // The latest cue moves behind the edit, if there's still time to change how it sounds.
   is_in_time = @waiting.last() is some(:tick(cue))
@@ -133,10 +138,16 @@ fn Player.revise(edit self, made: Edit, notice: F64) -> Revision {
   // A switch then waits for that cue, since the map may be moving until it's due.
   soonest = if is_in_time and made is :switch(_, _) { @latest.at } else { @now + notice }
   at = max(soonest, @waiting.last()?.at() else @now)
-  @waiting.push(:edited(at, made))
+
+  // The organ holds every note of the map, so a voice that comes too late for the chord joins it.
+  has_new_note = @latest.show.sounding().any(note => not was_due.has(note))
+  is_struck_anew = is_in_time and has_new_note
+  is_held = @held is some(chord) and at < chord.at + chord_length
+  joined = if is_held and not was_there and not is_struck_anew { @held } else { none }
+  joining = joined?.glows() else []
+  @waiting.push(:edited(at, made, joining.filter(glow => glow.note.voice == voice)))
   if is_in_time { @waiting.push(:tick(@latest)) }
 
-  has_new_note = @latest.show.sounding().any(note => not was_due.has(note))
   erased = handed_out.filter(
     glow => glow.note.voice == voice and not @latest.show.sheet.notes.has(glow.note)
   )
@@ -144,7 +155,7 @@ fn Player.revise(edit self, made: Edit, notice: F64) -> Revision {
     voice,
     at,
     erased: erased.map(glow => glow.from),
-    redrawn: if is_in_time and has_new_note { @latest } else { none },
+    redrawn: if is_struck_anew { @latest } else { joined },
   }
 }
 
@@ -157,6 +168,10 @@ pub fn Player.take_cue(edit self, notice: F64, lead: F64) -> Cue? {
   @has_begun = true
   @latest.at = at
   @latest.length = tick_length(@latest.show)
+  if @latest.show.tick == 0 {
+    @held = if @latest.show.act == :chord { @latest } else { none }
+  }
+
   @waiting.push(:tick(@latest))
   @latest
 }
@@ -171,9 +186,9 @@ pub fn Player.pass_time(edit self, seconds: F64) {
         if cue.damps_notes() { @glows.clear() }
         @glows.append(change.glows())
       }
-      :edited(_, made) => {
+      :edited(_, made, joining) => {
         made.apply(edit @current.show)
-        @glows = @glows.filter(glow => @current.show.sheet.notes.has(glow.note))
+        @glows = @glows.filter(glow => @current.show.sheet.notes.has(glow.note)) + joining
       }
     }
   }
@@ -196,14 +211,20 @@ fn Edit.apply(self, edit show: Show) {
 fn Change.at(self) -> F64 {
   match self {
     :tick(cue) => cue.at
-    :edited(at, _) => at
+    :edited(at, _, _) => at
   }
 }
 
 fn Change.glows(self) -> List<Glow> {
-  :tick(cue) = self else return []
-  length = if cue.show.act == :chord { chord_length } else { note_length }
-  cue.show.sounding().map(note => Glow { note, from: cue.at, length })
+  match self {
+    :tick(cue) => cue.glows()
+    :edited(_, _, joining) => joining
+  }
+}
+
+fn Cue.glows(self) -> List<Glow> {
+  length = if @show.act == :chord { chord_length } else { note_length }
+  @show.sounding().map(note => Glow { note, from: @at, length })
 }
 
 // The notes that are lit, each with a brightness that falls from 1 to 0.

@@ -1,4 +1,5 @@
 import random
+import ./link { Query }
 import ./meddling { scribble }
 
 fn take_cues(edit player: Player) -> List<Cue> {
@@ -57,11 +58,13 @@ test "a pause skips no tick and repeats none" {
   expect after[0].at.is_near(60.02, 0.0001)
 }
 
+data Tone { note: Note, struck_at: F64, from: F64, to: F64 }
+
 // Does what the page does in each frame, and keeps its own account of what the speaker is playing.
 data Session {
   player: Player,
   latency: F64 = 0.0,
-  tones: List<Glow> = [],
+  tones: List<Tone> = [],
   switched: List<Revision> = [],
 }
 
@@ -78,33 +81,37 @@ fn Session.frame(edit self, seconds: F64) {
       for edit tone in @tones { tone.cut_off(cue.at) }
     }
 
-    @strike(cue.show.sounding(), cue.at)
+    @strike(cue, cue.show.sounding(), cue.at)
   }
 }
 
 fn Session.revise(edit self, revision: Revision) {
   expect revision.at >= @player.now + @latency
   for edit tone in @tones {
-    if tone.note.voice == revision.voice and revision.erased.has(tone.from) {
+    if tone.note.voice == revision.voice and revision.erased.has(tone.struck_at) {
       tone.cut_off(revision.at)
     }
   }
 
   if revision.redrawn is some(cue) {
-    @strike(cue.show.sounding().filter(note => note.voice == revision.voice), cue.at)
+    expect cue.at >= revision.at or cue.show.act == :chord
+    @strike(
+      cue,
+      cue.show.sounding().filter(note => note.voice == revision.voice),
+      max(cue.at, revision.at),
+    )
   }
 }
 
-fn Glow.cut_off(edit self, at: F64) { @length = min(@length, at - @from) }
+fn Tone.cut_off(edit self, at: F64) { @to = min(@to, at) }
 
-fn Session.strike(edit self, notes: [Note], at: F64) {
-  expect at >= @player.now + @latency
-  for note in notes { @tones.push(Glow { note, from: at, length: 0.5 }) }
+fn Session.strike(edit self, cue: Cue, notes: [Note], from: F64) {
+  expect from >= @player.now + @latency
+  to = cue.at + (if cue.show.act == :chord { 3.0 } else { 0.5 })
+  for note in notes { @tones.push(Tone { note, struck_at: cue.at, from, to }) }
 }
 
-fn Session.ringing(self) -> List<Glow> {
-  @tones.filter(tone => tone.from <= @player.now < tone.from + tone.length)
-}
+fn Session.ringing(self) -> List<Tone> { @tones.filter(tone => tone.from <= @player.now < tone.to) }
 
 fn any_accompaniment(edit rng: random.Rng) -> Accompaniment {
   if rng.chance(0.5) { :river } else { :railway }
@@ -244,4 +251,27 @@ test "Next map forgets a switch that's waiting, and one that's pressed after it 
   session.pass(200)
   expect session.player.link() == Link(315, voices: :railway)
   expect not session.player.is_switched_on(:river)
+}
+
+test "whatever is switched during the chord, the organ holds just the notes that are shown" (
+  seed: u32,
+) {
+  set_time_limit(120s)
+  var rng = random.new(seed)
+  crammed = Link.read(314, Query { folds: "l32d10l16d5l8l4l2l1" }) else panic("it was refused")
+  var session = Session { player: Player.open(crammed), latency: [0.0, 0.04, 0.3][rng.below(3)] }
+  for _ in 0..80 {
+    if rng.chance(0.3) {
+      session.player.switch(any_accompaniment(edit rng), rng.chance(0.5))
+    }
+
+    session.frame(rng.float() * 0.12)
+    ringing = session.ringing()
+    heard = Set.of(ringing.map(tone => tone.note))
+    expect heard == Set.of(session.player.lights().keys())
+    expect Set.of(ringing.map(tone => (tone.note, "{tone.struck_at}"))).size == ringing.size
+    if ringing.any(tone => tone.note.voice == :road) {
+      expect heard == Set.of(session.player.current.show.sheet.notes)
+    }
+  }
 }

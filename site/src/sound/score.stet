@@ -19,8 +19,16 @@ pub table Smear | from: Int | to: Int | length: F64 {
 }
 
 // `at` is on the player's clock, and `pan` runs from -1 on the left to 1 on the right. An effect
-// has no voice.
-pub data Strike { sound: Sound, at: F64, gain: F64, pan: F64 = 0.0, voice: Voice? = none }
+// has no voice. Nothing of the sound is heard before `silent_until`, however far it has got by
+// then.
+pub data Strike {
+  sound: Sound,
+  at: F64,
+  gain: F64,
+  pan: F64 = 0.0,
+  voice: Voice? = none,
+  silent_until: F64 = 0.0,
+}
 
 pub fn Sound.render(self, rate: F64) -> List<F32> {
   match self {

@@ -48,7 +48,9 @@ pub fn revise(revision: Revision) {
   claim if revision.redrawn is some(again) {
     identical(
       Speaker.play.calls.map(call => call.args.strike),
-      strikes(again).filter(it => it.voice == revision.voice),
+      strikes(again)
+        .filter(it => it.voice == revision.voice)
+        .map(it => Strike { ..it, silent_until: revision.at }),
     )
   } else {
     Speaker.play never called
@@ -56,7 +58,9 @@ pub fn revise(revision: Revision) {
 
   for struck_at in revision.erased { Speaker.erase(revision.voice, struck_at, revision.at) }
   cue = revision.redrawn else return
-  for strike in strikes(cue).filter(it => it.voice == revision.voice) { Speaker.play(strike) }
+  for strike in strikes(cue).filter(it => it.voice == revision.voice) {
+    Speaker.play(Strike { ..strike, silent_until: revision.at })
+  }
 }
 
 // For when the page jumps to another map, over which the old one's notes mustn't ring.

@@ -118,11 +118,13 @@ fn Mixer.play(edit self, strike: Strike) {
 
   source = AudioBufferSourceNode(@context, buffer: @buffers.get(strike.sound))
   level = GainNode(@context, gain: strike.gain)
-  source
-    .connect(level)
+  missed = max(strike.silent_until - strike.at, 0.0)
+  start = max(strike.at + missed + @clock_offset, 0.0)
+  if missed > 0.0 { source.connect(@fade_in(start)).connect(level) } else { source.connect(level) }
+  level
     .connect(StereoPannerNode(@context, pan: strike.pan))
     .connect(if strike.sound is :tone(_, _) | :organ(_) { @damper } else { @band })
-  source.start(max(strike.at + @clock_offset, 0.0))
+  source.start(start, missed)
   if strike.voice is some(voice) {
     @notes.push(PlayedNote { voice, struck_at: strike.at, source, level })
   }
@@ -133,6 +135,13 @@ fn Mixer.erase(self, voice: Voice, struck_at: F64, at: F64) {
     if note.voice != voice or note.struck_at != struck_at { continue }
     if at <= struck_at { note.source.stop() } else { @fade(note.level, at) }
   }
+}
+
+// A sound that began partway through would click without this. `start` is on the browser's clock.
+fn Mixer.fade_in(self, start: F64) -> GainNode {
+  node = GainNode(@context, gain: 0)
+  node.gain.set_target_at_time(1, start, 0.01)
+  node
 }
 
 fn Mixer.fade(self, node: GainNode, at: F64) {
