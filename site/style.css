@@ -10,6 +10,8 @@
   --parchment: #fbeecb;
   --faded: #b3aac4;
   --leading: #37335a;
+  --river: #35c9f0;
+  --railway: #ffb733;
   background: var(--night);
 }
 
@@ -117,7 +119,7 @@ footer [role="status"] {
 
 .transport {
   display: grid;
-  grid-template-columns: 7.5rem auto;
+  grid-template-columns: 7.5rem max-content max-content;
   justify-content: start;
   align-items: center;
   gap: 0.15rem 1rem;
@@ -129,7 +131,28 @@ footer [role="status"] {
   font-size: 1.25rem;
 }
 
+/* The voices' switches stand in a column of their own, in the colors of their beads. */
+.transport .voice-river { grid-area: 1 / 3 }
+.transport .voice-railway { grid-area: 2 / 3 }
+
+.transport .voice-river input:checked { background-color: var(--river) }
+.transport .voice-railway input:checked { background-color: var(--railway) }
+
+.beaded::before {
+  content: "";
+  display: inline-block;
+  width: 0.65rem;
+  height: 0.65rem;
+  margin-right: 0.4rem;
+  background: currentColor;
+}
+
+.voice-river .beaded::before {
+  rotate: 45deg;
+}
+
 .volume {
+  grid-column: span 2;
   display: flex;
   align-items: center;
   gap: 0.5rem;
@@ -196,8 +219,8 @@ figcaption {
 }
 
 .voice-road { color: #ff5c72 }
-.voice-river { color: #35c9f0 }
-.voice-railway { color: #ffb733 }
+.voice-river { color: var(--river) }
+.voice-railway { color: var(--railway) }
 
 figure polyline {
   fill: none;
@@ -213,6 +236,37 @@ figure .lit {
   fill: white;
   stroke: rgb(255 255 255 / 0.6);
   stroke-width: 4;
+}
+
+/* Where their row is short of room, Play gives up some of its width to the switches. */
+@media (max-width: 27rem), (max-width: 56rem) and (max-height: 30rem), (56rem < width <= 68rem) {
+  .transport {
+    grid-template-columns: 4rem max-content max-content;
+    column-gap: 0.75rem;
+  }
+
+  .transport button {
+    flex-direction: column;
+    gap: 0.15rem;
+    padding: 0;
+    font-size: 1rem;
+  }
+
+  .transport label {
+    column-gap: 0.35rem;
+    font-size: 0.9rem;
+  }
+}
+
+/* A small phone on its side has no room for the icons beside Unfold, Open flat and Gust. */
+@media (max-width: 46rem) and (max-height: 30rem) {
+  .folds button {
+    padding-inline: 0.5rem;
+  }
+
+  .folds div:last-child svg {
+    display: none;
+  }
 }
 
 /* A phone on its side has no room for the inset. */

@@ -21,6 +21,10 @@ pub view About(on.close) {
       "To choose a crease with the keys, type how many panels to fold over, and then an arrow. "
       "The hands will wait until you turn Self-playing back on."
     </p>
+    <p>
+      "The River and Railway switches lay those voices on the map, or take them off, and leave your "
+      "folds and your road alone. A gust still blows in one that's missing."
+    </p>
     <shortcuts.Sheet commands={listed_shortcuts}/>
     <h3>"Drawing your own road"</h3>
     <p>

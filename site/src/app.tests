@@ -81,3 +81,35 @@ test "every control is in view on a phone either way up, and on a tablet" {
     expect box.x >= 0.0 and box.x + box.width <= F64(width) and box.y + box.height <= F64(height)
   }
 }
+
+test "the switches can be seen and pressed on any screen, with Draw on or off, and cover nothing" {
+  set_time_limit(5m)
+  (width, height) = each((390, 800), (800, 390), (360, 740), (667, 375), (900, 700))
+  tab = open_page()
+  tab.resize(width, height)
+  for is_on in [true, false] {
+    for label in ["River", "Railway"] {
+      tab.click(label)
+      expect tab.is_checked(label) == is_on
+    }
+
+    boxes = tab.bounding_boxes(css("canvas, button, label, .volume, figcaption, [role=status]"))
+    for box in boxes {
+      expect box.x >= 0.0 and box.x + box.width <= F64(width)
+      expect box.y >= 0.0 and box.y + box.height <= F64(height)
+    }
+
+    for switch in tab.bounding_boxes(css("label[class^=voice]")) {
+      overlapping = boxes.count(box => {
+        box.x < switch.x + switch.width
+          and switch.x < box.x + box.width
+          and box.y < switch.y + switch.height
+          and switch.y < box.y + box.height
+      })
+
+      expect overlapping == 1
+    }
+
+    tab.click("Draw")
+  }
+}

@@ -6,6 +6,7 @@ import ./rules/creases
 import ./rules/director { Request, can_grant }
 import ./rules/folding { Axis, Side }
 import ./rules/road { Road }
+import ./rules/sheet { Accompaniment }
 import ./rules/tune { composed_road }
 
 pub table Command | label: Str          | keys: Str | request: Request? {
@@ -18,6 +19,11 @@ pub table Command | label: Str          | keys: Str | request: Request? {
   open_flat       | "Open flat"         | "o"       | :open_flat
   gust            | "Gust"              | "g"       | :gust
   next_map        | "Next map"          | "n"       | :next_map
+}
+
+pub table Switch | label: Str | keys: Str | voice: Accompaniment {
+  river          | "River"    | "r"       | :river
+  railway        | "Railway"  | "t"       | :railway
 }
 
 // All but the first of these need Draw to be on.
@@ -33,11 +39,25 @@ pub table Tool | label: Str             | keys: Str {
   restore      | "Restore road"         | ""
 }
 
-pub type Shortcut = command(Command) | tool(Tool) | fold_panels(Axis, Side, count: Int)
+pub type Shortcut =
+  | command(Command)
+  | switch(Switch)
+  | tool(Tool)
+  | fold_panels(Axis, Side, count: Int)
 
-pub const listed_shortcuts = Command.all.map(command => {
+const command_shortcuts = Command.all.map(command => {
   shortcuts.Command { id: Shortcut.command(command), label: command.label, keys: command.keys }
 })
+
+const switch_shortcuts = Switch.all.map(switch => {
+  shortcuts.Command {
+    id: Shortcut.switch(switch),
+    label: "{switch.label} on or off",
+    keys: switch.keys,
+  }
+})
+
+pub const listed_shortcuts = command_shortcuts + switch_shortcuts
 
 pub const tool_shortcuts = Tool.all.map(tool => {
   shortcuts.Command { id: Shortcut.tool(tool), label: tool.label, keys: tool.keys }
@@ -73,6 +93,9 @@ pub fn Command.run(self) {
   if @request is some(request) { playback.ask(request) } else { playback.toggle() }
 }
 
+pub fn Switch.is_on(self) -> Bool { playback.player.is_switched_on(@voice) }
+pub fn Switch.run(self) { playback.switch(@voice, not @is_on()) }
+
 // What this would do to the road, if anything.
 pub fn Tool.mark(self) -> Mark? {
   draft = try drawing.draft
@@ -102,6 +125,7 @@ pub fn Tool.run(self) {
 pub fn Shortcut.run(self) {
   match self {
     :command(command) => command.run()
+    :switch(switch) => switch.run()
     :tool(tool) => tool.run()
     :fold_panels(axis, flap, count) => {
       fold = creases.of_panels(playback.settled_sheet.outline(), axis, flap, count) else return

@@ -1,5 +1,5 @@
 import icons { Icon }
-import ./commands { Command, Tool }
+import ./commands { Command, Switch, Tool }
 import ./drawing
 import ./playback
 
@@ -25,6 +25,12 @@ pub view Transport() {
       <input type="checkbox" role="switch" checked={drawing.is_on} on.change={drawing.toggle()}/>
       {Tool.draw.label}
     </label>
+    for switch in Switch.all {
+      <label class="voice-{switch.voice.name}">
+        <input type="checkbox" role="switch" checked={switch.is_on()} on.change={switch.run()}/>
+        <span class="beaded">{switch.label}</span>
+      </label>
+    }
     <div class="volume">
       <Icon name={icons.volume_2}/>
       // The slider keeps its arrow keys, which would otherwise fold the map.

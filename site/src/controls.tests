@@ -79,7 +79,13 @@ test "the legend lists the keys, which do nothing while it's open" {
   tab = open_page()
   tab.click("Legend")
   expect tab.has_text(role(:dialog), "Play or pause")
-  for words in ["Drawing your own road", "Put or remove a note", "Keeping it in a link"] {
+  for words in [
+    "Drawing your own road",
+    "Put or remove a note",
+    "Keeping it in a link",
+    "River on or off",
+    "Railway on or off",
+  ] {
     expect tab.has_text(role(:dialog), words)
   }
 

@@ -7,6 +7,7 @@ import ./rules/gale
 import ./rules/link { Link, Query }
 import ./rules/player { Player, Revision }
 import ./rules/road { Road }
+import ./rules/sheet { Accompaniment }
 import ./rules/show { MapNumber, last_map }
 import ./sound/speaker { Levels, Speaker }
 
@@ -97,6 +98,11 @@ pub fn set_self_playing(is_on: Bool) {
   @player.set_self_playing(is_on)
 }
 
+pub fn switch(voice: Accompaniment, is_on: Bool) {
+  @player.switch(voice, is_on)
+  play()
+}
+
 pub fn redraw(number: MapNumber, road: Road) { @player.redraw(number, road) }
 pub fn set_volume(percent: Int) { @volume_percent = percent }
 
@@ -107,13 +113,15 @@ pub fn pass_time(seconds: F64) {
   levels = Levels { volume: F64(@volume_percent) / 100.0, wind }
   latency = Speaker.keep_time(@player.now, levels)
   delay = latency else 0.0
-  if @player.take_revision(notice + delay) is some(revision) {
-    // A speaker that has been stopped takes no new notes, but may still be holding erased ones.
-    speaker.revise(if latency is none { Revision { ..revision, redrawn: none } } else { revision })
-  }
-
+  if @player.take_revision(notice + delay) is some(revision) { pass_on(revision, latency) }
+  while @player.take_switch(notice + delay) is some(revision) { pass_on(revision, latency) }
   if not @is_playing or (latency is none and @player.now < @started_at + patience) { return }
   while @player.take_cue(notice + delay, lead + delay) is some(cue) {
     if latency is not none { speaker.perform(cue) }
   }
+}
+
+// A speaker that has been stopped takes no new notes, but may still be holding erased ones.
+fn pass_on(revision: Revision, latency: F64?) {
+  speaker.revise(if latency is none { Revision { ..revision, redrawn: none } } else { revision })
 }
