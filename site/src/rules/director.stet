@@ -62,6 +62,18 @@ pub fn grant(request: Request, sheet: Sheet, edit rng: Rng) -> List<Act> {
 
 // A gust's voice blows in some time after its slap, and a switch may have changed which is missing.
 pub fn replan(plan: [Act], sheet: Sheet) -> List<Act> {
+  claim result.size == plan.size and every at, act in plan {
+    if act is not :join(_) {
+      result[at] == act
+    } else if not sheet.has_voice(:river) {
+      result[at] == :join(:river)
+    } else if not sheet.has_voice(:railway) {
+      result[at] == :join(:railway)
+    } else {
+      result[at] is :play(_) | :chord
+    }
+  }
+
   plan.map(act => match act {
     :join(_) => if missing_voice(sheet) is some(voice) {
       Act.join(voice)

@@ -115,6 +115,29 @@ pub fn Player.is_switched_on(self, voice: Accompaniment) -> Bool {
 
 // Carries out one switch that has been pressed, if the map is at rest and isn't about to be left.
 pub fn Player.take_switch(edit self, notice: F64) -> Revision? {
+  spec was = old @latest.show
+  spec is_at_rest = was.act is :play(_) | :chord | :join(_) | :lift_corner
+  claim (result is not none)
+    == (is_at_rest and was.maps_asked_for() == 0 and not (old @switches).is_empty())
+
+  // Each switch either has its way or goes on waiting, and no other voice is touched.
+  claim every switched, is_on in old @switches {
+    if result?.voice != switched {
+      @switches.get(switched) == is_on
+    } else if is_on {
+      @latest.show.sheet.part(switched) == was.tune.part(switched)
+    } else {
+      not @latest.show.sheet.has_voice(switched)
+    }
+  }
+
+  claim every other: Voice {
+    result?.voice == other or @latest.show.sheet.part(other) == was.sheet.part(other)
+  }
+
+  claim result?.voice != :road and @latest.show.sheet.folds == was.sheet.folds
+  claim @latest.show.act == was.act and @latest.show.tick == was.tick
+
   if @latest.show.act.moves_the_map() or @latest.show.maps_asked_for() > 0 { return none }
   voice = try @switches.keys().first()
   is_on = try @switches.swap_remove(voice)

@@ -141,6 +141,28 @@ pub fn Show.switch(edit self, voice: Accompaniment, is_on: Bool) {
   @last_switched = voice
 }
 
+pub proof fn off_and_on_brings_back_the_same_notes(
+  show: Show,
+  switched: Accompaniment,
+  voice: Voice,
+) {
+  require show.sheet.has_voice(switched)
+  claim if off_and_on(show, switched) returns again {
+    again.sheet.part(voice) == show.sheet.part(voice) and again.sheet.folds == show.sheet.folds
+  }
+}
+
+fn off_and_on(take show: Show, voice: Accompaniment) -> Show {
+  show.switch(voice, false)
+  show.switch(voice, true)
+  show
+}
+
+pub proof fn no_voice_is_on_the_map_twice(show: Show, voice: Accompaniment) {
+  claim show.sheet.part(voice).is_empty()
+    or show.sheet.part(voice) == compose(show.number).part(voice)
+}
+
 pub fn Show.act_length(self) -> Int { @act.ticks(@sheet.outline().columns.size()) }
 
 // The column of the table that sounds on this tick, if one does.

@@ -58,8 +58,13 @@ pub fn revise(revision: Revision) {
 
   for struck_at in revision.erased { Speaker.erase(revision.voice, struck_at, revision.at) }
   cue = revision.redrawn else return
-  for strike in strikes(cue).filter(it => it.voice == revision.voice) {
-    Speaker.play(Strike { ..strike, silent_until: revision.at })
+  due = strikes(cue)
+    .filter(it => it.voice == revision.voice)
+    .map(it => Strike { ..it, silent_until: revision.at })
+  for played, strike in due {
+    invariant identical(Speaker.play.calls.map(call => call.args.strike), due[..played])
+
+    Speaker.play(strike)
   }
 }
 
