@@ -44,7 +44,7 @@ is malformed, or the page couldn't have made those folds, it says so and opens t
 ## The rules
 
 1. What you hear is exactly what the folded map shows, and each note lights as it sounds, even while
-   you draw under the playhead.
+   you draw or switch under the playhead.
 2. Folding never loses a note. No fold, gust or finale loses or changes one that you drew.
 3. Opening the map flat restores the original tune, with your road if you drew one.
 4. With Self-playing off and the map at rest, its address opens to exactly the same notes, voices
@@ -69,9 +69,11 @@ The brief leaves some cases open, and this is how they go.
 - A river or a railway stays until it's switched off or a map blows in. When the map opens flat, it
   accompanies the original road.
 - A switch takes effect as soon as that could be heard, or once the map has come to rest, and the
-  loop goes on. Until then it shows what was asked for, and pressing it again takes that back.
+  loop goes on. Until then it shows what was asked for, and pressing it again takes that back. It
+  isn't one of the four presses that may wait, and is never ignored for want of room.
 - A voice that's switched off is damped, and the others ring on. One that's switched on during the
-  chord joins it partway through, and dies away with it.
+  chord joins it partway through, and dies away with it. Notes that are already ringing keep their
+  loudness, so the band is only balanced anew as they're next struck.
 - Next map forgets a switch that's still waiting. One that's pressed after it is for the new map.
 - A gust blows in a voice that's missing, the river first. If a switch is pressed while that voice
   is on its way, the gust brings whichever is missing then, if any. A gust that began with both
@@ -116,9 +118,9 @@ claims are in site/src/rules, site/src/sound and site/src/app.stet.
   pitch.
 - Performing a tick sends the speaker just what was scored. It asks for the notes to be damped as
   the map starts to move, and at no other time.
-- A change of road cuts off just the notes that are listed as erased, and strikes only the road's
-  note of a tick that's listed as redrawn. Making those lists is only tested. No other code asks the
-  speaker to play or to damp, except to hush it on Back or Forward.
+- A change of road or a switch cuts off just that voice's notes that are listed as erased, and
+  strikes only that voice's notes of a tick that's listed as redrawn. Making those lists is only
+  tested. No other code asks the speaker to play or to damp, except to hush it on Back or Forward.
 
 This stops at the `Speaker` port. Nothing is proved about the clock that hands out the ticks, about
 loudness, the samples or Web Audio, or about what's drawn.
@@ -131,7 +133,7 @@ loudness, the samples or Web Audio, or about what's drawn.
 - A map gains a fold just as that flap lands, and loses one just as it starts to open.
 - However the map is folded, every note lies on it.
 - The map holds the road and each voice that has joined, note for note as they were drawn or
-  composed for its number, and nothing else. As time passes, its notes change only as a voice joins,
+  composed for its number, and nothing else. Left to itself, its notes change only as a voice joins,
   or as a map blows in, flat and with just its road.
 
 **Opening flat**
@@ -157,6 +159,19 @@ plays, is only tested.
 
 Which cell the pointer is in, whether a press is a click, which rows a drag picks, and that the
 drawing reaches the map, are only tested.
+
+**Switches**
+
+- Switching a voice on lays it as it was composed, and switching it off leaves none of its notes.
+  The folds, the road, the other voice and the place in the loop stay as they were.
+- Switching a voice off and on again brings back just the notes that it had. The river and the
+  railway are each on the map once, or not at all.
+- When the player looks at the waiting switches, it carries one out just if the map is at rest and
+  no Next map is waiting. The others go on waiting.
+- A gust's plan never brings a voice that's on the map, or the railway while the river is missing.
+
+That a press reaches the map within a second, what the switches show, that they leave Draw and Undo
+alone, and that a gust does bring a missing voice, are only tested.
 
 **Links**
 
@@ -200,6 +215,9 @@ one axis.
 - **Drawing under the playhead.** With generated changes, frames and latencies, the notes that ring
   are just the lit ones, and are all on the map that's shown. site/test/drawn_road.mjs hears an
   erased note stop and a moved one sound at its new pitch, and a chord of 104 notes doesn't clip.
+- **Switching under the playhead.** The same generated test has switches, and another checks that
+  the organ holds just the notes that are shown. site/test/switches.mjs hears the railway join a
+  chord and leave it as the road rings on, and switching a chord of 104 notes doesn't clip.
 - **A drawn road's story.** site/test/drawn_story.mjs watches the built page tell it with three
   notes and with none, and then goes to the next map and Back.
 - That a church is clear of its label, and that the low pitch names have a dark ground.
