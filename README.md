@@ -105,25 +105,27 @@ The brief leaves some cases open, and this is how they go.
 These hold for any map, any folds and anything that a listener asks for, in calls that return. The
 claims are in site/src/rules, site/src/sound and site/src/app.stet.
 
+They cover the piece's own record of the map, and the notes that it asks the speaker to play. What
+lies on either side of that is only tested: that a button, a key or a drag does what it says, the
+clock, all that's drawn or lit, loudness, and the sound that comes out.
+
 **What you hear**
 
-- The notes chosen for a tick are all those in the playhead's column, and no others. While a loop
-  plays, it moves on one tick at a time, and each note is chosen once each time round. None is
-  chosen while the map moves, and the chord of a single column has them all.
-- Unless a request is waiting, an act ends just when it has run its length. That a loop's length is
-  a whole number of times round is only tested.
-- Counting notes into beads, which the picture and the sound both do, loses none and adds none.
-- Each bead of a tick is scored once, at that tick's time and its row's pitch, for its own voice's
-  instrument or, in the chord, for the organ. No other note is scored. A higher row has a higher
-  pitch.
-- Performing a tick sends the speaker just what was scored. It asks for the notes to be damped as
-  the map starts to move, and at no other time.
-- A change of road or a switch cuts off just that voice's notes that are listed as erased, and
-  strikes only that voice's notes of a tick that's listed as redrawn. Making those lists is only
-  tested. No other code asks the speaker to play or to damp, except to hush it on Back or Forward.
+A tick is the time that the playhead takes to cross one column.
 
-This stops at the `Speaker` port. Nothing is proved about the clock that hands out the ticks, about
-loudness, the samples or Web Audio, or about what's drawn.
+- The notes chosen for a tick are all those in the playhead's column, and no others. A loop skips no
+  column, and each note is chosen once each time round. None is chosen while the map moves, and the
+  chord of a single column has them all.
+- Unless a press is waiting its turn, a loop, a fold or a chord lasts just as many ticks as were
+  planned. That a loop is planned to go round a whole number of times is only tested.
+- Counting notes into beads, which the picture and the sound both do, loses none and adds none.
+- When a tick is played, the speaker gets each of its beads once, and no other note. Each has that
+  tick's time, its row's pitch and its voice's instrument, or the organ in the chord. A higher row
+  has a higher pitch.
+- Playing a tick damps the ringing notes just if the map starts to move on it.
+- Drawing or switching stops and starts notes of the changed voice alone. That it picks the right
+  ones is only tested.
+- The speaker is asked for a note only by a tick, a drawing or a switch.
 
 **Folding**
 
@@ -144,21 +146,20 @@ loudness, the samples or Web Audio, or about what's drawn.
 - A flat map's loop has the drawn or composed notes of its voices and no others, each in its own
   column and row.
 
-That the button and its key make that request, that the opening ever finishes, and that a loop then
-plays, is only tested.
+That the opening ever finishes, and that a loop then plays, is only tested.
 
 **Drawing**
 
-- A click puts or removes its column's note. A drag leaves a note in every column from its start to
-  its end. Neither changes another column.
+- A click puts or removes its column's note. Each move of a drag leaves a note in every column that
+  it crosses. Neither changes another column.
 - Each click, drag, Clear and Restore is one step, and Undo gives back the road from before the
   latest. The cursor stays on the map.
 - The river, the railway, the key and the tempo are always as composed.
-- Unless Next map is asked for, no fold, gust or finale changes a drawn road, and the map that blows
-  in has the same number. A map that blows away with no drawing is followed by the next.
+- No fold, gust or finale changes a drawn road. Once its map is set to come back after the finale,
+  only Next map changes that. A map that blows away with no drawing is followed by the next.
 
-Which cell the pointer is in, whether a press is a click, which rows a drag picks, and that the
-drawing reaches the map, are only tested.
+These are only tested: which rows a drag picks, that its moves join up, that the drawing reaches the
+map, and that drawing a road or opening its link sets the map to come back.
 
 **Switches**
 
@@ -166,23 +167,24 @@ drawing reaches the map, are only tested.
   The folds, the road, the other voice and the place in the loop stay as they were.
 - Switching a voice off and on again brings back just the notes that it had. The river and the
   railway are each on the map once, or not at all.
-- When the player looks at the waiting switches, it carries one out just if the map is at rest and
-  no Next map is waiting. The others go on waiting.
-- A gust's plan never brings a voice that's on the map, or the railway while the river is missing.
+- A switch is held back while the map moves or Next map is waiting. Otherwise it waits only for the
+  clock.
+- A gust never brings a voice that's on the map, or the railway while the river is missing.
 
-That a press reaches the map within a second, what the switches show, that they leave Draw and Undo
-alone, and that a gust does bring a missing voice, are only tested.
+These are only tested: the one-second limit, that a switch leaves Draw and Undo alone, and that a
+gust which is left to finish does bring a missing voice.
 
 **Links**
 
-- Any map's link opens to the same notes in each voice, and the same folds. Self-playing is off just
-  if it has voices or folds.
+- A link that's made from the map as it lies opens to the same notes in each voice, and the same
+  folds. The address is that link only while Self-playing is off.
+- A link opens with Self-playing off just if it has voices or folds.
 - Its `road`, `voices` and `folds` are read back as they were written.
-- A `road` is accepted just if it's 64 of the right letters. `folds` is accepted just if it spells
-  folds that pass, in that order, the rule that the page's own folds are held to.
+- A `road` is well formed just if it's 64 of the right letters. `folds` is well formed just if each
+  fold fits the map that those before it leave, by the same rule as the page's own folds.
 
-Joining those parts into an address, keeping the browser's address up to date, and Back, are only
-tested.
+These are only tested: that `voices` and the letters in `folds` mean what the table above says, that
+one bad part gives the plain map, that the browser's address has the link and keeps up, and Back.
 
 ## What's checked as it runs
 
