@@ -1,6 +1,6 @@
 // The River and Railway switches.
 import test_tabs { BrowserTab, becomes_true, css, role, wait }
-import ./listener { Ear, comes_to, figures, notes_shown, now, open_page, strikes_heard }
+import ./listener { Ear, comes_to, figures, notes_shown, now, open_page, strikes_heard, switched_on }
 import ./onlooker { Eye }
 import ./rules/folding { Cell, Fold }
 import ./rules/paper { Paper }
@@ -8,11 +8,6 @@ import ./sound/score { Sound }
 import ./sound/speaker { Speaker }
 
 with test_tabs, Speaker = Ear {}
-
-// The switches that are on.
-fn switched_on(tab: BrowserTab) -> Text {
-  ["Self-playing", "Draw", "River", "Railway"].filter(label => tab.is_checked(label)).join(" ")
-}
 
 // A change has a second to come in.
 fn soon_shows(tab: BrowserTab, expected: Str) -> Bool {

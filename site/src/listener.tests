@@ -34,6 +34,11 @@ pub fn pitches_heard() -> List<Int> {
 
 pub fn figures(tab: BrowserTab) -> List<Text> { tab.texts(css("figcaption span")) }
 
+// The switches that are on.
+pub fn switched_on(tab: BrowserTab) -> Text {
+  ["Self-playing", "Draw", "River", "Railway"].filter(label => tab.is_checked(label)).join(" ")
+}
+
 pub fn comes_to(tab: BrowserTab, expected: Str) -> Bool {
   becomes_true(12s, () => figures(tab).join(", ") == expected)
 }
