@@ -1,6 +1,6 @@
 import random
 import ./link { Query }
-import ./meddling { scribble }
+import ./meddling { Meddling, scribble }
 
 fn take_cues(edit player: Player) -> List<Cue> {
   var cues = List<Cue>()
@@ -273,5 +273,65 @@ test "whatever is switched during the chord, the organ holds just the notes that
     if ringing.any(tone => tone.note.voice == :road) {
       expect heard == Set.of(session.player.current.show.sheet.notes)
     }
+  }
+}
+
+// Counts the voices that a map should come to, by its switches and the slaps that are seen.
+data Gusts { player: Player, voices: Set<Voice>, owed: Int = 0 }
+
+fn Gusts.watch(edit self, ticks: Int) {
+  for _ in 0..ticks {
+    @player.pass_time(0.25)
+    while @player.take_switch(0.0) is not none {}
+    show = (@player.take_cue(0.0, 0.0) else panic("a tick is shorter than that")).show
+    if show.tick > 0 { continue }
+    match show.act {
+      :fold(_, :slapped) => @owed += 1
+      :join(voice) => {
+        expect @owed > 0 and not @voices.has(voice) and (voice == :river or @voices.has(:river))
+        @voices.add(voice)
+        @owed -= 1
+      }
+      :blow_in => (@voices, @owed) = (Set(), 0)
+      else => {}
+    }
+  }
+}
+
+test "whatever was switched before it and is pressed after it, each gust brings one missing voice" (
+  voices: link.Voices,
+  before: Meddling,
+  after: Meddling,
+) {
+  set_time_limit(120s)
+  var gusts = Gusts {
+    player: Player.open(Link(314, voices: voices)),
+    voices: Set.of([Voice.river, :railway].filter(voice => voices.has(voice))),
+  }
+
+  gusts.player.set_self_playing(false)
+  for (move, pause) in before {
+    if move is :switch(voice, is_on) {
+      gusts.player.switch(voice, is_on)
+      if is_on { gusts.voices.add(voice) } else { gusts.voices.swap_remove(voice) }
+    } else if move.request() is some(request) and request is not :gust | :next_map {
+      gusts.player.ask(request)
+    }
+
+    gusts.watch(pause % 6)
+  }
+
+  gusts.player.ask(:gust)
+  for (move, pause) in after {
+    gusts.watch(pause)
+    if move.request() is some(request) { gusts.player.ask(request) }
+    if move == :give_back { gusts.player.set_self_playing(true) }
+  }
+
+  gusts.player.set_self_playing(false)
+  gusts.watch(200)
+  expect gusts.owed == 0 or gusts.voices.size == 2
+  for voice in [Voice.river, :railway] {
+    expect gusts.player.is_switched_on(voice) == gusts.voices.has(voice)
   }
 }

@@ -307,3 +307,52 @@ test "whatever was switched, and whenever, the story ends in one bass chord of a
   expect last.sheet.outline().rows == Span { from: 0, to: 5 }
   expect last.sheet.outline().columns.size() == 1
 }
+
+// The ticks at which voices join, if Gust is pressed at once and this every so many ticks after it.
+fn joins_after_a_gust(take show: Show, presses: [Request], every_ticks: Int) -> List<Int> {
+  var ticks = List<Int>()
+  show.ask(:gust)
+  for tick in 1..150 {
+    show.advance()
+    if show.tick == 0 and show.act is :join(_) { ticks.push(tick) }
+    if tick % every_ticks == 0 and not presses.is_empty() {
+      show.ask(presses[tick / every_ticks % presses.size])
+    }
+  }
+
+  ticks
+}
+
+fn folded_in_half() -> Show {
+  Show.open(Link.read(314, link.Query { folds: "l32" }) else panic("it was refused"))
+}
+
+// It waits for a beat, rips for 8 ticks, slaps for 2, and lets the 32 columns play.
+test "a gust that's left alone brings its voice after one loop" {
+  expect joins_after_a_gust(folded_in_half(), [], 1) == [44]
+}
+
+test "presses that never let a loop finish don't keep a gust's voice away, or hurry it" {
+  presses: List<Request> = each([:unfold, :halve(:upright, :high)], [:gust])
+  every_ticks = each(14..=30)
+  first = joins_after_a_gust(folded_in_half(), presses, every_ticks).first() else 150
+  expect 44 <= first <= 44 + every_ticks + 12
+}
+
+test "a press is answered on the next beat unless the map is moving, even as a voice joins" (
+  moves: Meddling,
+) {
+  var show = folded_in_half()
+  show.ask(:gust)
+  for (move, pause) in moves {
+    run(edit show, 2 * pause)
+    if not show.act.moves_the_map() and show.requests.is_empty() {
+      var pressed = copy show
+      pressed.ask(:gust)
+      run(edit pressed, 2)
+      expect pressed.act.moves_the_map()
+    }
+
+    make_move(edit show, move)
+  }
+}
