@@ -52,6 +52,7 @@ is malformed, or the page couldn't have made those folds, it says so and opens t
 5. A switch changes only its own voice. The folds, the road and the other voice stay as they were.
 6. Switching a voice off and on again brings back just the notes that it had, and no voice is ever
    on the map twice.
+7. While you stay on a map, each gust brings one missing voice, if there is one, and never more.
 
 The brief leaves some cases open, and this is how they go.
 
@@ -75,9 +76,12 @@ The brief leaves some cases open, and this is how they go.
   chord joins it partway through, and dies away with it. Notes that are already ringing keep their
   loudness, so the band is only balanced anew as they're next struck.
 - Next map forgets a switch that's still waiting. One that's pressed after it is for the new map.
-- A gust blows in a voice that's missing, the river first. If a switch is pressed while that voice
-  is on its way, the gust brings whichever is missing then, if any. A gust that began with both
-  voices on the map brings none.
+- A gust blows in a voice that's missing, the river first, once the slapped map has been played.
+  If a press cuts that short, the voice comes as the next loop ends, or as the map comes to rest if
+  it's late by then. It holds up no press, and only leaving the map cancels it.
+- If a switch is pressed while that voice is on its way, the gust brings whichever is missing then,
+  if any. A gust that began with both voices on the map brings none. A switch that was pressed
+  before Gust counts, even if it was still waiting.
 - A switch doesn't stop what has begun. So once a corner is lifting, the map still springs flat,
   though it doesn't blow away.
 - A gust that you ask for rips up to three creases. If none of them has room to be reversed, it
@@ -169,10 +173,17 @@ map, and that drawing a road or opening its link sets the map to come back.
   railway are each on the map once, or not at all.
 - A switch is held back while the map moves or Next map is waiting. Otherwise it waits only for the
   clock.
-- A gust never brings a voice that's on the map, or the railway while the river is missing.
 
-These are only tested: the one-second limit, that a switch leaves Draw and Undo alone, and that a
-gust which is left to finish does bring a missing voice.
+These are only tested: the one-second limit, and that a switch leaves Draw and Undo alone.
+
+**Gusts**
+
+- A gust never brings a voice that's on the map, or the railway while the river is missing.
+- A voice blows in only if one was on its way. No press, switch or drawing cancels one that is. It's
+  given up only as a map blows in, or with both voices on the map.
+
+These are only tested: that each gust sets just one voice on its way, which switches it goes by, and
+when the voice arrives.
 
 **Links**
 

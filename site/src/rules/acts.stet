@@ -44,5 +44,3 @@ pub fn Act.ticks(self, loop_length: Int) -> Int {
 pub fn Act.moves_the_map(self) -> Bool {
   self is :fold(_, _) | :unfold(_, _) | :blow_away | :blow_in
 }
-
-pub fn Act.can_be_interrupted(self) -> Bool { self is :play(_) | :chord | :lift_corner }

@@ -4,7 +4,7 @@ import random { Rng }
 import ./acts { Act, Folding, Opening }
 import ./creases
 import ./folding { Axis, Fold, Outline, Side, panel_columns }
-import ./plans { its_fold_fits, joins_only_a_new_voice, springs_all_or_none, springs_open }
+import ./plans { its_fold_fits, joins_none, springs_all_or_none, springs_open }
 import ./sheet { Sheet, Voice }
 
 // What a listener can ask for.
@@ -15,7 +15,7 @@ const nearly_tidy_panels = 3
 
 // The next few acts of the story.
 pub fn carry_on(sheet: Sheet, edit rng: Rng) -> List<Act> {
-  claim joins_only_a_new_voice(result, sheet)
+  claim joins_none(result)
   claim springs_all_or_none(result, sheet)
   claim its_fold_fits(result, sheet.folds)
 
@@ -42,7 +42,7 @@ pub fn can_grant(request: Request, sheet: Sheet) -> Bool {
 
 // The acts that grant a request. There are none if it can't be done to the map as it lies.
 pub fn grant(request: Request, sheet: Sheet, edit rng: Rng) -> List<Act> {
-  claim joins_only_a_new_voice(result, sheet)
+  claim joins_none(result)
   claim springs_all_or_none(result, sheet)
   claim its_fold_fits(result, sheet.folds)
   claim result.is_empty() or result[0] is :fold(_, _) | :unfold(_, _) | :blow_away
@@ -60,28 +60,17 @@ pub fn grant(request: Request, sheet: Sheet, edit rng: Rng) -> List<Act> {
   }
 }
 
-// A gust's voice blows in some time after its slap, and a switch may have changed which is missing.
-pub fn replan(plan: [Act], sheet: Sheet) -> List<Act> {
-  claim result.size == plan.size and every at, act in plan {
-    if act is not :join(_) {
-      result[at] == act
-    } else if not sheet.has_voice(:river) {
-      result[at] == :join(:river)
-    } else if not sheet.has_voice(:railway) {
-      result[at] == :join(:railway)
-    } else {
-      result[at] is :play(_) | :chord
-    }
+// How many ticks a plan takes, if nothing cuts it short.
+pub fn length_of(plan: [Act], take sheet: Sheet) -> Int {
+  var ticks = 0
+  for act in plan {
+    // allow(slow-guard): A sheet has only a few folds.
+    if act is :fold(fold, _) { sheet.fold(fold) }
+    if act is :unfold(_, _) { sheet.unfold() }
+    ticks += act.ticks(sheet.outline().columns.size())
   }
 
-  plan.map(act => match act {
-    :join(_) => if missing_voice(sheet) is some(voice) {
-      Act.join(voice)
-    } else {
-      listen(sheet.outline())
-    }
-    else => act
-  })
+  ticks
 }
 
 // Plays the map for long enough to hear what's become of it.
@@ -93,7 +82,7 @@ pub fn listen(outline: Outline) -> Act {
 }
 
 // The road is never missing, even if it has no notes.
-fn missing_voice(sheet: Sheet) -> Voice? {
+pub fn missing_voice(sheet: Sheet) -> Voice? {
   Voice.all.first_where(voice => voice != :road and not sheet.has_voice(voice))
 }
 
@@ -138,7 +127,8 @@ fn open(take sheet: Sheet, count: Int, opening: Opening) -> List<Act> {
   acts
 }
 
-// A gust rips creases open, slaps one back the wrong way, and blows in the next voice.
+// A gust rips creases open, and slaps one back the wrong way. Its voice is no part of the plan,
+// since a request takes a plan's place.
 fn gust(take sheet: Sheet, edit rng: Rng) -> List<Act> {
   claim its_fold_fits(result, old sheet.folds)
 
@@ -151,9 +141,7 @@ fn gust(take sheet: Sheet, edit rng: Rng) -> List<Act> {
 
   slap = creases.wrong_way(sheet.outline(), ripped, slap_axis(sheet, edit rng))
     else panic("a map that's flat, or has just been opened, can be folded")
-  slapped = sheet.outline().after(slap)
-  acts.extend([:fold(slap, :slapped), listen(slapped)])
-  if missing_voice(sheet) is some(voice) { acts.extend([:join(voice), listen(slapped)]) }
+  acts.extend([:fold(slap, :slapped), listen(sheet.outline().after(slap))])
   acts
 }
 

@@ -3,17 +3,6 @@ import ./acts { Act }
 import ./folding { Fold }
 import ./sheet { Sheet, fits_after }
 
-// A plan brings in at most one voice, which isn't on this sheet yet. The river comes first.
-pub spec fn joins_only_a_new_voice(plan: [Act], sheet: Sheet) -> Bool {
-  every at in 0..plan.size {
-    if plan[at] is :join(voice) {
-      (voice == :river or (voice == :railway and sheet.has_voice(:river)))
-        and not sheet.has_voice(voice)
-        and every earlier in 0..at { plan[earlier] is not :join(_) | :blow_in }
-    }
-  }
-}
-
 // A plan begins by springing this many folds open, and springs no more.
 pub spec fn springs_open(plan: [Act], folds: Int) -> Bool {
   folds <= plan.size
@@ -40,6 +29,10 @@ pub spec fn its_fold_fits(plan: [Act], folds: [Fold]) -> Bool {
         and every earlier in 0..at { plan[earlier] is :unfold(_, _) }
     }
   }
+}
+
+pub spec fn joins_none(plan: [Act]) -> Bool {
+  every act in plan { act is not :join(_) }
 }
 
 pub spec fn folds_none(plan: [Act]) -> Bool {

@@ -4,7 +4,7 @@ import ./director { Request }
 import ./link { Link }
 import ./road { Road }
 import ./sheet { Accompaniment, Note, Sheet, Voice }
-import ./show { MapNumber, Show }
+import ./show { MapNumber, Show, Switches }
 
 // The first half of a beat takes this share of it, which is what makes the tune jaunty.
 const swing = 0.58
@@ -43,7 +43,7 @@ pub type Player {
   // Roads that have been drawn, and will be laid as soon as their maps are here and flat.
   unlaid: Map<MapNumber, Road> = Map(),
   // Switches that have been pressed, and will take effect as soon as the map is at rest.
-  switches: Map<Accompaniment, Bool> = Map(),
+  switches: Switches = Map(),
 }
 
 pub fn Player.new(number: MapNumber) -> Player { Player.open(Link(number)) }
@@ -61,7 +61,7 @@ pub fn Player.link(self) -> Link {
 
 pub fn Player.ask(edit self, request: Request) {
   maps_asked_for = @latest.show.maps_asked_for()
-  @latest.show.ask(request)
+  @latest.show.ask(request, switches: @switches)
 
   // A switch that's still waiting was meant for the map that's now being left.
   if @latest.show.maps_asked_for() > maps_asked_for { @switches.clear() }
@@ -187,7 +187,10 @@ fn Player.revise(edit self, made: Edit, notice: F64) -> Revision {
 pub fn Player.take_cue(edit self, notice: F64, lead: F64) -> Cue? {
   at = max(@latest.at + @latest.length, @now + notice)
   if at > @now + lead { return none }
-  if @has_begun { @latest.show.advance() }
+  if @has_begun {
+    @latest.show.advance(is_switch_waiting: not @switches.is_empty())
+  }
+
   @has_begun = true
   @latest.at = at
   @latest.length = tick_length(@latest.show)

@@ -335,3 +335,33 @@ test "whatever was switched before it and is pressed after it, each gust brings 
     expect gusts.player.is_switched_on(voice) == gusts.voices.has(voice)
   }
 }
+
+test "a late voice waits for a switch that was pressed while the map moved" {
+  (presses, expected): (List<Bool>, link.Voices) = each(([true], :both), ([true, false], :river))
+  var session = Session { player: Player(314) }
+  session.player.ask(:gust)
+
+  // The river is due after 68 ticks, and this flap is in the air from 64 to 70.
+  while session.player.latest.show.tick < 59 { session.pass(1) }
+  session.player.ask(:halve(:sideways, :high))
+  while session.player.current.show.act is :play(_) { session.pass(1) }
+  for is_on in presses { session.player.switch(:river, is_on) }
+  session.pass(500)
+  expect session.player.link().voices == expected
+}
+
+test "a gust goes by the switches that were pressed before it, and not by later ones" {
+  (voices, before, expected): (link.Voices, (Accompaniment, Bool)?, link.Voices) = each(
+    (:both, (:railway, false), :river),
+    (:both, none, :railway),
+    (:river, (:railway, true), :railway),
+  )
+  var session = Session { player: Player.open(Link(314, voices: voices)) }
+  session.player.ask(:halve(:sideways, :high))
+  session.pass(25)
+  if before is some((voice, is_on)) { session.player.switch(voice, is_on) }
+  session.player.ask(:gust)
+  session.player.switch(:river, false)
+  session.pass(600)
+  expect session.player.link().voices == expected
+}

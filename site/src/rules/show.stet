@@ -17,6 +17,12 @@ pub type MapNumber = Int where 1 <= it <= last_map
 // Someone who hammers on a button shouldn't have to sit through every press.
 const most_waiting_requests = 4
 
+// What each switch that hasn't yet taken effect has asked for.
+pub type Switches = Map<Accompaniment, Bool>
+
+// A request, and the switches that were pressed before it but were still waiting.
+data Press { request: Request, switches: Switches }
+
 pub type Show {
   pub readonly number: MapNumber,
   pub readonly drawing: Road? = none,
@@ -33,7 +39,9 @@ pub type Show {
   // The map that's blowing away won't be back.
   is_leaving: Bool = false,
   agenda: List<Act> = [],
-  requests: List<Request> = [],
+  requests: List<Press> = [],
+  // For each gust whose voice is on its way, how many ticks are left until that's due.
+  voices_due: List<Int> = [],
   rng: Rng,
 }
   // The tune is as it was composed, but for a road that has been drawn.
@@ -53,7 +61,7 @@ pub type Show {
   }
   // A link can name its folds.
   claim each_fits(@sheet.folds)
-  claim plans.joins_only_a_new_voice(@agenda, @sheet)
+  claim plans.joins_none(@agenda)
   // Once the map has begun to spring open, all of its other folds are next.
   claim if @act is :unfold(_, :sprung) { plans.springs_open(@agenda, @sheet.folds.size) }
   claim if @act is :fold(_, _) { plans.springs_none(@agenda) }
@@ -109,6 +117,7 @@ pub fn Show.road(self) -> Road { @drawing else composed_road(@number) }
 
 pub fn Show.redraw(edit self, road: Road) {
   claim @road() == road and @number == old @number and @sheet.folds == old @sheet.folds
+  claim @voices_due == old @voices_due
   claim every voice: Voice {
     voice == :road or @sheet.part(voice) == (old @sheet).part(voice)
   }
@@ -131,13 +140,12 @@ pub fn Show.switch(edit self, voice: Accompaniment, is_on: Bool) {
   }
 
   claim @sheet.folds == old @sheet.folds and @number == old @number and @drawing == old @drawing
-  claim @act == old @act and @tick == old @tick
+  claim @act == old @act and @tick == old @tick and @voices_due == old @voices_due
   claim @is_opening_flat() == old @is_opening_flat()
   claim @keeps_its_drawing() == old @keeps_its_drawing()
 
   if @sheet.has_voice(voice) == is_on { return }
   if is_on { @sheet.print(@tune.part(voice)) } else { @sheet.take_off(voice) }
-  @agenda = director.replan(@agenda, @sheet)
   @last_switched = voice
 }
 
@@ -220,49 +228,63 @@ pub proof fn a_flat_map_plays_the_tune(show: Show, note: Note) {
   prove show.tune.notes.has(note) == show.tune.part(note.voice).has(note)
 }
 
+spec fn has_both_voices(sheet: Sheet) -> Bool {
+  sheet.has_voice(:river) and sheet.has_voice(:railway)
+}
+
+spec fn is_next_to_join(voice: Voice, sheet: Sheet) -> Bool {
+  not sheet.has_voice(voice) and voice == if sheet.has_voice(:river) { :railway } else { :river }
+}
+
+spec fn Show.is_asked(self, request: Request) -> Bool {
+  any press in @requests { press.request == request }
+}
+
 // Open flat has been asked for, or the finale has begun it, and it isn't over yet.
 pub spec fn Show.is_opening_flat(self) -> Bool {
-  @requests.has(:open_flat) or @act is :unfold(_, :sprung)
+  @is_asked(:open_flat) or @act is :unfold(_, :sprung)
 }
 
 // The map has a drawn road, and nobody has asked for the next one.
 pub spec fn Show.keeps_its_drawing(self) -> Bool {
-  @drawing is not none and not @is_leaving and not @requests.has(:next_map)
+  @drawing is not none and not @is_leaving and not @is_asked(:next_map)
 }
 
 // Whoever folds or opens the map has taken it from the hands, who wait until it's given back.
-pub fn Show.ask(edit self, request: Request) {
-  claim @sheet == old @sheet
+pub fn Show.ask(edit self, request: Request, take switches: Switches = Map()) {
+  claim @sheet == old @sheet and @voices_due == old @voices_due
   claim @is_opening_flat() == (request == :open_flat or old @is_opening_flat())
   claim if old @keeps_its_drawing() and request != :next_map { @keeps_its_drawing() }
 
   if request is not :gust | :next_map { @set_self_playing(false) }
 
   // Opening the map flat is the way out of any mess, so there's always room to ask for that.
-  is_way_out = request == :open_flat and @requests.last() != :open_flat
-  if @requests.size < most_waiting_requests or is_way_out { @requests.push(request) }
+  is_way_out = request == :open_flat and @requests.last()?.request != :open_flat
+  if @requests.size < most_waiting_requests or is_way_out {
+    @requests.push(Press { request, switches })
+  }
 }
 
 // How many presses of Next map are waiting their turn.
-pub fn Show.maps_asked_for(self) -> Int { @requests.count(request => request == :next_map) }
+pub fn Show.maps_asked_for(self) -> Int { @requests.count(press => press.request == :next_map) }
 
 // How the map will lie once it has stopped moving, and the waiting requests have had their turns.
 pub fn Show.settled(self) -> Show {
   var later = copy self
-  while not (later.act.can_be_interrupted() and later.requests.is_empty()) { later.advance() }
+  while later.act.moves_the_map() or not later.requests.is_empty() { later.advance() }
   later
 }
 
 pub fn Show.set_self_playing(edit self, is_on: Bool) {
   claim @sheet == old @sheet and @is_opening_flat() == old @is_opening_flat()
-  claim @keeps_its_drawing() == old @keeps_its_drawing()
+  claim @keeps_its_drawing() == old @keeps_its_drawing() and @voices_due == old @voices_due
 
   // The finale is planned far ahead, and would otherwise take away a map that someone has claimed.
   if not is_on and @agenda.find(:blow_away) is some(at) { @agenda.truncate(at) }
   @is_self_playing = is_on
 }
 
-pub fn Show.advance(edit self) {
+pub fn Show.advance(edit self, is_switch_waiting: Bool = false) {
   // Within an act, no tick is skipped or repeated, and the sheet stays as it is.
   claim @tick == 0 or (@tick == old @tick + 1 and @act == old @act and @sheet == old @sheet)
 
@@ -294,6 +316,15 @@ pub fn Show.advance(edit self) {
     else => @sheet.notes == old @sheet.notes
   }
 
+  // A voice that joins was on its way, and is missing, the river first. None that's on its way is
+  // given up until the map is left, or both are on it.
+  claim match @act {
+    :join(voice) if @tick == 0 =>
+      is_next_to_join(voice, old @sheet) and @voices_due.size == old @voices_due.size - 1
+    :blow_in if @tick == 0 => @voices_due.is_empty()
+    else => @voices_due.size >= old @voices_due.size or has_both_voices(@sheet)
+  }
+
   // The map that blows in is the next one, with its composed road, unless a drawing is coming back.
   claim if @act == :blow_in and @tick == 0 and old @is_leaving {
     @number == old @number % last_map + 1 and @drawing is none
@@ -311,17 +342,19 @@ pub fn Show.advance(edit self) {
   claim if old @is_opening_flat() { @is_opening_flat() or @sheet.is_flat() }
 
   @tick += 1
-  if @tick >= @act_length() { @begin_next_act() }
+  for edit ticks_left in @voices_due { ticks_left -= 1 }
+  if @tick >= @act_length() { @begin_next_act(is_switch_waiting: is_switch_waiting) }
 
   // Requests wait for a beat, so that the band stops and starts in time.
-  if @act.can_be_interrupted() and @tick % 2 == 0 { @grant_a_request() }
+  if not @act.moves_the_map() and @tick % 2 == 0 { @grant_a_request() }
 }
 
 // Starts on the first request that can be granted, and drops those before it.
 fn Show.grant_a_request(edit self) {
-  proved require @act.can_be_interrupted()
+  proved require not @act.moves_the_map()
   claim if old @is_opening_flat() { @is_opening_flat() or @sheet.is_flat() }
   claim if old @requests.is_empty() { @tick == old @tick }
+  claim @voices_due.size >= old @voices_due.size
   spec opened = (old @sheet.folds)[..max(old @sheet.folds.size - 1, 0)]
   claim @sheet.folds == if @act is :unfold(_, _) { opened } else { old @sheet.folds }
   claim @number == old @number and @tune == old @tune and @sheet.notes == old @sheet.notes
@@ -333,10 +366,11 @@ fn Show.grant_a_request(edit self) {
   while not @requests.is_empty() {
     invariant identical(self, Show { ..old self, requests: @requests, rng: @rng })
 
-    request = @requests.remove(0)
+    Press { request, switches } = @requests.remove(0)
     acts = director.grant(request, @sheet, edit @rng)
     if acts.is_empty() { continue }
     if request == :next_map { @is_leaving = true }
+    expect_a_voice(edit @voices_due, acts, @sheet, switches)
     @agenda = acts
     @begin_next_act()
     return
@@ -344,7 +378,7 @@ fn Show.grant_a_request(edit self) {
 }
 
 // A flap that's in the air lands first.
-fn Show.begin_next_act(edit self) {
+fn Show.begin_next_act(edit self, is_switch_waiting: Bool = false) {
   claim if @act == :blow_in and old @is_leaving {
     @number == old @number % last_map + 1 and @drawing is none
   } else {
@@ -353,19 +387,44 @@ fn Show.begin_next_act(edit self) {
 
   claim @is_leaving
     == (@act != :blow_in and (old @is_leaving or (@act == :blow_away and @drawing is none)))
-  claim @tick == 0 and @requests == old @requests
+  claim @tick == 0 and identical(@requests, old @requests)
+  claim if old @act is :unfold(_, :sprung) { @act is :unfold(_, :sprung) or @sheet.is_flat() }
+
+  spec landed = if old @act is :fold(fold, _) {
+    old @sheet.folds + [fold]
+  } else {
+    old @sheet.folds
+  }
+
+  claim match @act {
+    :blow_in => @sheet == Sheet(@tune.part(:road)) and @voices_due.is_empty()
+    :join(voice) => @sheet.folds == landed
+      and @sheet.notes == old @sheet.notes + @tune.part(voice)
+      and @requests.is_empty()
+      and is_next_to_join(voice, old @sheet)
+      and @voices_due.size == old @voices_due.size - 1
+    else => @sheet.notes == old @sheet.notes
+      and @sheet.folds
+        == (if @act is :unfold(_, _) { landed[..max(landed.size - 1, 0)] } else { landed })
+      and (@voices_due.size >= old @voices_due.size or has_both_voices(@sheet))
+  }
 
   // allow(slow-guard): A sheet has only a few folds.
   if @act is :fold(fold, _) { @sheet.fold(fold) }
+
+  // A voice holds up no request, and a switch may be about to change which one is missing.
+  is_free = @requests.is_empty() and not is_switch_waiting
+  joining = if is_free { take_due_voice(edit @voices_due, @agenda, @sheet) } else { none }
   if @agenda.is_empty() {
-    @agenda = if @is_self_playing and @requests.is_empty() {
-      director.carry_on(@sheet, edit @rng)
+    if @is_self_playing and is_free and joining is none {
+      @agenda = director.carry_on(@sheet, edit @rng)
+      expect_a_voice(edit @voices_due, @agenda, @sheet, Map())
     } else {
-      [director.listen(@sheet.outline())]
+      @agenda = [director.listen(@sheet.outline())]
     }
   }
 
-  @act = @agenda.remove(0)
+  if joining is some(voice) { @act = :join(voice) } else { @act = @agenda.remove(0) }
   @tick = 0
   match @act {
     :play(_) | :chord => return
@@ -380,8 +439,34 @@ fn Show.begin_next_act(edit self) {
   @last_switched = none
 }
 
+// If the plan is a gust and a voice is missing, one is due as the plan ends.
+fn expect_a_voice(edit due: List<Int>, plan: [Act], sheet: Sheet, switches: Switches) {
+  claim due.size >= old due.size
+
+  is_gust = plan.any(act => act is :fold(_, :slapped))
+  has_both = [Voice.river, :railway].all(voice => switches.get(voice) else sheet.has_voice(voice))
+  if is_gust and not has_both { due.push(director.length_of(plan, sheet)) }
+}
+
+// A voice comes as a loop ends. If presses keep cutting the loops short, it comes before one.
+fn take_due_voice(edit due: List<Int>, plan: [Act], sheet: Sheet) -> Voice? {
+  claim if result is some(voice) {
+    is_next_to_join(voice, sheet)
+      and due.size == old due.size - 1
+      and (plan.is_empty() or plan[0] is :play(_) | :chord)
+  } else {
+    due.size == old due.size or has_both_voices(sheet)
+  }
+
+  ticks_left = try due.first()
+  if not (plan.is_empty() or (ticks_left <= 0 and plan[0] is :play(_) | :chord)) { return none }
+  voice = director.missing_voice(sheet)
+  if voice is none { due.clear() } else { due.remove(0) }
+  voice
+}
+
 fn Show.take_fresh_map(edit self) {
-  proved require every act in @agenda { act is not :join(_) | :fold(_, _) | :unfold(_, :sprung) }
+  proved require every act in @agenda { act is not :fold(_, _) | :unfold(_, :sprung) }
   proved require @act == :blow_in
 
   if @is_leaving {
@@ -392,5 +477,6 @@ fn Show.take_fresh_map(edit self) {
   }
 
   @sheet = Sheet(@tune.part(:road))
+  @voices_due.clear()
   @rng = random.stream(@number, 1)
 }

@@ -18,6 +18,13 @@ fn run(edit show: Show, ticks: Int) {
   for _ in 0..ticks { show.advance() }
 }
 
+// Up to two voices may blow in between loops, and each takes four ticks.
+fn let_voices_join(edit show: Show) {
+  for _ in 0..8 {
+    if show.act is :join(_) { show.advance() }
+  }
+}
+
 // What sounds in one whole loop from now.
 fn one_loop(take show: Show) -> List<Note> {
   var heard = List<Note>()
@@ -212,8 +219,11 @@ test "at any moment, Open flat soon has the original tune playing" (
   // This allows for five gusts that were asked for first, and then thirteen folds to open.
   show.ask(:open_flat)
   run(edit show, 5 * 16 + 13 * 2 + 2)
-  expect show.sheet.is_flat() and show.act is :play(_)
+  expect show.sheet.is_flat()
+  let_voices_join(edit show)
+  expect show.act is :play(_)
   run(edit show, 64 - show.tick)
+  let_voices_join(edit show)
   joined = Set.of(show.sheet.notes.map(note => note.voice)).keys()
   original = joined.flat_map(voice => compose(show.number).part(voice))
   expect one_loop(show) == original.sorted_by(note => note.home.column)
@@ -259,7 +269,9 @@ test "no meddling but Next map changes a drawn road, and opening flat plays it" 
 
   show.ask(:open_flat)
   run(edit show, 5 * 16 + 13 * 2 + 2)
+  let_voices_join(edit show)
   run(edit show, 64 - show.tick)
+  let_voices_join(edit show)
   expect one_loop(show).filter(note => note.voice == :road) == road.notes()
 }
 
