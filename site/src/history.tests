@@ -1,4 +1,5 @@
 // Drawings that are left behind, and found again by Next map, Back and Forward.
+import random
 import test_tabs { BrowserTab, becomes_true, css, wait }
 import ./listener { Ear, figures, notes_shown, open_page }
 import ./onlooker { Eye }
@@ -52,4 +53,61 @@ test "a map blows in with the road that it was left with, whether drawn or resto
   for label in ["Draw", "Restore road"] { tab.click(label) }
   tab.back()
   expect go_to_next_map(tab, 315) == ("41 notes", "/?map=315")
+}
+
+fn map_shown(tab: BrowserTab) -> Int {
+  tab.texts(css(".map-number"))[0].strip_prefix("Map No. ")?.to_int() else panic("it has a number")
+}
+
+// Draws a road of one note, in the first column, and gives its address.
+fn draw_one_note(tab: BrowserTab, row: Int) -> Text {
+  if tab.is_checked("Draw") { tab.press("d") }
+  tab.press("d")
+  tab.click("Clear road")
+  for _ in 0..row { tab.press("up") }
+  tab.press("b")
+  "/?map={map_shown(tab)}&road={Char(u8('a' + row))}{"x".repeat(63)}"
+}
+
+fn expect_next_map(tab: BrowserTab, latest: Map<Int, Text>) {
+  number = map_shown(tab) + 1
+  expect go_to_next_map(tab, number).1 == (latest.get(number) else "/?map={number}")
+}
+
+// Map 314 is always drawn on, so Back from a later map never leaves the page.
+test "no run of Next map, Back and Forward loses the latest drawing on any map" {
+  set_time_limit(10m)
+  var rng = random.new(each(1..=3)), latest = Map<Int, Text>(), entries_ahead = 0
+  latest[314] = one_note
+  tab = open_page(address: one_note)
+  for step in 0..24 {
+    here = map_shown(tab)
+    match rng.below(8) {
+      0 | 1 => latest[here] = draw_one_note(tab, step % 20)
+      2 if here > 314 and latest.has(here) and tab.address().contains("road") => {
+        if not tab.is_checked("Draw") { tab.press("d") }
+        tab.click("Restore road")
+        latest.swap_remove(here)
+      }
+      3 | 4 if here > 314 => {
+        tab.back()
+        entries_ahead += 1
+      }
+      5 if entries_ahead > 0 => {
+        tab.forward()
+        entries_ahead -= 1
+      }
+      else => {
+        if latest.has(here) or tab.address().contains("road") { entries_ahead = 0 }
+        expect_next_map(tab, latest)
+      }
+    }
+
+    // Whatever the page remembers, it shows what its address says.
+    wait(250ms)
+    expect (figures(tab)[2] == "1 note") == tab.address().contains("road")
+  }
+
+  while map_shown(tab) > 314 { tab.back() }
+  while latest.any((number, _) => number > map_shown(tab)) { expect_next_map(tab, latest) }
 }
