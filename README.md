@@ -25,7 +25,9 @@ is the seed of its tune and its landscape, and the address keeps it, as in `?map
 Turn on **Draw** to make the road your own. A click puts a column's note there or removes it, and a
 drag puts one in every column that it crosses. The arrow keys move a cursor, B clicks there, and Z
 undoes. After the finale, a map with a drawn road blows in again. Next map leaves the drawing
-behind, and the browser's Back returns to it.
+behind, and the browser's Back returns to it. A map that blows in has the road that you last left it
+with. The page remembers that only until it's reloaded or closed, so keep a drawing's link to keep
+it for longer.
 
 **River** (R) and **Railway** (T) each lay their voice on the map, or take it off. Like a fold, they
 turn Self-playing off and start the music, but they leave Draw on, and Undo doesn't take them back.
@@ -53,6 +55,8 @@ is malformed, or the page couldn't have made those folds, it says so and opens t
 6. Switching a voice off and on again brings back just the notes that it had, and no voice is ever
    on the map twice.
 7. While you stay on a map, each gust brings one missing voice, if there is one, and never more.
+8. Until the page is reloaded or closed, no run of Next map, Back and Forward loses your latest
+   drawing on any map.
 
 The brief leaves some cases open, and this is how they go.
 
@@ -102,7 +106,8 @@ The brief leaves some cases open, and this is how they go.
 - A part of a link is malformed unless it's written as the page writes it, so `voices=1`, `folds=`
   and `folds=l032` are. A link that names no map gets one at random, and its other parts apply.
 - The address follows a drag as it ends, since browsers ration changes of address.
-- Back and Forward open their address as a link: waiting for Play, with Draw off.
+- Back and Forward open their address as a link: waiting for Play, with Draw off. If that's older
+  than the map's latest drawing, it still opens as it says, but it's the latest that blows in.
 
 ## What's proved
 
@@ -161,9 +166,12 @@ That the opening ever finishes, and that a loop then plays, is only tested.
 - The river, the railway, the key and the tempo are always as composed.
 - No fold, gust or finale changes a drawn road. Once its map is set to come back after the finale,
   only Next map changes that. A map that blows away with no drawing is followed by the next.
+- Each map's latest drawing is remembered. No tick, no jump to a link and no drawing on another map
+  changes it, and when its map follows another, it blows in with that road.
 
 These are only tested: which rows a drag picks, that its moves join up, that the drawing reaches the
-map, and that drawing a road or opening its link sets the map to come back.
+map, that drawing a road or opening its link sets the map to come back, and that a link's road is
+remembered.
 
 **Switches**
 

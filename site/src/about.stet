@@ -38,7 +38,8 @@ pub view About(on.close) {
     <p>
       "The page's address holds your road. While Self-playing is off, it holds the voices and the "
       "folds too. Bookmark it or send it, and it opens just as the map lies now. If Next map "
-      "leaves your drawing behind, the browser's Back returns to it."
+      "leaves your drawing behind, the browser's Back returns to it. Each map keeps your road until "
+      "the page is reloaded or closed."
     </p>
     <footer><button on.click={on.close()}>"Close"</button></footer>
   </dialog.Dialog>

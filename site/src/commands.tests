@@ -1,6 +1,8 @@
 // The River and Railway switches.
 import test_tabs { BrowserTab, becomes_true, css, role, wait }
-import ./listener { Ear, comes_to, figures, notes_shown, now, open_page, strikes_heard, switched_on }
+import ./listener {
+  Ear, comes_to, figures, notes_shown, now, open_page, strikes_heard, switched_on,
+}
 import ./onlooker { Eye }
 import ./rules/folding { Cell, Fold }
 import ./rules/paper { Paper }

@@ -72,7 +72,7 @@ task follow_history {
   if visited.link == @address.link { return }
   drawing.stop()
   speaker.hush(@player.now)
-  @player = Player.open(visited.link, now: @player.now)
+  @player.jump_to(visited.link)
   @state = :waiting
   @address = visited
 }

@@ -5,6 +5,7 @@ import ./link { Link }
 import ./road { Road }
 import ./sheet { Accompaniment, Note, Sheet, Voice }
 import ./show { MapNumber, Show, Switches }
+import ./tune { as_drawing }
 
 // The first half of a beat takes this share of it, which is what makes the tune jaunty.
 const swing = 0.58
@@ -42,6 +43,8 @@ pub type Player {
   glows: List<Glow> = [],
   // Roads that have been drawn, and will be laid as soon as their maps are here and flat.
   unlaid: Map<MapNumber, Road> = Map(),
+  // The latest drawing on each map that has one, which it has again whenever it blows in.
+  drawings: Map<MapNumber, Road> = Map(),
   // Switches that have been pressed, and will take effect as soon as the map is at rest.
   switches: Switches = Map(),
 }
@@ -50,7 +53,20 @@ pub fn Player.new(number: MapNumber) -> Player { Player.open(Link(number)) }
 
 pub fn Player.open(link: Link, now: F64 = 0.0) -> Player {
   opening = Cue { at: now, length: 0.0, show: Show.open(link) }
-  Player { now, current: opening, latest: opening }
+  var player = Player { now, current: opening, latest: opening }
+  if link.drawing is some(road) { player.drawings[link.number] = road }
+  player
+}
+
+// Back and Forward may come to a link that's older than its map's latest drawing. It opens as it
+// says, but doesn't take that drawing's place.
+pub fn Player.jump_to(edit self, link: Link) {
+  claim @current.show.number == link.number and @current.show.drawing == link.drawing
+  claim every number, road in old @drawings { @drawings.get(number) == road }
+
+  var drawings = copy @drawings
+  if link.drawing is some(road) and not drawings.has(link.number) { drawings[link.number] = road }
+  self = Player { ..Player.open(link, now: @now), drawings }
 }
 
 // The link to the map that's showing. While the hands have it, its voices and folds are their own.
@@ -74,10 +90,21 @@ pub fn Player.set_self_playing(edit self, is_on: Bool) { @latest.show.set_self_p
 // The map that someone who started now would be drawing on, and the road that it will have.
 pub fn Player.settled_road(self) -> (MapNumber, Road) {
   settled = @latest.show.settled()
-  (settled.number, @unlaid.get(settled.number) else settled.road())
+  waiting = if settled.number == @latest.show.number { @unlaid } else { @drawings }
+  (settled.number, waiting.get(settled.number) else settled.road())
 }
 
-pub fn Player.redraw(edit self, number: MapNumber, road: Road) { @unlaid[number] = road }
+pub fn Player.redraw(edit self, number: MapNumber, road: Road) {
+  claim @drawings.get(number) == as_drawing(number, road)
+  claim every other, kept in old @drawings { other == number or @drawings.get(other) == kept }
+
+  @unlaid[number] = road
+  if as_drawing(number, road) is none {
+    @drawings.swap_remove(number)
+  } else {
+    @drawings[number] = road
+  }
+}
 
 // Lays the road that has been drawn, if there is one. It's heard and shown from the same moment,
 // which is at least `notice` seconds from now.
@@ -185,10 +212,26 @@ fn Player.revise(edit self, made: Edit, notice: F64) -> Revision {
 // Hands out the next cue if it's due within `lead` seconds. It's never sooner than `notice`
 // seconds from now, so after a pause the music picks up where it left off.
 pub fn Player.take_cue(edit self, notice: F64, lead: F64) -> Cue? {
+  // Another map blows in with its latest drawing, if it has one, and no other tick changes the
+  // road.
+  claim identical(@drawings, old @drawings)
+  claim if @latest.show.number == old @latest.show.number {
+    @latest.show.drawing == old @latest.show.drawing
+  } else if @drawings.get(@latest.show.number) is some(kept) {
+    @latest.show.road() == kept
+  } else {
+    @latest.show.drawing is none
+  }
+
   at = max(@latest.at + @latest.length, @now + notice)
   if at > @now + lead { return none }
+  number = @latest.show.number
   if @has_begun {
     @latest.show.advance(is_switch_waiting: not @switches.is_empty())
+  }
+
+  if @latest.show.number != number and @drawings.get(@latest.show.number) is some(road) {
+    @latest.show.redraw(road)
   }
 
   @has_begun = true

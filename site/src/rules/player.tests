@@ -365,3 +365,26 @@ test "a gust goes by the switches that were pressed before it, and not by later 
   session.pass(600)
   expect session.player.link().voices == expected
 }
+
+test "a drawing that blows in is drawn on from, and comes back after the finale" {
+  var session = Session { player: Player.open(Link(315, drawing: scribble(2))) }
+  session.player.jump_to(Link(314))
+  session.player.ask(:next_map)
+  expect session.player.settled_road() == (315, scribble(2))
+  while session.player.current.show.act != :lift_corner { session.frame(0.1) }
+  while session.player.current.show.act != :blow_in { session.frame(0.1) }
+  expect session.player.link() == Link(315, drawing: scribble(2))
+}
+
+test "an older link opens as it says, and the latest drawing still blows in after the map before" {
+  older = Link(315, drawing: each(none, some(scribble(3))))
+  var session = Session { player: Player(315) }
+  session.player.redraw(315, scribble(2))
+  session.player.jump_to(older)
+  session.pass(10)
+  expect session.player.link() == older
+    and session.player.settled_road().1 == Show.open(older).road()
+  session.player.jump_to(Link(314))
+  while session.player.current.show.number == 314 { session.frame(0.1) }
+  expect session.player.link() == Link(315, drawing: scribble(2))
+}
