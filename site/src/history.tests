@@ -111,3 +111,19 @@ test "no run of Next map, Back and Forward loses the latest drawing on any map" 
   while map_shown(tab) > 314 { tab.back() }
   while latest.any((number, _) => number > map_shown(tab)) { expect_next_map(tab, latest) }
 }
+
+fn is_waiting_at(tab: BrowserTab, notes: Str, address: Str) -> Bool {
+  tab.address() == address and figures(tab)[2] == notes and tab.is_visible("Play")
+}
+
+test "Back returns to a drawing as it blows away, just as it does later" {
+  set_time_limit(5m)
+  tab = open_page(address: "/?map=314")
+  draw_afresh(tab, [(0, 6)])
+  tab.press("n")
+  wait(each(500ms, 10s))
+  tab.back()
+  expect is_waiting_at(tab, "1 note", one_note) and map_shown(tab) == 314
+  wait(10s)
+  expect is_waiting_at(tab, "1 note", one_note) and map_shown(tab) == 314
+}
