@@ -127,3 +127,29 @@ test "Back returns to a drawing as it blows away, just as it does later" {
   wait(10s)
   expect is_waiting_at(tab, "1 note", one_note) and map_shown(tab) == 314
 }
+
+// The keys are pressed in haste, so Next map may wait behind a fold, a gust or a change of road.
+test "however soon after Next map, one Back returns to the drawing, and the next to the page before" {
+  set_time_limit(10m)
+  (opened, keys, notes, left) = each(
+    (one_note, "n", "1 note", one_note),
+    (one_note, "n n", "1 note", one_note),
+    (one_note, "n p", "1 note", one_note),
+    (one_note, "left n", "1 note", "{one_note}&folds=l32"),
+    ("{one_note}&voices=2&folds=l32", "g n", "17 notes", "{one_note}&voices=2&folds=r32"),
+    ("{one_note}&folds=l32", "d right b n", "2 notes", one_note.replace("gx", "ga")),
+  )
+  tab = open_page(address: "/?map=7")
+  tab.visit(opened)
+  tab.set_frame_rate(8)
+  for key in keys.words() { tab.press(key) }
+  wait(each(0s, 750ms, 4s))
+
+  // Meanwhile the address still names the map that's showing.
+  expect tab.address().starts_with("/?map={map_shown(tab)}")
+  tab.back()
+  wait(250ms)
+  expect is_waiting_at(tab, notes, left) and map_shown(tab) == 314
+  tab.back()
+  expect tab.address() == "/?map=7"
+}
