@@ -25,9 +25,9 @@ is the seed of its tune and its landscape, and the address keeps it, as in `?map
 Turn on **Draw** to make the road your own. A click puts a column's note there or removes it, and a
 drag puts one in every column that it crosses. The arrow keys move a cursor, B clicks there, and Z
 undoes. After the finale, a map with a drawn road blows in again. Next map leaves the drawing
-behind, and the browser's Back returns to it. A map that blows in has the road that you last left it
-with. The page remembers that only until it's reloaded or closed, so keep a drawing's link to keep
-it for longer.
+behind, and from that press on, the browser's Back returns to it. A map that blows in has the road
+that you last left it with. The page remembers that only until it's reloaded or closed, so to keep a
+drawing for longer, keep its link.
 
 **River** (R) and **Railway** (T) each lay their voice on the map, or take it off. Like a fold, they
 turn Self-playing off and start the music, but they leave Draw on, and Undo doesn't take them back.
@@ -108,6 +108,11 @@ The brief leaves some cases open, and this is how they go.
 - The address follows a drag as it ends, since browsers ration changes of address.
 - Back and Forward open their address as a link: waiting for Play, with Draw off. If that's older
   than the map's latest drawing, it still opens as it says, but it's the latest that blows in.
+  Leaving such a map puts the latest drawing in the history too, before the older one.
+- After a Back that stops a drawing from blowing away, Forward gives that drawing again, as it was
+  when Next map was pressed.
+- Changes of address are rationed. So after some fifty in ten seconds, as when B is held down, the
+  address may lag by half a second, and so may the place in the history that Next map makes.
 
 ## What's proved
 

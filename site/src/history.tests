@@ -153,3 +153,36 @@ test "however soon after Next map, one Back returns to the drawing, and the next
   tab.back()
   expect tab.address() == "/?map=7"
 }
+
+test "Next map from an older address leaves a way back to that map's latest drawing" {
+  set_time_limit(5m)
+  tab = open_page(address: one_note)
+  tab.press("n")
+  tab.back()
+  tab.forward()
+  latest = draw_one_note(tab, 3)
+  wait(250ms)
+  tab.back()
+  expect is_waiting_at(tab, "1 note", one_note)
+  _ = go_to_next_map(tab, 315)
+  for address in [one_note, latest] {
+    tab.back()
+    expect is_waiting_at(tab, "1 note", address)
+  }
+}
+
+test "Back returns to a drawing that was changed faster than its address could follow" {
+  set_time_limit(5m)
+  tab = open_page(address: one_note)
+  for key in ["d", "right"] { tab.press(key) }
+  for _ in 0..61 {
+    tab.press("b")
+    wait(125ms)
+  }
+
+  tab.press("n")
+  wait(500ms)
+  tab.back()
+  wait(2s)
+  expect is_waiting_at(tab, "2 notes", one_note.replace("gx", "ga"))
+}

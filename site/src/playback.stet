@@ -34,6 +34,7 @@ pub live is_playing = @state == :playing
 pub live shown = @player.current.show
 pub live is_link_damaged = @address.is_damaged
 live shown_link = @player.link()
+live map_being_left = @player.map_being_left()
 
 // A request waits its turn, so this is the sheet that it has to fit, and not the one that's shown.
 pub live settled_sheet = @player.settled_sheet()
@@ -58,18 +59,30 @@ task keep_address {
   run while not pencil.is_dragging
   restart on @shown_link
 
-  left_a_drawing = @address.link.drawing is not none and @shown_link.number != @address.link.number
-  to = @shown_link.address()
-  if left_a_drawing { router.step(to) } else { router.replace(to) }
+  router.replace(@shown_link.address())
   @address.link = @shown_link
 }
 
+// A drawing gets its place in the history at the press of Next map, well before it has blown away.
+task leave_drawings_behind {
+  restart on @map_being_left
+
+  for left in @player.links_left_behind() {
+    router.replace(left.address())
+
+    // The router takes no step to the address that it's at, so this goes by way of the plain map's.
+    router.step(Link(left.number).address())
+    router.replace(@shown_link.address())
+  }
+}
+
+// Until a map has blown away, its drawing's place and the one after it have the same address.
 task follow_history {
-  restart on router.url
+  restart on router.url, router.arrival
 
   if router.arrival != :back_forward { return }
   visited = read_address()
-  if visited.link == @address.link { return }
+  if visited.link == @address.link and @map_being_left is none { return }
   drawing.stop()
   speaker.hush(@player.now)
   @player.jump_to(visited.link)

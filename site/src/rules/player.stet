@@ -69,10 +69,28 @@ pub fn Player.jump_to(edit self, link: Link) {
   self = Player { ..Player.open(link, now: @now), drawings }
 }
 
-// The link to the map that's showing. While the hands have it, its voices and folds are their own.
-pub fn Player.link(self) -> Link {
-  shown = @current.show
-  if @is_self_playing() { Link(shown.number, drawing: shown.drawing) } else { Link.to(shown) }
+// The link to the map that's showing.
+pub fn Player.link(self) -> Link { @link_to(@current.show) }
+
+// While the hands have a map, its voices and folds are their own.
+fn Player.link_to(self, show: Show) -> Link {
+  if @is_self_playing() { Link(show.number, drawing: show.drawing) } else { Link.to(show) }
+}
+
+pub fn Player.map_being_left(self) -> MapNumber? {
+  if @latest.show.is_being_left() { @latest.show.number } else { none }
+}
+
+// The drawing on the map that's being left, if it has one. If the map was opened from an older
+// link, its latest drawing comes first, since there may be no other way back to that.
+pub fn Player.links_left_behind(self) -> List<Link> {
+  number = @map_being_left() else return []
+  var parting = @latest.show.parting(), links = List<Link>()
+  if @unlaid.get(number) is some(road) { parting.redraw(road) }
+  latest = Link(number, drawing: copy @drawings.get(number))
+  if latest.drawing is not none and latest.drawing != parting.drawing { links.push(latest) }
+  if parting.drawing is not none { links.push(@link_to(parting)) }
+  links
 }
 
 pub fn Player.ask(edit self, request: Request) {

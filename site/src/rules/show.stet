@@ -268,6 +268,18 @@ pub fn Show.ask(edit self, request: Request, take switches: Switches = Map()) {
 // How many presses of Next map are waiting their turn.
 pub fn Show.maps_asked_for(self) -> Int { @requests.count(press => press.request == :next_map) }
 
+// It's blowing away for good, or Next map is waiting its turn.
+pub fn Show.is_being_left(self) -> Bool { @is_leaving or @maps_asked_for() > 0 }
+
+// How a map that's being left will lie as it blows away.
+pub fn Show.parting(self) -> Show {
+  require @is_being_left()
+
+  var later = copy self
+  while not later.is_leaving { later.advance() }
+  later
+}
+
 // How the map will lie once it has stopped moving, and the waiting requests have had their turns.
 pub fn Show.settled(self) -> Show {
   var later = copy self
