@@ -3,22 +3,27 @@
 // browser's own, and a busy machine records just what an idle one does.
 function openStudio(settings) {
   const { seconds, rate, samplesPerFrame = 512, outputLatency = 0, frameClockSpeed = 1 } = settings
+  const { synthesisCost = 0 } = settings
   const frameLength = samplesPerFrame / rate
   const baseLatency = 0.01
   const latency = baseLatency + outputLatency
   const frames = []
   const resumptions = []
+  const starts = []
   const callbacks = new Map()
   let lastCallback = 0
   let frameClock = 0
   let context, rendering
+
+  // How long the page has been busy for in this frame. Both clocks run on meanwhile.
+  let busy = 0
 
   window.requestAnimationFrame = callback => {
     callbacks.set(++lastCallback, callback)
     return lastCallback
   }
   window.cancelAnimationFrame = id => callbacks.delete(id)
-  performance.now = () => frameClock * 1000
+  performance.now = () => (frameClock + busy) * 1000
 
   // Nothing here looks at the canvas, and painting it would take most of the time.
   for (const name of ["moveTo", "lineTo", "closePath", "fill", "stroke", "fillRect", "fillText"]) {
@@ -38,6 +43,24 @@ function openStudio(settings) {
     async resume() {
       this.state = "running"
     }
+
+    get currentTime() {
+      return super.currentTime + busy
+    }
+
+    // A slow processor takes `synthesisCost` seconds to make a second of sound, in whole blocks.
+    createBuffer(channels, length, sampleRate) {
+      busy += (128 * Math.ceil((length * synthesisCost) / 128)) / rate
+      return super.createBuffer(channels, length, sampleRate)
+    }
+  }
+
+  // A sound that's asked for too late starts as soon as it can.
+  const start = AudioBufferSourceNode.prototype.start
+  AudioBufferSourceNode.prototype.start = function (when = 0, offset = 0) {
+    const at = Math.max(when, context.currentTime)
+    if (!this.loop) starts.push({ due: when + latency, at: at + latency })
+    start.call(this, at, offset)
   }
 
   const settle = () => scheduler.postTask(() => {}, { priority: "background" })
@@ -48,11 +71,12 @@ function openStudio(settings) {
   }
 
   async function passFrame() {
-    frameClock += frameLength * frameClockSpeed
+    frameClock += frameLength * frameClockSpeed + busy
     if (!context) return
 
     // The browser rounds this time up to a whole block of samples.
     const reached = context.suspend(context.currentTime + frameLength - 1 / rate)
+    busy = 0
     render()
     await reached
   }
@@ -130,7 +154,7 @@ function openStudio(settings) {
       const buffer = await rendering
       const delay = Array(Math.round(latency * rate)).fill(0)
       const [left, right] = [0, 1].map(ear => delay.concat(Array.from(buffer.getChannelData(ear))))
-      return { frames, resumptions, left, right }
+      return { frames, resumptions, starts, left, right }
     },
   }
 }
