@@ -46,7 +46,7 @@ is malformed, or the page couldn't have made those folds, it says so and opens t
 ## The rules
 
 1. What you hear is exactly what the folded map shows, and each note lights as it sounds, even while
-   you draw or switch under the playhead.
+   you draw or switch under the playhead. A column's notes start together, the first time too.
 2. Folding never loses a note. No fold, gust or finale loses or changes one that you drew.
 3. Opening the map flat restores the original tune, with your road if you drew one.
 4. With Self-playing off and the map at rest, its address opens to exactly the same notes, voices
@@ -63,6 +63,9 @@ The brief leaves some cases open, and this is how they go.
 - A note in the air has no time or pitch, so the band stops while a flap moves, and any note that's
   still ringing is damped, though its echo dies by itself. The piece also waits while its tab is
   hidden or its frames stall. A note that was already on its way sounds, and its light fades unseen.
+- Each sound is synthesized just before it's first needed, a few in each frame, and the piece waits
+  until a whole column is ready. So a tall map's first chord comes after about a third of a second,
+  or up to two seconds on a slow phone, and the picture moves meanwhile.
 - If the browser hasn't started the sound after a second and a half, or stops it, as for a phone
   call, the piece goes on in silence. Notes that were held up for over half a second are damped when
   the sound comes back.
@@ -212,8 +215,8 @@ one bad part gives the plain map, that the browser's address has the link and ke
 
 ## What's checked as it runs
 
-A gust has to find some fold to slap shut, and a composed note has to be on the table. The page
-would panic otherwise. Tests compose all 9,999 maps, and try the slap after every run of folds along
+A gust has to find some fold to slap shut, a composed note has to be on the table, and a sound has
+to be synthesized before it's played. The page would panic otherwise. Tests compose all 9,999 maps, and try the slap after every run of folds along
 one axis.
 
 ## What's only tested
@@ -238,6 +241,9 @@ one axis.
   unfolded, a bead of two notes is louder, and a chord of all three voices doesn't clip.
   site/test/interruptions.mjs stops the audio's clock, and hears no old note afterward. No test
   uses a real sound card.
+- **A slow phone.** site/test/slow_phone.mjs charges for each sound that's synthesized. Under drawn
+  presses, every sound starts within 30 ms of its time, and notes light in the next frame. It doesn't
+  charge for painting.
 - **Drawing under the playhead.** With generated changes, frames and latencies, the notes that ring
   are just the lit ones, and are all on the map that's shown. site/test/drawn_road.mjs hears an
   erased note stop and a moved one sound at its new pitch, and a chord of 104 notes doesn't clip.

@@ -1,7 +1,7 @@
 // Helpers for the page's tests, which listen in place of the browser's speaker.
 import test_tabs { BrowserTab, becomes_true, css, open_tab, wait }
 import ./rules/sheet { Voice }
-import ./sound/score { Strike }
+import ./sound/score { Sound, Strike }
 import ./sound/speaker { Levels, Speaker }
 
 pub data Ear { latency: F64? = 0.0 }
@@ -9,6 +9,7 @@ pub data Ear { latency: F64? = 0.0 }
 pub Ear is Speaker {
   fn switch_on(self) {}
   fn keep_time(self, _now: F64, _levels: Levels) -> F64? { @latency }
+  fn prepare(self, _sounds: [Sound]) -> Bool { true }
   fn play(self, _strike: Strike) {}
   fn damp_notes(self, _at: F64) {}
   fn erase(self, _voice: Voice, _struck_at: F64, _at: F64) {}

@@ -119,19 +119,25 @@ pub fn switch(voice: Accompaniment, is_on: Bool) {
 pub fn redraw(number: MapNumber, road: Road) { @player.redraw(number, road) }
 pub fn set_volume(percent: Int) { @volume_percent = percent }
 
+// Making a sound takes time, so this has to be done before the frame reads the clock. It gives
+// whether the speaker has all that it may be handed in this frame.
+pub fn prepare_sounds() -> Bool { speaker.prepare(@player.coming_cues()) }
+
 // The clock runs on during a pause, so the last notes that were sent to the speaker still light.
-pub fn pass_time(seconds: F64) {
+pub fn pass_time(seconds: F64, has_sounds: Bool) {
   @player.pass_time(seconds)
   wind = if @is_playing { gale.strength(@player) } else { 0.0 }
   levels = Levels { volume: F64(@volume_percent) / 100.0, wind }
   latency = Speaker.keep_time(@player.now, levels)
+  if not has_sounds { return }
   delay = latency else 0.0
   if @player.take_revision(notice + delay) is some(revision) { pass_on(revision, latency) }
   while @player.take_switch(notice + delay) is some(revision) { pass_on(revision, latency) }
   if not @is_playing or (latency is none and @player.now < @started_at + patience) { return }
-  while @player.take_cue(notice + delay, lead + delay) is some(cue) {
-    if latency is not none { speaker.perform(cue) }
-  }
+
+  // Any tick is longer than the lead less the notice, so only one can be due.
+  cue = @player.take_cue(notice + delay, lead + delay) else return
+  if latency is not none { speaker.perform(cue) }
 }
 
 // A speaker that has been stopped takes no new notes, but may still be holding erased ones.

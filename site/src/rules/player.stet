@@ -263,6 +263,16 @@ pub fn Player.take_cue(edit self, notice: F64, lead: F64) -> Cue? {
   @latest
 }
 
+// The cues whose notes are to be handed out next: those that a drawing or a switch that's waiting
+// would strike again, and then the next tick.
+pub fn Player.coming_cues(self) -> List<Cue> {
+  var later = copy self
+  var cues = [later.take_revision(0.0)?.redrawn].list()
+  while later.take_switch(0.0) is some(revision) { cues.push(revision.redrawn) }
+  cues.push(later.take_cue(0.0, F64.infinity()))
+  cues.filter_map(cue => cue)
+}
+
 pub fn Player.pass_time(edit self, seconds: F64) {
   @now += seconds
   while @waiting.first() is some(next) and next.at() <= @now {

@@ -66,9 +66,12 @@ data Session {
   latency: F64 = 0.0,
   tones: List<Tone> = [],
   switched: List<Revision> = [],
+  // What the speaker was told to prepare, before this frame's time had passed.
+  coming: List<Cue> = [],
 }
 
 fn Session.frame(edit self, seconds: F64) {
+  @coming = @player.coming_cues()
   @player.pass_time(seconds)
   if @player.take_revision(0.02 + @latency) is some(revision) { @revise(revision) }
   while @player.take_switch(0.02 + @latency) is some(revision) {
@@ -107,6 +110,9 @@ fn Tone.cut_off(edit self, at: F64) { @to = min(@to, at) }
 
 fn Session.strike(edit self, cue: Cue, notes: [Note], from: F64) {
   expect from >= @player.now + @latency
+  expect @coming.any(
+    it => it.show.act == cue.show.act and it.show.sounding() == cue.show.sounding()
+  )
   to = cue.at + (if cue.show.act == :chord { 3.0 } else { 0.5 })
   for note in notes { @tones.push(Tone { note, struck_at: cue.at, from, to }) }
 }

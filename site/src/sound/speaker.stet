@@ -1,7 +1,7 @@
 // The only way out for sound. It's a port so that a test can listen.
 import ../rules/player { Cue, Revision }
 import ../rules/sheet { Voice }
-import ./score { Strike, strikes }
+import ./score { Sound, Strike, strikes }
 
 // Each of these runs from 0 to 1.
 pub data Levels { volume: F64, wind: F64 }
@@ -14,6 +14,10 @@ pub port Speaker {
   // sound takes to reach the ear, or none if nothing can be played yet.
   keep_time(now: F64, levels: Levels) -> F64?
 
+  // Spends part of a frame on making these sounds, and gives whether they can all be played now.
+  prepare(sounds: [Sound]) -> Bool
+
+  // Its sound has to have been prepared.
   play(strike: Strike)
 
   // Cuts off all the notes that have been played so far, at this time. Other sounds go on.
@@ -22,6 +26,10 @@ pub port Speaker {
   // Cuts off just the notes of one voice that were played for `struck_at`. If they haven't begun by
   // `at`, they never sound.
   erase(voice: Voice, struck_at: F64, at: F64)
+}
+
+pub fn prepare(cues: [Cue]) -> Bool {
+  Speaker.prepare(cues.flat_map(cue => strikes(cue).map(strike => strike.sound)))
 }
 
 pub fn perform(cue: Cue) {

@@ -9,6 +9,9 @@ import ./speaker { Levels, Speaker }
 // If the clocks are further apart than this many seconds, one of them has stalled.
 const largest_jitter = 0.04
 
+// No new sound is begun once a frame has spent this long on making them.
+const longest_preparation = 25ms
+
 // `struck_at` is on the player's clock.
 data PlayedNote { voice: Voice, struck_at: F64, source: AudioBufferSourceNode, level: GainNode }
 
@@ -35,6 +38,10 @@ pub WebAudio is Speaker {
 
   fn keep_time(self, now: F64, levels: Levels) -> F64? {
     if edit web_audio.mixer is some(it) { it.keep_time(now, levels) } else { none }
+  }
+
+  fn prepare(self, sounds: [Sound]) -> Bool {
+    if edit web_audio.mixer is some(it) { it.prepare(sounds) } else { true }
   }
 
   fn play(self, strike: Strike) {
@@ -111,12 +118,20 @@ fn Mixer.keep_time(edit self, now: F64, levels: Levels) -> F64? {
   delay
 }
 
-fn Mixer.play(edit self, strike: Strike) {
-  if not @buffers.has(strike.sound) {
-    @buffers[strike.sound] = buffer_of(@context, [strike.sound.render(@context.sample_rate)])
+fn Mixer.prepare(edit self, sounds: [Sound]) -> Bool {
+  began = Clock.monotonic()
+  for sound in sounds {
+    if @buffers.has(sound) { continue }
+    if Clock.monotonic() - began > longest_preparation { return false }
+    @buffers[sound] = buffer_of(@context, [sound.render(@context.sample_rate)])
   }
 
-  source = AudioBufferSourceNode(@context, buffer: @buffers.get(strike.sound))
+  true
+}
+
+fn Mixer.play(edit self, strike: Strike) {
+  buffer = @buffers.get(strike.sound) else panic("a sound is prepared before it's played")
+  source = AudioBufferSourceNode(@context, buffer: buffer)
   level = GainNode(@context, gain: strike.gain)
   missed = max(strike.silent_until - strike.at, 0.0)
   start = max(strike.at + missed + @clock_offset, 0.0)
