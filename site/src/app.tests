@@ -1,4 +1,4 @@
-import test_tabs { becomes_true, css, role, wait }
+import test_tabs { BrowserTab, becomes_true, css, open_blank_tab, role, wait }
 import ./listener { Ear, figures, open_page, pitches_heard }
 
 with test_tabs
@@ -111,5 +111,43 @@ test "the switches can be seen and pressed on any screen, with Draw on or off, a
     }
 
     tab.click("Draw")
+  }
+}
+
+fn open_on_a_screen(width: Int, height: Int) -> BrowserTab {
+  tab = open_blank_tab()
+  tab.resize(width, height)
+  tab.visit("/?map=314")
+  tab.set_frame_rate(8)
+  tab
+}
+
+fn are_in_view(tab: BrowserTab, selector: Str, width: Int, height: Int) -> Bool {
+  tab.bounding_boxes(css(selector)).all(box => {
+    box.x >= 0.0
+      and box.y >= 0.0
+      and box.x + box.width <= F64(width)
+      and box.y + box.height <= F64(height)
+  })
+}
+
+test "a small phone on its side opens unscrolled, with the map, Play and both switches in view" {
+  set_time_limit(120s)
+  (width, height) = each((568, 320), (640, 280), (640, 360))
+  tab = open_on_a_screen(width, height)
+  for _ in 0..2 {
+    wait(250ms)
+    expect tab.bounding_box(css("main")).y == 0.0
+    expect are_in_view(tab, "canvas, .primary, label[class^=voice]", width, height)
+    tab.click("Draw")
+  }
+}
+
+test "on a small phone held upright, the fold buttons have the same margin on both sides" {
+  set_time_limit(120s)
+  tab = open_on_a_screen(320, 568)
+  for box in tab.bounding_boxes(css("button")) { expect box.x > 0.0 and box.x + box.width < 320.0 }
+  for row in tab.bounding_boxes(css(".folds div")) {
+    expect row.x.is_near(320.0 - row.x - row.width, 0.5)
   }
 }
