@@ -1,4 +1,4 @@
-import test_tabs { BrowserTab, becomes_true, css, open_blank_tab, role, wait }
+import test_tabs { BoundingBox, BrowserTab, becomes_true, css, open_blank_tab, role, wait }
 import ./listener { Ear, figures, open_page, pitches_heard }
 
 with test_tabs
@@ -82,6 +82,10 @@ test "every control is in view on a phone either way up, and on a tablet" {
   }
 }
 
+fn overlap(a: BoundingBox, b: BoundingBox) -> Bool {
+  a.x < b.x + b.width and b.x < a.x + a.width and a.y < b.y + b.height and b.y < a.y + a.height
+}
+
 test "the switches can be seen and pressed on any screen, with Draw on or off, and cover nothing" {
   set_time_limit(5m)
   (width, height) = each((390, 800), (800, 390), (360, 740), (667, 375), (900, 700))
@@ -100,14 +104,7 @@ test "the switches can be seen and pressed on any screen, with Draw on or off, a
     }
 
     for switch in tab.bounding_boxes(css("label[class^=voice]")) {
-      overlapping = boxes.count(box => {
-        box.x < switch.x + switch.width
-          and switch.x < box.x + box.width
-          and box.y < switch.y + switch.height
-          and switch.y < box.y + box.height
-      })
-
-      expect overlapping == 1
+      expect boxes.count(box => overlap(box, switch)) == 1
     }
 
     tab.click("Draw")
@@ -149,5 +146,29 @@ test "on a small phone held upright, the fold buttons have the same margin on bo
   for box in tab.bounding_boxes(css("button")) { expect box.x > 0.0 and box.x + box.width < 320.0 }
   for row in tab.bounding_boxes(css(".folds div")) {
     expect row.x.is_near(320.0 - row.x - row.width, 0.5)
+  }
+}
+
+// These sizes lie on both sides of each place where the layout changes.
+test "on a phone of any size, either way up, the map and every control are in view, and apart" {
+  set_time_limit(10m)
+  (widths, heights): (List<Int>, List<Int>) = each(
+    ([560, 568, 600, 640, 641, 667, 736, 737, 896, 897], [280, 320, 352, 353, 400, 480]),
+    ([320, 340, 352, 353, 390, 432, 433], [568, 640, 800]),
+  )
+  tab = open_page(address: "/?map=9999&voices=3&folds=l32d10l16")
+  if each(false, true) { tab.click("Draw") }
+  for width in widths {
+    for height in heights {
+      tab.resize(width, height)
+      expect are_in_view(tab, "main", width, height)
+      canvas = tab.bounding_box(css("canvas"))
+      expect canvas.height >= 120.0
+      boxes = tab.bounding_boxes(css("button, label, .volume, figcaption span"))
+      for box in boxes {
+        expect box.x >= 8.0 and box.x + box.width <= F64(width) - 8.0
+        expect boxes.count(other => overlap(box, other)) == 1 and not overlap(box, canvas)
+      }
+    }
   }
 }
