@@ -254,8 +254,10 @@ one axis.
   notes and with none, and then goes to the next map and Back.
 - That a church is clear of its label, and that the low pitch names have a dark ground.
 - That the routes on the folded glass pass through their notes.
-- The buttons, the keys, dragging, the address and the layout on small screens. Hasty presses leave
-  the same buttons on offer as patient ones do.
+- The buttons, the keys, dragging and the address. Hasty presses leave the same buttons on offer as
+  patient ones do.
+- The layout. The whole page is in view on a phone as small as 320 by 568 upright, or 560 by 280 on
+  its side. Where the rows are too close for all their names, every other one is named.
 
 ## The code
 

@@ -258,8 +258,15 @@ figure .lit {
   }
 }
 
-/* A small phone on its side has no room for the icons beside Unfold, Open flat and Gust. */
-@media (max-width: 46rem) and (max-height: 30rem) {
+/* On a phone, the map shrinks further before the page has to scroll. */
+@media (max-width: 27rem) and (min-height: 30.01rem), (min-width: 35rem) and (max-height: 30rem) {
+  main {
+    grid-template-rows: auto minmax(6rem, 1fr) auto;
+  }
+}
+
+/* A small phone has no room for the icons beside Unfold, Open flat and Gust. */
+@media (max-width: 22rem), (max-width: 46rem) and (max-height: 30rem) {
   .folds button {
     padding-inline: 0.5rem;
   }
@@ -270,7 +277,7 @@ figure .lit {
 }
 
 /* A phone on its side has no room for the inset. */
-@media (max-height: 30rem) and (min-width: 36rem) {
+@media (max-height: 30rem) and (min-width: 35rem) {
   h1 {
     font-size: 1.25rem;
   }
@@ -294,7 +301,45 @@ figure .lit {
   }
 }
 
+/* The smallest phones give up some margins, to keep the whole page in view. */
+@media (max-width: 22rem), (max-width: 40rem) and (max-height: 30rem) {
+  main > header,
+  main > footer {
+    column-gap: 0.25rem;
+    padding-inline: 0.5rem;
+  }
+
+  main > header button,
+  .tools button {
+    padding-inline: 0.4rem;
+  }
+
+  .transport {
+    column-gap: 0.5rem;
+  }
+
+  .transport label,
+  .folds button,
+  figcaption {
+    font-size: 0.85rem;
+  }
+}
+
+@media (max-height: 22rem) {
+  main > header {
+    padding-top: 0.15rem;
+  }
+}
+
+/* The tools take the caption's place, and leave it to a screen reader. */
 @media (max-width: 40rem), (max-width: 56rem) and (min-height: 30.01rem) {
+  .caption:has(.tools) p {
+    position: absolute;
+    clip-path: inset(50%);
+  }
+}
+
+@media (width < 35rem), (max-width: 56rem) and (min-height: 30.01rem) {
   h1 {
     width: 100%;
   }
@@ -311,12 +356,6 @@ figure .lit {
   /* There's room for two lines, so that the map doesn't jump as the caption changes. */
   .caption {
     min-height: 2.875rem;
-  }
-
-  /* The tools take the caption's place, and leave it to a screen reader. */
-  .caption:has(.tools) p {
-    position: absolute;
-    clip-path: inset(50%);
   }
 
   .tools button {

@@ -39,7 +39,11 @@ pub fn draw_pitch_names(pen: Pen, camera: Camera, show: Show, lights: Map<Bead, 
   }
 
   ink.fill(pen, lead)
+
+  // On the smallest screens there's room to name only every other row.
+  is_cramped = row_height * camera.scale.y < 0.7 * size
   for row, name in pitch_names(show) {
+    if is_cramped and row % 2 == 1 { continue }
     pen.fill_style = "rgb(255 241 207 / {0.7 + 0.3 * light_in(row, lights)})"
     pen.fill_text(name, left, height_of(row, camera))
   }
