@@ -195,8 +195,8 @@ These are only tested: the one-second limit, and that a switch leaves Draw and U
 **Gusts**
 
 - A gust never brings a voice that's on the map, or the railway while the river is missing.
-- A voice blows in only if one was on its way. No press, switch or drawing cancels one that is. It's
-  given up only as a map blows in, or with both voices on the map.
+- A voice blows in only if one was on its way. No fold, gust, switch or drawing cancels one that is.
+  It's given up only as the map is left, or with both voices on the map.
 
 These are only tested: that each gust sets just one voice on its way, which switches it goes by, and
 when the voice arrives.

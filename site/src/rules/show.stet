@@ -334,7 +334,8 @@ pub fn Show.advance(edit self, is_switch_waiting: Bool = false) {
     :join(voice) if @tick == 0 =>
       is_next_to_join(voice, old @sheet) and @voices_due.size == old @voices_due.size - 1
     :blow_in if @tick == 0 => @voices_due.is_empty()
-    else => @voices_due.size >= old @voices_due.size or has_both_voices(@sheet)
+    else => @voices_due.starts_with((old @voices_due).map(ticks_left => ticks_left - 1))
+      or has_both_voices(@sheet)
   }
 
   // The map that blows in is the next one, with its composed road, unless a drawing is coming back.
@@ -366,7 +367,7 @@ fn Show.grant_a_request(edit self) {
   proved require not @act.moves_the_map()
   claim if old @is_opening_flat() { @is_opening_flat() or @sheet.is_flat() }
   claim if old @requests.is_empty() { @tick == old @tick }
-  claim @voices_due.size >= old @voices_due.size
+  claim @voices_due.starts_with(old @voices_due) or has_both_voices(@sheet)
   spec opened = (old @sheet.folds)[..max(old @sheet.folds.size - 1, 0)]
   claim @sheet.folds == if @act is :unfold(_, _) { opened } else { old @sheet.folds }
   claim @number == old @number and @tune == old @tune and @sheet.notes == old @sheet.notes
@@ -418,7 +419,7 @@ fn Show.begin_next_act(edit self, is_switch_waiting: Bool = false) {
     else => @sheet.notes == old @sheet.notes
       and @sheet.folds
         == (if @act is :unfold(_, _) { landed[..max(landed.size - 1, 0)] } else { landed })
-      and (@voices_due.size >= old @voices_due.size or has_both_voices(@sheet))
+      and (@voices_due.starts_with(old @voices_due) or has_both_voices(@sheet))
   }
 
   // allow(slow-guard): A sheet has only a few folds.
@@ -453,7 +454,7 @@ fn Show.begin_next_act(edit self, is_switch_waiting: Bool = false) {
 
 // If the plan is a gust and a voice is missing, one is due as the plan ends.
 fn expect_a_voice(edit due: List<Int>, plan: [Act], sheet: Sheet, switches: Switches) {
-  claim due.size >= old due.size
+  claim due.starts_with(old due)
 
   is_gust = plan.any(act => act is :fold(_, :slapped))
   has_both = [Voice.river, :railway].all(voice => switches.get(voice) else sheet.has_voice(voice))
@@ -467,7 +468,7 @@ fn take_due_voice(edit due: List<Int>, plan: [Act], sheet: Sheet) -> Voice? {
       and due.size == old due.size - 1
       and (plan.is_empty() or plan[0] is :play(_) | :chord)
   } else {
-    due.size == old due.size or has_both_voices(sheet)
+    due == old due or has_both_voices(sheet)
   }
 
   ticks_left = try due.first()
