@@ -18,9 +18,11 @@ Press **Play**. Every bead is a note: left to right is time, and higher up is hi
 inset shows the same notes on the flat map, so you can see where each one came from.
 
 To fold it yourself, drag one part of the map onto another, or use the buttons or the arrow keys.
-A digit before an arrow folds that many panels over, if the map and the table have room. The hands
-then wait until you turn **Self-playing** back on. **Legend** lists the other keys. A map's number
-is the seed of its tune and its landscape, and the address keeps it, as in `?map=314`.
+A digit before an arrow folds that many panels over, if the map and the table have room. It waits a
+second and a half for its arrow, and a later arrow folds the map in half. The hands then wait until
+you turn **Self-playing** back on. **Legend** lists the other keys. The letter keys need a Latin
+keyboard layout. A map's number is the seed of its tune and its landscape, and the address keeps it,
+as in `?map=314`.
 
 Turn on **Draw** to make the road your own. A click puts a column's note there or removes it, and a
 drag puts one in every column that it crosses. The arrow keys move a cursor, B clicks there, and Z
@@ -216,8 +218,8 @@ one bad part gives the plain map, that the browser's address has the link and ke
 ## What's checked as it runs
 
 A gust has to find some fold to slap shut, a composed note has to be on the table, and a sound has
-to be synthesized before it's played. The page would panic otherwise. Tests compose all 9,999 maps, and try the slap after every run of folds along
-one axis.
+to be synthesized before it's played. The page would panic otherwise. Tests compose all 9,999 maps,
+and try the slap after every run of folds along one axis.
 
 ## What's only tested
 
@@ -241,9 +243,9 @@ one axis.
   unfolded, a bead of two notes is louder, and a chord of all three voices doesn't clip.
   site/test/interruptions.mjs stops the audio's clock, and hears no old note afterward. No test
   uses a real sound card.
-- **A slow phone.** site/test/slow_phone.mjs charges for each sound that's synthesized. Under drawn
-  presses, every sound starts within 30 ms of its time, and notes light in the next frame. It doesn't
-  charge for painting.
+- **A slow phone.** site/test/slow_phone.mjs charges for each sound that's synthesized. Under
+  generated presses, every sound starts within 30 ms of its time, and notes light in the next frame.
+  It doesn't charge for painting.
 - **Drawing under the playhead.** With generated changes, frames and latencies, the notes that ring
   are just the lit ones, and are all on the map that's shown. site/test/drawn_road.mjs hears an
   erased note stop and a moved one sound at its new pitch, and a chord of 104 notes doesn't clip.
@@ -252,6 +254,8 @@ one axis.
   chord and leave it as the road rings on, and switching a chord of 104 notes doesn't clip.
 - **A drawn road's story.** site/test/drawn_story.mjs watches the built page tell it with three
   notes and with none, and then goes to the next map and Back.
+- **The history.** Generated runs of Next map, Back and Forward lose no drawing, and one Back
+  returns to a drawing at three moments after each of six ways of leaving it.
 - That a church is clear of its label, and that the low pitch names have a dark ground.
 - That the routes on the folded glass pass through their notes.
 - The buttons, the keys, dragging and the address. Hasty presses leave the same buttons on offer as

@@ -1,5 +1,8 @@
 # Reviews
 
+The bugs and questions of the two reviews below have all been fixed or settled. README.md says how
+the page behaves now.
+
 ## 2027-01-08, at da0ed25
 
 One bug, and four cases for the owner. All were seen in the built page, in Chromium.

@@ -154,3 +154,13 @@ test "the keys can fold two panels over, as a drag can" {
   wait(3s)
   expect figures(tab) == ["1 fold", "24 beats", "44 notes"]
 }
+
+test "a digit waits a second and a half for its arrow" {
+  set_time_limit(120s)
+  (pause, beats) = each((1400ms, "24 beats"), (1600ms, "16 beats"))
+  tab = open_page()
+  tab.press("2")
+  wait(pause)
+  tab.press("left")
+  expect comes_to(tab, "1 fold, {beats}, 44 notes")
+}
