@@ -245,7 +245,7 @@ and try the slap after every run of folds along one axis.
   uses a real sound card.
 - **A slow phone.** site/test/slow_phone.mjs charges for each sound that's synthesized. Under
   generated presses, every sound starts within 30 ms of its time, and notes light in the next frame.
-  It doesn't charge for painting.
+  site/test/first_chord.mjs does so for a chord of 27 beads. Neither charges for painting.
 - **Drawing under the playhead.** With generated changes, frames and latencies, the notes that ring
   are just the lit ones, and are all on the map that's shown. site/test/drawn_road.mjs hears an
   erased note stop and a moved one sound at its new pitch, and a chord of 104 notes doesn't clip.

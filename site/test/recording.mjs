@@ -30,6 +30,17 @@ export async function record(settings, steps) {
   return { ...times, left, right, both: left.map((sample, i) => (sample + right[i]) / 2) }
 }
 
+// These are values for `synthesisCost`. A pipe of the organ takes about 12 ms on a laptop, and 45 ms
+// with its processor slowed fourfold.
+export const [laptop, slowPhone] = [0.004, 0.015]
+
+// Only the times are brought back, since the samples take longer to fetch than to record.
+export async function recordTimes(settings, steps) {
+  const evaluate = await visit(settings)
+  await evaluate(`(${steps})(studio)`)
+  return evaluate("studio.times()")
+}
+
 export const between = (samples, from, to) =>
   samples.slice(Math.max(Math.round(from * rate), 0), Math.max(Math.round(to * rate), 0))
 

@@ -2,37 +2,7 @@
 // Records the built page on a processor that takes a long time to synthesize each sound.
 import assert from "node:assert/strict"
 import { test } from "node:test"
-import { lightings, record } from "./recording.mjs"
-
-// A pipe of the organ takes about 12 ms on a laptop, and 45 ms with its processor slowed fourfold.
-const [laptop, slowPhone] = [0.004, 0.015]
-
-async function pressPlay(studio) {
-  await studio.click("Play")
-  await studio.wait(1.5)
-}
-
-async function foldSixTimes(studio) {
-  for (let fold = 0; fold < 6; fold++) {
-    await studio.press("ArrowLeft")
-    await studio.wait(1.2)
-  }
-  await studio.wait(0.8)
-}
-
-for (const synthesisCost of [laptop, slowPhone]) {
-  for (const [folds, steps] of [["&folds=l32l16l8l4l2l1", pressPlay], ["", foldSixTimes]]) {
-    test(`a tall map's first chord sounds and lights at once: ${steps.name}, ${synthesisCost}`, async () => {
-      const address = `/?map=314&voices=3${folds}`
-      const { frames, starts } = await record({ address, seconds: 12, synthesisCost }, steps)
-      const chord = starts.filter(start => start.due === starts.at(-1).due).map(start => start.at)
-      assert.equal(chord.length, 27)
-      const [first, last] = [Math.min(...chord), Math.max(...chord)]
-      assert(last - first < 0.03, `its notes came in over ${last - first} s`)
-      assert.equal(frames.find(frame => frame.at > first + 0.001).lit.length, 80)
-    })
-  }
-}
+import { lightings, recordTimes, slowPhone } from "./recording.mjs"
 
 // Folds, gusts, switches, draws and changes maps, so that each of those is the first to need a sound.
 const meddle = seed => `async studio => {
@@ -55,7 +25,7 @@ const maps = [
 for (const [seed, address] of [...maps, ...maps].entries()) {
   test(`whatever is pressed, each sound starts on time and lights in the next frame: ${seed}`, async () => {
     const settings = { address, seconds: 32, synthesisCost: slowPhone }
-    const { frames, starts } = await record(settings, meddle(1000 + seed))
+    const { frames, starts } = await recordTimes(settings, meddle(1000 + seed))
     for (const { due, at } of starts) assert(at - due < 0.03, `a sound was ${at - due} s late`)
 
     const notes = lightings(frames)

@@ -148,13 +148,17 @@ function openStudio(settings) {
       await settle()
     },
 
+    times() {
+      return { frames, starts }
+    },
+
     // Gives the frames, and the samples as they reach each ear, a little after they're rendered.
     async finish() {
       render()
       const buffer = await rendering
       const delay = Array(Math.round(latency * rate)).fill(0)
       const [left, right] = [0, 1].map(ear => delay.concat(Array.from(buffer.getChannelData(ear))))
-      return { frames, resumptions, starts, left, right }
+      return { frames, resumptions, left, right }
     },
   }
 }
