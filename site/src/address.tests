@@ -1,5 +1,7 @@
 import test_tabs { css, role, wait }
-import ./listener { Ear, comes_to, figures, open_page, pitches_heard, strikes_heard, three_notes }
+import ./listener {
+  Ear, comes_to, figures, open_page, pitches_heard, strikes_heard, switched_on, three_notes,
+}
 import ./sound/speaker { Speaker }
 
 with test_tabs, Speaker = Ear {}
@@ -92,4 +94,13 @@ test "Back returns to a drawing that Next map left behind, and nothing else adds
   expect tab.address() == "/?map=316" and tab.is_visible("Map No. 316")
   for _ in 0..2 { tab.back() }
   expect tab.address() == "/?map=7" and tab.is_visible("Map No. 7")
+}
+
+test "a link that names no map gets one at random, and its other parts apply" {
+  set_time_limit(120s)
+  tab = open_page(address: "/?voices=3&folds=l32")
+  number = tab.address().strip_prefix("/?map=")?.strip_suffix("&voices=3&folds=l32")?.to_int()
+    else panic("the address is {tab.address()}")
+  expect 1 <= number <= 9999 and tab.is_visible("Map No. {number}") and tab.is_visible("Play")
+  expect figures(tab)[..2] == ["1 fold", "16 beats"] and switched_on(tab) == "River Railway"
 }

@@ -148,3 +148,16 @@ test "the hands bring back a railway that was switched off, and the next map has
   expect becomes_true(40s, () => tab.is_visible("Map No. 315"))
   expect switched_on(tab) == "Self-playing" and figures(tab)[2] == "41 notes"
 }
+
+test "a switch that's pressed as a corner lifts lets the map spring flat, but not blow away" {
+  set_time_limit(10m)
+  tab = open_page(address: "/?map=314&voices=3&folds=l32d10l16d5l8l4l2l1")
+  for label in ["Self-playing", "Play"] { tab.click(label) }
+  expect becomes_true(12s, () => tab.texts(role(:status)) == ["A corner begins to lift."])
+  tab.press("t")
+  for pause in [15s, 25s] {
+    wait(pause)
+    expect figures(tab) == ["0 folds", "32 beats", "56 notes"] and switched_on(tab) == "River"
+    expect tab.address() == "/?map=314&voices=2"
+  }
+}

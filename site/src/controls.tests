@@ -164,3 +164,22 @@ test "a digit waits a second and a half for its arrow" {
   tab.press("left")
   expect comes_to(tab, "1 fold, {beats}, 44 notes")
 }
+
+test "a counted fold that would land off the table does nothing, and one that fits is made" {
+  set_time_limit(120s)
+  tab = open_page(address: "/?map=314")
+  for key in ["5", "left"] { tab.press(key) }
+  wait(3s)
+  expect figures(tab)[0] == "0 folds" and tab.is_checked("Self-playing") and tab.is_visible("Play")
+  for key in ["3", "left"] { tab.press(key) }
+  expect comes_to(tab, "1 fold, 20 beats, 40 notes") and tab.address() == "/?map=314&folds=l40"
+}
+
+test "only four presses wait their turn" {
+  set_time_limit(120s)
+  tab = open_page(address: "/?map=314")
+  for _ in 0..6 { tab.press("left") }
+  wait(10s)
+  expect figures(tab) == ["4 folds", "2 beats", "40 notes"]
+  expect tab.address() == "/?map=314&folds=l32l16l8l4"
+}

@@ -85,3 +85,16 @@ test "a note that's cleared as it rings goes dark as it's damped, even in a paus
     == strikes_heard().map(strike => strike.at)
   expect Speaker.erase.calls.all(call => call.args.at <= now())
 }
+
+test "turning Draw off leaves the music playing, and the hands waiting" {
+  set_time_limit(5m)
+  tab = open_page(address: "/?map=314")
+  tab.click("Draw")
+  wait(1s)
+  expect tab.is_visible("Undo")
+  tab.click("Draw")
+  wait(30s)
+  expect tab.is_visible("Pause") and strikes_heard().any(strike => strike.at > now() - 1.0)
+  expect figures(tab) == ["0 folds", "32 beats", "40 notes"]
+  expect not tab.is_checked("Self-playing") and not tab.is_visible("Undo")
+}

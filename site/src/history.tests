@@ -186,3 +186,24 @@ test "Back returns to a drawing that was changed faster than its address could f
   wait(2s)
   expect is_waiting_at(tab, "2 notes", one_note.replace("gx", "ga"))
 }
+
+test "Back from the first map returns to a drawing on the last" {
+  set_time_limit(5m)
+  drawn = one_note.replace("314", "9999")
+  tab = open_page(address: drawn)
+  expect go_to_next_map(tab, 1) == ("44 notes", "/?map=1")
+  tab.back()
+  expect is_waiting_at(tab, "1 note", drawn) and map_shown(tab) == 9999
+}
+
+test "a road that was cleared is remembered as a drawing, until the page is reloaded" {
+  set_time_limit(5m)
+  (is_reloaded, notes, address) =
+    each((false, "0 notes", "/?map=315&road={"x".repeat(64)}"), (true, "41 notes", "/?map=315"))
+  tab = open_page(address: one_note)
+  _ = go_to_next_map(tab, 315)
+  draw_afresh(tab, [])
+  tab.back()
+  if is_reloaded { tab.reload() }
+  expect go_to_next_map(tab, 315) == (notes, address)
+}
