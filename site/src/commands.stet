@@ -6,8 +6,8 @@ import ./rules/creases
 import ./rules/director { Request, can_grant }
 import ./rules/folding { Axis, Side }
 import ./rules/road { Road }
-import ./rules/sheet { Accompaniment }
 import ./rules/tune { composed_road }
+import ./rules/voices { Accompaniment }
 
 pub table Command | label: Str          | keys: Str | request: Request? {
   play            | "Play or pause"     | "p"       | none

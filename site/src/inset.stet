@@ -3,7 +3,8 @@
 import ./playback
 import ./rules/commentary
 import ./rules/folding { Cell, table_columns, table_rows }
-import ./rules/sheet { Note, Voice }
+import ./rules/sheet { Note }
+import ./rules/voices { Voice }
 
 const column_width = 6
 const row_height = 3

@@ -1,6 +1,6 @@
 // Helpers for the page's tests, which listen in place of the browser's speaker.
 import test_tabs { BrowserTab, becomes_true, css, open_tab, wait }
-import ./rules/sheet { Voice }
+import ./rules/voices { Voice }
 import ./sound/score { Sound, Strike }
 import ./sound/speaker { Levels, Speaker }
 

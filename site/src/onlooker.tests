@@ -5,7 +5,7 @@ import ./picture/camera { Camera }
 import ./rules/beads { Bead }
 import ./rules/folding { Cell, Outline, Span }
 import ./rules/paper { Paper }
-import ./rules/sheet { Voice }
+import ./rules/voices { Voice }
 
 // Looks at a map that lies still, once the camera has settled on it.
 pub type Eye { pub readonly tab: BrowserTab, outline: Outline, camera: Camera }

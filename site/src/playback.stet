@@ -7,8 +7,8 @@ import ./rules/gale
 import ./rules/link { Link, Query }
 import ./rules/player { Player, Revision }
 import ./rules/road { Road }
-import ./rules/sheet { Accompaniment }
 import ./rules/show { MapNumber, last_map }
+import ./rules/voices { Accompaniment }
 import ./sound/speaker { Levels, Speaker }
 
 // Cues are taken this many seconds early. If frames are further apart than that, as when the tab is

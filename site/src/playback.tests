@@ -7,8 +7,8 @@ import ./rules/beads { Bead }
 import ./rules/creases { folds_of }
 import ./rules/folding { Axis, Cell, Fold, Side, whole_table }
 import ./rules/paper { Paper, pitch_in_c }
-import ./rules/sheet { Voice }
 import ./rules/tune { compose }
+import ./rules/voices { Voice }
 
 with test_tabs, Speaker = Ear {}
 

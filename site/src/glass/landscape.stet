@@ -3,8 +3,8 @@ import random { Rng }
 import ../rules/folding {
   Outline, Span, panel_columns, panel_rows, table_columns, table_rows, whole_table,
 }
-import ../rules/sheet { Voice }
 import ../rules/tune { Tune }
+import ../rules/voices { Voice }
 import ./color { Color }
 import ./geometry { Point, Rect, center_of, middle_of, point, rect_of }
 import ./terrain { Terrain, common_terrains }

@@ -5,7 +5,8 @@ import ../glass/geometry { Point, center_of, middle_of, point, rect_of }
 import ../glass/landscape { Pane, label_height }
 import ../glass/piles { Label, Pile }
 import ../rules/beads { Bead }
-import ../rules/sheet { Sheet, Voice }
+import ../rules/sheet { Sheet }
+import ../rules/voices { Voice }
 import ./ink { Pen, lead }
 import ./pose { Pose }
 

@@ -5,8 +5,8 @@ import ../glass/geometry { Point, Rect, center_of, column_width, point, rect_of,
 import ../rules/beads { Bead }
 import ../rules/folding { Cell, table_rows }
 import ../rules/scale
-import ../rules/sheet { Voice }
 import ../rules/show { Show }
+import ../rules/voices { Voice }
 import ./camera { Camera }
 import ./ink { Pen, lead }
 import ./pose { Pose }

@@ -1,7 +1,7 @@
 // The things that can happen to the map. Their lengths are in ticks, and a tick is the time that
 // the music takes to cross one column.
 import ./folding { Fold }
-import ./sheet { Voice }
+import ./voices { Accompaniment }
 
 pub table Folding | ticks: Int {
   neat            | 6
@@ -26,7 +26,7 @@ pub type Act =
   | chord
   | fold(Fold, Folding)
   | unfold(Fold, Opening)
-  | join(Voice)
+  | join(Accompaniment)
   | lift_corner
   | blow_away
   | blow_in

@@ -1,7 +1,8 @@
 // Notes of one voice that are folded onto one cell are seen as one larger bead, and heard as one
 // louder tone. The picture and the sound both count their beads here.
 import ./folding { Cell }
-import ./sheet { Note, Sheet, Voice }
+import ./sheet { Note, Sheet }
+import ./voices { Voice }
 
 pub data Bead { voice: Voice, cell: Cell }
 

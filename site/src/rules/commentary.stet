@@ -1,8 +1,9 @@
 // Says in words what's happening to the map, and what that does to the music.
 import ./acts { Folding, Opening }
 import ./folding { Axis, Side }
-import ./sheet { Sheet, Voice }
+import ./sheet { Sheet }
 import ./show { Show }
+import ./voices { Accompaniment }
 
 pub fn caption(show: Show) -> Str {
   if show.act == :chord { return "There. Every note of it, in one fat chord." }
@@ -11,10 +12,11 @@ pub fn caption(show: Show) -> Str {
     :fold(fold, folding) => fold_caption(folding, fold.axis, fold.flap)
     :unfold(_, opening) => unfold_caption(opening, show.sheet.is_flat())
     :join(:river) => "A river blows in, and is folded with the rest."
-    :join(_) => "And now, of course, the railway."
+    :join(:railway) => "And now, of course, the railway."
+    :join(:road) => panic("the road is no accompaniment")
     :lift_corner => "A corner begins to lift."
     :blow_away => "Oh well. There's another in the glovebox."
-    :blow_in if not show.sheet.is_flat() or show.sheet.notes.any(note => note.voice != :road) =>
+    :blow_in if not show.sheet.is_flat() or show.sheet.voices() != :neither =>
       "Just as it was left."
     :blow_in | :play(_) | :chord => "First, the road."
   }
@@ -39,11 +41,12 @@ table unfold_caption(opening: Opening, is_flat: Bool) -> Str {
   :sprung                                | false => "Out it all comes."
 }
 
-table switch_caption(voice: Voice, is_on: Bool) -> Str {
-  :river | true  => "The river joins in."
-  :river | false => "The river runs dry."
-  _      | true  => "The railway joins in."
-  _      | false => "The railway is closed."
+table switch_caption(voice: Accompaniment, is_on: Bool) -> Str {
+  :river   | true  => "The river joins in."
+  :river   | false => "The river runs dry."
+  :railway | true  => "The railway joins in."
+  :railway | false => "The railway is closed."
+  :road    | _     => panic("the road is no accompaniment")
 }
 
 pub fn loop_length(sheet: Sheet) -> Text {

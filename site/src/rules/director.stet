@@ -5,7 +5,7 @@ import ./acts { Act, Folding, Opening }
 import ./creases
 import ./folding { Axis, Fold, Outline, Side, panel_columns }
 import ./plans { its_fold_fits, joins_none, springs_all_or_none, springs_open }
-import ./sheet { Sheet, Voice }
+import ./sheet { Sheet }
 
 // What a listener can ask for.
 pub type Request = halve(Axis, Side) | fold(Fold) | unfold | open_flat | gust | next_map
@@ -20,7 +20,7 @@ pub fn carry_on(sheet: Sheet, edit rng: Rng) -> List<Act> {
   claim its_fold_fits(result, sheet.folds)
 
   outline = sheet.outline()
-  if missing_voice(sheet) is not none {
+  if sheet.voices() != :both {
     if creases.panel_count(outline) <= nearly_tidy_panels { return gust(sheet, edit rng) }
   } else if outline.rows.from > 0 {
     // The last chord belongs in the bass, so the hands undo whatever carried the map upward.
@@ -79,11 +79,6 @@ pub fn listen(outline: Outline) -> Act {
   if width == 1 { return :chord }
   bars = if width < panel_columns { 1 } else { 3 }
   :play((bars * panel_columns).ceil_div(width))
-}
-
-// The road is never missing, even if it has no notes.
-pub fn missing_voice(sheet: Sheet) -> Voice? {
-  Voice.all.first_where(voice => voice != :road and not sheet.has_voice(voice))
 }
 
 // The hands take the two axes in turn, and only cram the map once nothing else is left. They fold
@@ -153,7 +148,7 @@ table rip_with(remaining: Int) -> Opening {
 
 // The first gust throws the tune up into the treble, and the second turns it backwards.
 fn slap_axis(sheet: Sheet, edit rng: Rng) -> Axis {
-  match missing_voice(sheet) {
+  match sheet.voices().first_missing() {
     some(:railway) => :sideways
     none if rng.chance(0.5) => :sideways
     else => :upright

@@ -2,26 +2,10 @@
 import ./creases { can_take }
 import ./folding { Axis, Crease, Fold, Side, table_columns }
 import ./road { Road, Row }
-import ./sheet { Sheet, Voice, each_fits }
+import ./sheet { Sheet, each_fits }
 import ./show { MapNumber, Show }
 import ./tune { as_drawing }
-
-// Which voices are on the map beside the road.
-pub type Voices = neither | river | railway | both
-
-pub table Voices.has(self, voice: Voice) -> Bool {
-  _                 | :road    => true
-  :river or :both   | :river   => true
-  :railway or :both | :railway => true
-  _                 | _        => false
-}
-
-table voices_with(river: Bool, railway: Bool) -> Voices {
-  false | false => :neither
-  true  | false => :river
-  false | true  => :railway
-  true  | true  => :both
-}
+import ./voices { Voices }
 
 pub type Link {
   pub readonly number: MapNumber,
@@ -38,8 +22,7 @@ pub fn Link.new(number: MapNumber, drawing: Road? = none, voices: Voices = :neit
 
 pub fn Link.to(shown: Show) -> Link {
   lying = shown.sheet
-  voices = voices_with(lying.has_voice(:river), lying.has_voice(:railway))
-  Link { number: shown.number, drawing: shown.drawing, voices, folds: lying.folds }
+  Link { number: shown.number, drawing: shown.drawing, voices: lying.voices(), folds: lying.folds }
 }
 
 // The parts of an address that follow `map`.

@@ -3,8 +3,8 @@ import random
 import ./director { Request }
 import ./folding { Axis, Fold, Side }
 import ./road { Road }
-import ./sheet { Accompaniment }
 import ./show { Show }
+import ./voices { Accompaniment }
 
 // Unlike a generated Request, a drag always names a crease between panels, so it's often granted.
 pub type Move =

@@ -3,9 +3,10 @@
 import ./director { Request }
 import ./link { Link }
 import ./road { Road }
-import ./sheet { Accompaniment, Note, Sheet, Voice }
-import ./show { MapNumber, Show, Switches }
+import ./sheet { Note, Sheet }
+import ./show { MapNumber, Show }
 import ./tune { as_drawing }
+import ./voices { Accompaniment, Switches, Voice }
 
 // The first half of a beat takes this share of it, which is what makes the tune jaunty.
 const swing = 0.58

@@ -1,6 +1,7 @@
 import random
 import ./link { Query }
 import ./meddling { Meddling, scribble }
+import ./voices { Voices }
 
 fn take_cues(edit player: Player) -> List<Cue> {
   var cues = List<Cue>()
@@ -305,7 +306,7 @@ fn Gusts.watch(edit self, ticks: Int) {
 }
 
 test "whatever was switched before it and is pressed after it, each gust brings one missing voice" (
-  voices: link.Voices,
+  voices: Voices,
   before: Meddling,
   after: Meddling,
 ) {
@@ -343,7 +344,7 @@ test "whatever was switched before it and is pressed after it, each gust brings 
 }
 
 test "a late voice waits for a switch that was pressed while the map moved" {
-  (presses, expected): (List<Bool>, link.Voices) = each(([true], :both), ([true, false], :river))
+  (presses, expected): (List<Bool>, Voices) = each(([true], :both), ([true, false], :river))
   var session = Session { player: Player(314) }
   session.player.ask(:gust)
 
@@ -357,7 +358,7 @@ test "a late voice waits for a switch that was pressed while the map moved" {
 }
 
 test "a gust goes by the switches that were pressed before it, and not by later ones" {
-  (voices, before, expected): (link.Voices, (Accompaniment, Bool)?, link.Voices) = each(
+  (voices, before, expected): (Voices, (Accompaniment, Bool)?, Voices) = each(
     (:both, (:railway, false), :river),
     (:both, none, :railway),
     (:river, (:railway, true), :railway),

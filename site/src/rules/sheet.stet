@@ -2,11 +2,7 @@
 // else says where a note lies, so the sound and the picture both have to ask here.
 import ./creases { can_take }
 import ./folding { Cell, Fold, Outline, whole_table }
-
-pub type Voice = road | river | railway
-
-// A voice that can come and go.
-pub type Accompaniment = Voice where it != :road
+import ./voices { Voice, Voices, voices_where }
 
 // `home` is where the note lies while the map is flat.
 pub data Note { voice: Voice, home: Cell } where whole_table.has(home)
@@ -18,6 +14,7 @@ pub fn Sheet.new(take notes: List<Note>) -> Sheet { Sheet { notes, folds: [] } }
 
 pub fn Sheet.is_flat(self) -> Bool { @folds.is_empty() }
 pub fn Sheet.has_voice(self, voice: Voice) -> Bool { @notes.any(note => note.voice == voice) }
+pub fn Sheet.voices(self) -> Voices { voices_where(voice => @has_voice(voice)) }
 pub fn Sheet.part(self, voice: Voice) -> List<Note> { @notes.filter(note => note.voice == voice) }
 
 pub fn Sheet.outline(self) -> Outline { outline_after(@folds) }

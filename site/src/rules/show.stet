@@ -6,8 +6,9 @@ import ./folding { table_columns }
 import ./link { Link }
 import ./plans
 import ./road { Road }
-import ./sheet { Accompaniment, Note, Sheet, Voice, each_fits, fits_after }
+import ./sheet { Note, Sheet, each_fits, fits_after }
 import ./tune { Tune, arrange, as_drawing, compose, composed_road }
+import ./voices { Accompaniment, Switches, Voice }
 
 pub const last_map = 9999
 
@@ -17,11 +18,8 @@ pub type MapNumber = Int where 1 <= it <= last_map
 // Someone who hammers on a button shouldn't have to sit through every press.
 const most_waiting_requests = 4
 
-// What each switch that hasn't yet taken effect has asked for.
-pub type Switches = Map<Accompaniment, Bool>
-
 // A request, and the switches that were pressed before it but were still waiting.
-data Press { request: Request, switches: Switches }
+data WaitingRequest { request: Request, switches: Switches }
 
 pub type Show {
   pub readonly number: MapNumber,
@@ -39,7 +37,7 @@ pub type Show {
   // The map that's blowing away won't be back.
   is_leaving: Bool = false,
   agenda: List<Act> = [],
-  requests: List<Press> = [],
+  requests: List<WaitingRequest> = [],
   // For each gust whose voice is on its way, how many ticks are left until that's due.
   voices_due: List<Int> = [],
   rng: Rng,
@@ -237,7 +235,7 @@ spec fn is_next_to_join(voice: Voice, sheet: Sheet) -> Bool {
 }
 
 spec fn Show.is_asked(self, request: Request) -> Bool {
-  any press in @requests { press.request == request }
+  any waiting in @requests { waiting.request == request }
 }
 
 // Open flat has been asked for, or the finale has begun it, and it isn't over yet.
@@ -261,12 +259,12 @@ pub fn Show.ask(edit self, request: Request, take switches: Switches = Map()) {
   // Opening the map flat is the way out of any mess, so there's always room to ask for that.
   is_way_out = request == :open_flat and @requests.last()?.request != :open_flat
   if @requests.size < most_waiting_requests or is_way_out {
-    @requests.push(Press { request, switches })
+    @requests.push(WaitingRequest { request, switches })
   }
 }
 
 // How many presses of Next map are waiting their turn.
-pub fn Show.maps_asked_for(self) -> Int { @requests.count(press => press.request == :next_map) }
+pub fn Show.maps_asked_for(self) -> Int { @requests.count(waiting => waiting.request == :next_map) }
 
 // It's blowing away for good, or Next map is waiting its turn.
 pub fn Show.is_being_left(self) -> Bool { @is_leaving or @maps_asked_for() > 0 }
@@ -379,7 +377,7 @@ fn Show.grant_a_request(edit self) {
   while not @requests.is_empty() {
     invariant identical(self, Show { ..old self, requests: @requests, rng: @rng })
 
-    Press { request, switches } = @requests.remove(0)
+    WaitingRequest { request, switches } = @requests.remove(0)
     acts = director.grant(request, @sheet, edit @rng)
     if acts.is_empty() { continue }
     if request == :next_map { @is_leaving = true }
@@ -457,12 +455,13 @@ fn expect_a_voice(edit due: List<Int>, plan: [Act], sheet: Sheet, switches: Swit
   claim due.starts_with(old due)
 
   is_gust = plan.any(act => act is :fold(_, :slapped))
-  has_both = [Voice.river, :railway].all(voice => switches.get(voice) else sheet.has_voice(voice))
-  if is_gust and not has_both { due.push(director.length_of(plan, sheet)) }
+  if is_gust and sheet.voices().after(switches) != :both {
+    due.push(director.length_of(plan, sheet))
+  }
 }
 
 // A voice comes as a loop ends. If presses keep cutting the loops short, it comes before one.
-fn take_due_voice(edit due: List<Int>, plan: [Act], sheet: Sheet) -> Voice? {
+fn take_due_voice(edit due: List<Int>, plan: [Act], sheet: Sheet) -> Accompaniment? {
   claim if result is some(voice) {
     is_next_to_join(voice, sheet)
       and due.size == old due.size - 1
@@ -473,7 +472,7 @@ fn take_due_voice(edit due: List<Int>, plan: [Act], sheet: Sheet) -> Voice? {
 
   ticks_left = try due.first()
   if not (plan.is_empty() or (ticks_left <= 0 and plan[0] is :play(_) | :chord)) { return none }
-  voice = director.missing_voice(sheet)
+  voice = sheet.voices().first_missing()
   if voice is none { due.clear() } else { due.remove(0) }
   voice
 }

@@ -1,6 +1,7 @@
 import ./folding { Fold, Span }
 import ./meddling { Meddling, make_move, scribble }
 import ./paper { Paper }
+import ./voices { Voices }
 
 // The show as it is at the start of each act, until its first map has blown away.
 fn story(take show: Show) -> List<Show> {
@@ -276,7 +277,7 @@ test "no meddling but Next map changes a drawn road, and opening flat plays it" 
 }
 
 test "a gust brings whichever voice is missing as it blows in, the river first" {
-  (before, switches, expected): (link.Voices, List<(Accompaniment, Bool)>, List<Act>) = each(
+  (before, switches, expected): (Voices, List<(Accompaniment, Bool)>, List<Act>) = each(
     (:railway, [], [:join(:river)]),
     (:neither, [(:river, true)], [:join(:railway)]),
     (:neither, [(:river, true), (:river, false)], [:join(:river)]),

@@ -1,10 +1,10 @@
 // Composes a map's music from its seed: eight bars each of road, river and railway.
 import random { Rng }
 import ./folding { Cell, panel_columns, table_columns }
-import ./link { Voices }
 import ./road { Road }
 import ./scale { Transposition }
-import ./sheet { Note, Voice, with_road }
+import ./sheet { Note, with_road }
+import ./voices { Voice, Voices }
 
 // `tempo` is in beats a minute, and a beat is two columns.
 pub data Tune { notes: List<Note>, transposition: Transposition, tempo: Int }

@@ -2,7 +2,7 @@
 // railway is a plucked bass.
 import math { pi, tau }
 import ../rules/scale { frequency_of }
-import ../rules/sheet { Voice }
+import ../rules/voices { Voice }
 import ./synth { Filter, Partial, Sawtooth }
 
 pub fn tone(voice: Voice, pitch: Int, length: F64, rate: F64) -> List<F32> {

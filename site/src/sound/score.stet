@@ -4,8 +4,9 @@ import ../rules/beads { Bead, tally }
 import ../rules/folding { table_columns, table_rows }
 import ../rules/player { Cue, chord_length, note_length }
 import ../rules/scale { pitch_of }
-import ../rules/sheet { Sheet, Voice }
+import ../rules/sheet { Sheet }
 import ../rules/show { Show }
+import ../rules/voices { Voice }
 import ./instruments
 import ./noises { Noise }
 
@@ -108,7 +109,8 @@ fn effects(cue: Cue) -> List<Strike> {
   match cue.show.act {
     :unfold(_, opening) => opening_effects(cue, opening)
     :join(:river) => [noise(:splash, cue.at, 0.4)]
-    :join(_) => [noise(:steam, cue.at, 0.4)]
+    :join(:railway) => [noise(:steam, cue.at, 0.4)]
+    :join(:road) => panic("the road is no accompaniment")
     :lift_corner => [noise(:creak, cue.at, 0.3)]
     :blow_away | :blow_in => [noise(:whoosh, cue.at, 0.4)]
     :play(_) | :chord | :fold(_, _) => []

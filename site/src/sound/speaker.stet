@@ -1,6 +1,6 @@
 // The only way out for sound. It's a port so that a test can listen.
 import ../rules/player { Cue, Revision }
-import ../rules/sheet { Voice }
+import ../rules/voices { Voice }
 import ./score { Sound, Strike, strikes }
 
 // Each of these runs from 0 to 1.

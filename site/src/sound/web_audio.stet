@@ -1,7 +1,7 @@
 // Plays the synthesized samples through the browser.
 import browser
 import ../rules/player { chord_length, note_length }
-import ../rules/sheet { Voice }
+import ../rules/voices { Voice }
 import ./noises
 import ./score { Sound, Strike }
 import ./speaker { Levels, Speaker }
