@@ -6,7 +6,7 @@ import ./road { Road }
 import ./sheet { Note, Sheet }
 import ./show { MapNumber, Show }
 import ./tune { as_drawing }
-import ./voices { Accompaniment, Switches, Voice }
+import ./voices { Accompaniment, Voice }
 
 // The first half of a beat takes this share of it, which is what makes the tune jaunty.
 const swing = 0.58
@@ -46,8 +46,6 @@ pub type Player {
   unlaid: Map<MapNumber, Road> = Map(),
   // The latest drawing on each map that has one, which it has again whenever it blows in.
   drawings: Map<MapNumber, Road> = Map(),
-  // Switches that have been pressed, and will take effect as soon as the map is at rest.
-  switches: Switches = Map(),
 }
 
 pub fn Player.new(number: MapNumber) -> Player { Player.open(Link(number)) }
@@ -94,14 +92,7 @@ pub fn Player.links_left_behind(self) -> List<Link> {
   links
 }
 
-pub fn Player.ask(edit self, request: Request) {
-  maps_asked_for = @latest.show.maps_asked_for()
-  @latest.show.ask(request, switches: @switches)
-
-  // A switch that's still waiting was meant for the map that's now being left.
-  if @latest.show.maps_asked_for() > maps_asked_for { @switches.clear() }
-}
-
+pub fn Player.ask(edit self, request: Request) { @latest.show.ask(request) }
 pub fn Player.settled_sheet(self) -> Sheet { @latest.show.settled().sheet }
 pub fn Player.is_self_playing(self) -> Bool { @latest.show.is_self_playing }
 pub fn Player.set_self_playing(edit self, is_on: Bool) { @latest.show.set_self_playing(is_on) }
@@ -145,13 +136,12 @@ pub fn Player.take_revision(edit self, notice: F64) -> Revision? {
 }
 
 pub fn Player.switch(edit self, voice: Accompaniment, is_on: Bool) {
-  @set_self_playing(false)
-  @switches[voice] = is_on
+  @latest.show.press_switch(voice, is_on)
 }
 
 // Whether the voice is on the map that's showing, or else what a switch that's waiting asked for.
 pub fn Player.is_switched_on(self, voice: Accompaniment) -> Bool {
-  if @switches.get(voice) is some(is_on) { return is_on }
+  if @latest.show.switches.get(voice) is some(is_on) { return is_on }
   for change in reverse @waiting {
     if change is :edited(_, :switch(switched, is_on), _) and switched == voice { return is_on }
   }
@@ -164,12 +154,12 @@ pub fn Player.take_switch(edit self, notice: F64) -> Revision? {
   spec was = old @latest.show
   spec is_at_rest = was.act is :play(_) | :chord | :join(_) | :lift_corner
   claim (result is not none)
-    == (is_at_rest and was.maps_asked_for() == 0 and not (old @switches).is_empty())
+    == (is_at_rest and not was.is_asked(:next_map) and not was.switches.is_empty())
 
   // Each switch either has its way or goes on waiting, and no other voice is touched.
-  claim every switched, is_on in old @switches {
+  claim every switched, is_on in was.switches {
     if result?.voice != switched {
-      @switches.get(switched) == is_on
+      @latest.show.switches.get(switched) == is_on
     } else if is_on {
       @latest.show.sheet.part(switched) == was.tune.part(switched)
     } else {
@@ -184,9 +174,7 @@ pub fn Player.take_switch(edit self, notice: F64) -> Revision? {
   claim result?.voice != :road and @latest.show.sheet.folds == was.sheet.folds
   claim @latest.show.act == was.act and @latest.show.tick == was.tick
 
-  if @latest.show.act.moves_the_map() or @latest.show.maps_asked_for() > 0 { return none }
-  voice = try @switches.keys().first()
-  is_on = try @switches.swap_remove(voice)
+  (voice, is_on) = try @latest.show.release_switch()
   @revise(:switch(voice, is_on), notice)
 }
 
@@ -245,10 +233,7 @@ pub fn Player.take_cue(edit self, notice: F64, lead: F64) -> Cue? {
   at = max(@latest.at + @latest.length, @now + notice)
   if at > @now + lead { return none }
   number = @latest.show.number
-  if @has_begun {
-    @latest.show.advance(is_switch_waiting: not @switches.is_empty())
-  }
-
+  if @has_begun { @latest.show.advance() }
   if @latest.show.number != number and @drawings.get(@latest.show.number) is some(road) {
     @latest.show.redraw(road)
   }

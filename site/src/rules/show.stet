@@ -18,8 +18,8 @@ pub type MapNumber = Int where 1 <= it <= last_map
 // Someone who hammers on a button shouldn't have to sit through every press.
 const most_waiting_requests = 4
 
-// A request, and the switches that were pressed before it but were still waiting.
-data WaitingRequest { request: Request, switches: Switches }
+// A gust goes by the switches that were pressed before it, even those that were still waiting.
+data WaitingRequest { request: Request, earlier_switches: Switches }
 
 pub type Show {
   pub readonly number: MapNumber,
@@ -38,6 +38,8 @@ pub type Show {
   is_leaving: Bool = false,
   agenda: List<Act> = [],
   requests: List<WaitingRequest> = [],
+  // Switches that have been pressed, and will take effect as soon as the map is at rest.
+  pub readonly switches: Switches = Map(),
   // For each gust whose voice is on its way, how many ticks are left until that's due.
   voices_due: List<Int> = [],
   rng: Rng,
@@ -234,7 +236,7 @@ spec fn is_next_to_join(voice: Voice, sheet: Sheet) -> Bool {
   not sheet.has_voice(voice) and voice == if sheet.has_voice(:river) { :railway } else { :river }
 }
 
-spec fn Show.is_asked(self, request: Request) -> Bool {
+pub spec fn Show.is_asked(self, request: Request) -> Bool {
   any waiting in @requests { waiting.request == request }
 }
 
@@ -249,7 +251,7 @@ pub spec fn Show.keeps_its_drawing(self) -> Bool {
 }
 
 // Whoever folds or opens the map has taken it from the hands, who wait until it's given back.
-pub fn Show.ask(edit self, request: Request, take switches: Switches = Map()) {
+pub fn Show.ask(edit self, request: Request) {
   claim @sheet == old @sheet and @voices_due == old @voices_due
   claim @is_opening_flat() == (request == :open_flat or old @is_opening_flat())
   claim if old @keeps_its_drawing() and request != :next_map { @keeps_its_drawing() }
@@ -258,16 +260,29 @@ pub fn Show.ask(edit self, request: Request, take switches: Switches = Map()) {
 
   // Opening the map flat is the way out of any mess, so there's always room to ask for that.
   is_way_out = request == :open_flat and @requests.last()?.request != :open_flat
-  if @requests.size < most_waiting_requests or is_way_out {
-    @requests.push(WaitingRequest { request, switches })
-  }
+  if @requests.size >= most_waiting_requests and not is_way_out { return }
+  @requests.push(WaitingRequest { request, earlier_switches: @switches })
+
+  // A switch that's still waiting was meant for the map that's now being left.
+  if request == :next_map { @switches.clear() }
 }
 
-// How many presses of Next map are waiting their turn.
-pub fn Show.maps_asked_for(self) -> Int { @requests.count(waiting => waiting.request == :next_map) }
+pub fn Show.press_switch(edit self, voice: Accompaniment, is_on: Bool) {
+  @set_self_playing(false)
+  @switches[voice] = is_on
+}
+
+// Gives up one waiting switch to be carried out, if the map is at rest and isn't about to be left.
+pub fn Show.release_switch(edit self) -> (Accompaniment, Bool)? {
+  if @act.moves_the_map() or @is_next_map_waiting() { return none }
+  voice = try @switches.keys().first()
+  (voice, try @switches.swap_remove(voice))
+}
+
+fn Show.is_next_map_waiting(self) -> Bool { @requests.any(it => it.request == :next_map) }
 
 // It's blowing away for good, or Next map is waiting its turn.
-pub fn Show.is_being_left(self) -> Bool { @is_leaving or @maps_asked_for() > 0 }
+pub fn Show.is_being_left(self) -> Bool { @is_leaving or @is_next_map_waiting() }
 
 // How a map that's being left will lie as it blows away.
 pub fn Show.parting(self) -> Show {
@@ -294,7 +309,7 @@ pub fn Show.set_self_playing(edit self, is_on: Bool) {
   @is_self_playing = is_on
 }
 
-pub fn Show.advance(edit self, is_switch_waiting: Bool = false) {
+pub fn Show.advance(edit self) {
   // Within an act, no tick is skipped or repeated, and the sheet stays as it is.
   claim @tick == 0 or (@tick == old @tick + 1 and @act == old @act and @sheet == old @sheet)
 
@@ -354,7 +369,7 @@ pub fn Show.advance(edit self, is_switch_waiting: Bool = false) {
 
   @tick += 1
   for edit ticks_left in @voices_due { ticks_left -= 1 }
-  if @tick >= @act_length() { @begin_next_act(is_switch_waiting: is_switch_waiting) }
+  if @tick >= @act_length() { @begin_next_act() }
 
   // Requests wait for a beat, so that the band stops and starts in time.
   if not @act.moves_the_map() and @tick % 2 == 0 { @grant_a_request() }
@@ -377,11 +392,11 @@ fn Show.grant_a_request(edit self) {
   while not @requests.is_empty() {
     invariant identical(self, Show { ..old self, requests: @requests, rng: @rng })
 
-    WaitingRequest { request, switches } = @requests.remove(0)
+    WaitingRequest { request, earlier_switches } = @requests.remove(0)
     acts = director.grant(request, @sheet, edit @rng)
     if acts.is_empty() { continue }
     if request == :next_map { @is_leaving = true }
-    expect_a_voice(edit @voices_due, acts, @sheet, switches)
+    expect_a_voice(edit @voices_due, acts, @sheet, earlier_switches)
     @agenda = acts
     @begin_next_act()
     return
@@ -389,7 +404,7 @@ fn Show.grant_a_request(edit self) {
 }
 
 // A flap that's in the air lands first.
-fn Show.begin_next_act(edit self, is_switch_waiting: Bool = false) {
+fn Show.begin_next_act(edit self) {
   claim if @act == :blow_in and old @is_leaving {
     @number == old @number % last_map + 1 and @drawing is none
   } else {
@@ -424,7 +439,7 @@ fn Show.begin_next_act(edit self, is_switch_waiting: Bool = false) {
   if @act is :fold(fold, _) { @sheet.fold(fold) }
 
   // A voice holds up no request, and a switch may be about to change which one is missing.
-  is_free = @requests.is_empty() and not is_switch_waiting
+  is_free = @requests.is_empty() and @switches.is_empty()
   joining = if is_free { take_due_voice(edit @voices_due, @agenda, @sheet) } else { none }
   if @agenda.is_empty() {
     if @is_self_playing and is_free and joining is none {
