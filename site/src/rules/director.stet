@@ -4,7 +4,7 @@ import random { Rng }
 import ./acts { Act, Folding, Opening }
 import ./creases
 import ./folding { Axis, Fold, Outline, Side, panel_columns }
-import ./plans { its_fold_fits, joins_none, springs_all_or_none, springs_open }
+import ./plans { Plan, its_fold_fits, joins_none, springs_all_or_none, springs_open }
 import ./sheet { Sheet }
 
 // What a listener can ask for.
@@ -14,21 +14,21 @@ const creases_ripped = 3
 const nearly_tidy_panels = 3
 
 // The next few acts of the story.
-pub fn carry_on(sheet: Sheet, edit rng: Rng) -> List<Act> {
-  claim joins_none(result)
-  claim springs_all_or_none(result, sheet)
-  claim its_fold_fits(result, sheet.folds)
+pub fn carry_on(sheet: Sheet, edit rng: Rng) -> Plan {
+  claim joins_none(result.acts)
+  claim springs_all_or_none(result.acts, sheet)
+  claim its_fold_fits(result.acts, sheet.folds)
 
   outline = sheet.outline()
   if sheet.voices() != :both {
     if creases.panel_count(outline) <= nearly_tidy_panels { return gust(sheet, edit rng) }
   } else if outline.rows.from > 0 {
     // The last chord belongs in the bass, so the hands undo whatever carried the map upward.
-    return open(sheet, 1, :by_hand)
+    return Plan(open(sheet, 1, :by_hand))
   }
 
-  fold = hands_choice(sheet, edit rng) else return finale(sheet)
-  make(outline, fold)
+  fold = hands_choice(sheet, edit rng) else return Plan(finale(sheet))
+  Plan(make(outline, fold))
 }
 
 pub fn can_grant(request: Request, sheet: Sheet) -> Bool {
@@ -41,36 +41,25 @@ pub fn can_grant(request: Request, sheet: Sheet) -> Bool {
 }
 
 // The acts that grant a request. There are none if it can't be done to the map as it lies.
-pub fn grant(request: Request, sheet: Sheet, edit rng: Rng) -> List<Act> {
-  claim joins_none(result)
-  claim springs_all_or_none(result, sheet)
-  claim its_fold_fits(result, sheet.folds)
-  claim result.is_empty() or result[0] is :fold(_, _) | :unfold(_, _) | :blow_away
-  claim if request == :open_flat { springs_open(result, sheet.folds.size) }
+pub fn grant(request: Request, sheet: Sheet, edit rng: Rng) -> Plan {
+  claim joins_none(result.acts)
+  claim springs_all_or_none(result.acts, sheet)
+  claim its_fold_fits(result.acts, sheet.folds)
+  claim result.acts.is_empty() or result.acts[0] is :fold(_, _) | :unfold(_, _) | :blow_away
+  claim if request == :open_flat { springs_open(result.acts, sheet.folds.size) }
 
-  if not can_grant(request, sheet) { return [] }
+  if not can_grant(request, sheet) { return Plan([]) }
   outline = sheet.outline()
-  match request {
-    :halve(axis, flap) => make(outline, creases.neatest(outline, axis, flap) else return [])
+  acts = match request {
+    :halve(axis, flap) => make(outline, creases.neatest(outline, axis, flap) else return Plan([]))
     :fold(fold) => make(outline, fold)
     :unfold => open(sheet, 1, :by_hand)
     :open_flat => open(sheet, sheet.folds.size, :sprung)
-    :gust => gust(sheet, edit rng)
+    :gust => return gust(sheet, edit rng)
     :next_map => change_maps()
   }
-}
 
-// How many ticks a plan takes, if nothing cuts it short.
-pub fn length_of(plan: [Act], take sheet: Sheet) -> Int {
-  var ticks = 0
-  for act in plan {
-    // allow(slow-guard): A sheet has only a few folds.
-    if act is :fold(fold, _) { sheet.fold(fold) }
-    if act is :unfold(_, _) { sheet.unfold() }
-    ticks += act.ticks(sheet.outline().columns.size())
-  }
-
-  ticks
+  Plan(acts)
 }
 
 // Plays the map for long enough to hear what's become of it.
@@ -122,10 +111,10 @@ fn open(take sheet: Sheet, count: Int, opening: Opening) -> List<Act> {
   acts
 }
 
-// A gust rips creases open, and slaps one back the wrong way. Its voice is no part of the plan,
-// since a request takes a plan's place.
-fn gust(take sheet: Sheet, edit rng: Rng) -> List<Act> {
-  claim its_fold_fits(result, old sheet.folds)
+// A gust rips creases open, and slaps one back the wrong way. Its voice is due once the slapped map
+// has been played.
+fn gust(take sheet: Sheet, edit rng: Rng) -> Plan {
+  claim its_fold_fits(result.acts, old sheet.folds)
 
   ripped = sheet.folds.last_items(creases_ripped).list()
   var acts = List<Act>()
@@ -136,8 +125,9 @@ fn gust(take sheet: Sheet, edit rng: Rng) -> List<Act> {
 
   slap = creases.wrong_way(sheet.outline(), ripped, slap_axis(sheet, edit rng))
     else panic("a map that's flat, or has just been opened, can be folded")
-  acts.extend([:fold(slap, :slapped), listen(sheet.outline().after(slap))])
-  acts
+  slapped = sheet.outline().after(slap)
+  acts.extend([:fold(slap, :slapped), listen(slapped)])
+  Plan { voice_due_in: acts.sum(act => act.ticks(slapped.columns.size())), acts }
 }
 
 table rip_with(remaining: Int) -> Opening {

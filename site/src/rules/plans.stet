@@ -1,7 +1,13 @@
-// What the director promises of each list of acts that it plans, and the show's proofs rely on.
+// What the director plans, and what it promises of each plan's acts, which the show's proofs rely
+// on.
 import ./acts { Act }
 import ./folding { Fold }
 import ./sheet { Sheet, fits_after }
+
+// Only a gust's plan brings a voice, which is due this many ticks after it begins.
+pub data Plan { acts: List<Act>, voice_due_in: Int? = none }
+
+pub fn Plan.new(take acts: List<Act>) -> Plan { Plan { acts } }
 
 // A plan begins by springing this many folds open, and springs no more.
 pub spec fn springs_open(plan: [Act], folds: Int) -> Bool {

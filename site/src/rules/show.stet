@@ -3,6 +3,7 @@ import random { Rng }
 import ./acts { Act }
 import ./director { Request }
 import ./folding { table_columns }
+import ./gust_voices { GustVoices, has_both_voices, is_next_to_join }
 import ./link { Link }
 import ./plans
 import ./road { Road }
@@ -40,8 +41,7 @@ pub type Show {
   requests: List<WaitingRequest> = [],
   // Switches that have been pressed, and will take effect as soon as the map is at rest.
   pub readonly switches: Switches = Map(),
-  // For each gust whose voice is on its way, how many ticks are left until that's due.
-  voices_due: List<Int> = [],
+  gust_voices: GustVoices = GustVoices(),
   rng: Rng,
 }
   // The tune is as it was composed, but for a road that has been drawn.
@@ -117,7 +117,7 @@ pub fn Show.road(self) -> Road { @drawing else composed_road(@number) }
 
 pub fn Show.redraw(edit self, road: Road) {
   claim @road() == road and @number == old @number and @sheet.folds == old @sheet.folds
-  claim @voices_due == old @voices_due
+  claim @gust_voices == old @gust_voices
   claim every voice: Voice {
     voice == :road or @sheet.part(voice) == (old @sheet).part(voice)
   }
@@ -140,7 +140,7 @@ pub fn Show.switch(edit self, voice: Accompaniment, is_on: Bool) {
   }
 
   claim @sheet.folds == old @sheet.folds and @number == old @number and @drawing == old @drawing
-  claim @act == old @act and @tick == old @tick and @voices_due == old @voices_due
+  claim @act == old @act and @tick == old @tick and @gust_voices == old @gust_voices
   claim @is_opening_flat() == old @is_opening_flat()
   claim @keeps_its_drawing() == old @keeps_its_drawing()
 
@@ -228,14 +228,6 @@ pub proof fn a_flat_map_plays_the_tune(show: Show, note: Note) {
   prove show.tune.notes.has(note) == show.tune.part(note.voice).has(note)
 }
 
-spec fn has_both_voices(sheet: Sheet) -> Bool {
-  sheet.has_voice(:river) and sheet.has_voice(:railway)
-}
-
-spec fn is_next_to_join(voice: Voice, sheet: Sheet) -> Bool {
-  not sheet.has_voice(voice) and voice == if sheet.has_voice(:river) { :railway } else { :river }
-}
-
 pub spec fn Show.is_asked(self, request: Request) -> Bool {
   any waiting in @requests { waiting.request == request }
 }
@@ -252,7 +244,7 @@ pub spec fn Show.keeps_its_drawing(self) -> Bool {
 
 // Whoever folds or opens the map has taken it from the hands, who wait until it's given back.
 pub fn Show.ask(edit self, request: Request) {
-  claim @sheet == old @sheet and @voices_due == old @voices_due
+  claim @sheet == old @sheet and @gust_voices == old @gust_voices
   claim @is_opening_flat() == (request == :open_flat or old @is_opening_flat())
   claim if old @keeps_its_drawing() and request != :next_map { @keeps_its_drawing() }
 
@@ -302,7 +294,7 @@ pub fn Show.settled(self) -> Show {
 
 pub fn Show.set_self_playing(edit self, is_on: Bool) {
   claim @sheet == old @sheet and @is_opening_flat() == old @is_opening_flat()
-  claim @keeps_its_drawing() == old @keeps_its_drawing() and @voices_due == old @voices_due
+  claim @keeps_its_drawing() == old @keeps_its_drawing() and @gust_voices == old @gust_voices
 
   // The finale is planned far ahead, and would otherwise take away a map that someone has claimed.
   if not is_on and @agenda.find(:blow_away) is some(at) { @agenda.truncate(at) }
@@ -330,11 +322,8 @@ pub fn Show.advance(edit self) {
     else => @sheet.folds == landed
   }
 
-  // Only a change of maps can take a note away.
-  claim @act == :blow_in or @sheet.notes.starts_with(old @sheet.notes)
-
-  // Notes come only as a voice joins or a map blows in, and a new map is flat and has just its
-  // road.
+  // The notes change only as a voice joins or a map blows in, and a new map is flat and has just
+  // its road.
   claim match @act {
     :blow_in if @tick == 0 => @sheet == Sheet(@tune.part(:road))
     :join(voice) if @tick == 0 => @sheet.notes == old @sheet.notes + @tune.part(voice)
@@ -344,11 +333,11 @@ pub fn Show.advance(edit self) {
   // A voice that joins was on its way, and is missing, the river first. None that's on its way is
   // given up until the map is left, or both are on it.
   claim match @act {
-    :join(voice) if @tick == 0 =>
-      is_next_to_join(voice, old @sheet) and @voices_due.size == old @voices_due.size - 1
-    :blow_in if @tick == 0 => @voices_due.is_empty()
-    else => @voices_due.starts_with((old @voices_due).map(ticks_left => ticks_left - 1))
-      or has_both_voices(@sheet)
+    :join(voice) if @tick == 0 => is_next_to_join(voice, old @sheet)
+      and @gust_voices.due_at.size == old @gust_voices.due_at.size - 1
+    :blow_in if @tick == 0 => @gust_voices.due_at.is_empty()
+    else => has_both_voices(@sheet)
+      or (@gust_voices.keeps(old @gust_voices) and @gust_voices.now == old @gust_voices.now + 1)
   }
 
   // The map that blows in is the next one, with its composed road, unless a drawing is coming back.
@@ -368,8 +357,12 @@ pub fn Show.advance(edit self) {
   claim if old @is_opening_flat() { @is_opening_flat() or @sheet.is_flat() }
 
   @tick += 1
-  for edit ticks_left in @voices_due { ticks_left -= 1 }
-  if @tick >= @act_length() { @begin_next_act() }
+  @gust_voices.pass_tick()
+  if @tick >= @act_length() {
+    @land_flap()
+    @begin_next_act()
+    if @act == :blow_in { @take_fresh_map() }
+  }
 
   // Requests wait for a beat, so that the band stops and starts in time.
   if not @act.moves_the_map() and @tick % 2 == 0 { @grant_a_request() }
@@ -380,7 +373,7 @@ fn Show.grant_a_request(edit self) {
   proved require not @act.moves_the_map()
   claim if old @is_opening_flat() { @is_opening_flat() or @sheet.is_flat() }
   claim if old @requests.is_empty() { @tick == old @tick }
-  claim @voices_due.starts_with(old @voices_due) or has_both_voices(@sheet)
+  claim @gust_voices.keeps(old @gust_voices) and @gust_voices.now == old @gust_voices.now
   spec opened = (old @sheet.folds)[..max(old @sheet.folds.size - 1, 0)]
   claim @sheet.folds == if @act is :unfold(_, _) { opened } else { old @sheet.folds }
   claim @number == old @number and @tune == old @tune and @sheet.notes == old @sheet.notes
@@ -393,107 +386,89 @@ fn Show.grant_a_request(edit self) {
     invariant identical(self, Show { ..old self, requests: @requests, rng: @rng })
 
     WaitingRequest { request, earlier_switches } = @requests.remove(0)
-    acts = director.grant(request, @sheet, edit @rng)
-    if acts.is_empty() { continue }
+    plan = director.grant(request, @sheet, edit @rng)
+    if plan.acts.is_empty() { continue }
     if request == :next_map { @is_leaving = true }
-    expect_a_voice(edit @voices_due, acts, @sheet, earlier_switches)
-    @agenda = acts
-    @begin_next_act()
+    @gust_voices.note_plan(plan, @sheet.voices().after(earlier_switches))
+    @agenda = plan.acts
+    @begin_planned_act()
     return
   }
 }
 
-// A flap that's in the air lands first.
+// A flap that's in the air becomes a fold, and leaves the map at rest until the next act begins.
+fn Show.land_flap(edit self) {
+  :fold(fold, _) = @act else return
+  @sheet.fold(fold)
+  @act = director.listen(@sheet.outline())
+}
+
+// A gust's voice comes first if it's ready, and otherwise the plan goes on, or a new one is made.
 fn Show.begin_next_act(edit self) {
-  claim if @act == :blow_in and old @is_leaving {
-    @number == old @number % last_map + 1 and @drawing is none
-  } else {
-    @number == old @number and @drawing == old @drawing
-  }
-
-  claim @is_leaving
-    == (@act != :blow_in and (old @is_leaving or (@act == :blow_away and @drawing is none)))
+  proved require @act is not :fold(_, _)
+  claim @number == old @number and @drawing == old @drawing and @tune == old @tune
+  claim @is_leaving == (old @is_leaving or (@act == :blow_away and @drawing is none))
   claim @tick == 0 and identical(@requests, old @requests)
+  claim @gust_voices.now == old @gust_voices.now
   claim if old @act is :unfold(_, :sprung) { @act is :unfold(_, :sprung) or @sheet.is_flat() }
-
-  spec landed = if old @act is :fold(fold, _) {
-    old @sheet.folds + [fold]
-  } else {
-    old @sheet.folds
-  }
-
-  claim match @act {
-    :blow_in => @sheet == Sheet(@tune.part(:road)) and @voices_due.is_empty()
-    :join(voice) => @sheet.folds == landed
-      and @sheet.notes == old @sheet.notes + @tune.part(voice)
+  claim if @act == :blow_in { plans.folds_none(@agenda) and plans.springs_none(@agenda) }
+  spec opened = (old @sheet.folds)[..max(old @sheet.folds.size - 1, 0)]
+  claim @sheet.folds == if @act is :unfold(_, _) { opened } else { old @sheet.folds }
+  claim if @act is :join(voice) {
+    @sheet.notes == old @sheet.notes + @tune.part(voice)
       and @requests.is_empty()
       and is_next_to_join(voice, old @sheet)
-      and @voices_due.size == old @voices_due.size - 1
-    else => @sheet.notes == old @sheet.notes
-      and @sheet.folds
-        == (if @act is :unfold(_, _) { landed[..max(landed.size - 1, 0)] } else { landed })
-      and (@voices_due.starts_with(old @voices_due) or has_both_voices(@sheet))
+      and @gust_voices.due_at.size == old @gust_voices.due_at.size - 1
+  } else {
+    @sheet.notes == old @sheet.notes
+      and (@gust_voices.keeps(old @gust_voices) or has_both_voices(@sheet))
   }
-
-  // allow(slow-guard): A sheet has only a few folds.
-  if @act is :fold(fold, _) { @sheet.fold(fold) }
 
   // A voice holds up no request, and a switch may be about to change which one is missing.
-  is_free = @requests.is_empty() and @switches.is_empty()
-  joining = if is_free { take_due_voice(edit @voices_due, @agenda, @sheet) } else { none }
-  if @agenda.is_empty() {
-    if @is_self_playing and is_free and joining is none {
-      @agenda = director.carry_on(@sheet, edit @rng)
-      expect_a_voice(edit @voices_due, @agenda, @sheet, Map())
-    } else {
-      @agenda = [director.listen(@sheet.outline())]
-    }
+  if not @is_press_waiting() and @gust_voices.take_voice(@agenda, @sheet) is some(voice) {
+    return @let_in(voice)
   }
 
-  if joining is some(voice) { @act = :join(voice) } else { @act = @agenda.remove(0) }
-  @tick = 0
-  match @act {
-    :play(_) | :chord => return
-    :unfold(_, _) => @sheet.unfold()
-    :join(voice) => @sheet.print(@tune.part(voice))
-    :blow_away => if @drawing is none { @is_leaving = true }
-    :blow_in => @take_fresh_map()
-    :fold(_, _) | :lift_corner => {}
-  }
-
-  @last_event = @act
-  @last_switched = none
+  if @agenda.is_empty() { @plan_ahead() }
+  @begin_planned_act()
 }
 
-// If the plan is a gust and a voice is missing, one is due as the plan ends.
-fn expect_a_voice(edit due: List<Int>, plan: [Act], sheet: Sheet, switches: Switches) {
-  claim due.starts_with(old due)
+fn Show.is_press_waiting(self) -> Bool { not @requests.is_empty() or not @switches.is_empty() }
 
-  is_gust = plan.any(act => act is :fold(_, :slapped))
-  if is_gust and sheet.voices().after(switches) != :both {
-    due.push(director.length_of(plan, sheet))
-  }
+// A voice that has joined is heard before the story goes on.
+fn Show.let_in(edit self, voice: Accompaniment) {
+  proved require not @sheet.has_voice(voice)
+
+  if @agenda.is_empty() { @agenda = [director.listen(@sheet.outline())] }
+  @sheet.print(@tune.part(voice))
+  (@act, @tick) = (:join(voice), 0)
+  @note_event()
 }
 
-// A voice comes as a loop ends. If presses keep cutting the loops short, it comes before one.
-fn take_due_voice(edit due: List<Int>, plan: [Act], sheet: Sheet) -> Accompaniment? {
-  claim if result is some(voice) {
-    is_next_to_join(voice, sheet)
-      and due.size == old due.size - 1
-      and (plan.is_empty() or plan[0] is :play(_) | :chord)
+// The hands go on with the story if the map is theirs, and otherwise it loops as it lies.
+fn Show.plan_ahead(edit self) {
+  proved require @agenda.is_empty() and @act is not :fold(_, _)
+
+  if @is_self_playing and not @is_press_waiting() {
+    plan = director.carry_on(@sheet, edit @rng)
+    @gust_voices.note_plan(plan, @sheet.voices())
+    @agenda = plan.acts
   } else {
-    due == old due or has_both_voices(sheet)
+    @agenda = [director.listen(@sheet.outline())]
   }
-
-  ticks_left = try due.first()
-  if not (plan.is_empty() or (ticks_left <= 0 and plan[0] is :play(_) | :chord)) { return none }
-  voice = sheet.voices().first_missing()
-  if voice is none { due.clear() } else { due.remove(0) }
-  voice
 }
+
+fn Show.begin_planned_act(edit self) {
+  (@act, @tick) = (@agenda.remove(0), 0)
+  if @act is :unfold(_, _) { @sheet.unfold() }
+  if @act == :blow_away and @drawing is none { @is_leaving = true }
+  if @act is not :play(_) | :chord { @note_event() }
+}
+
+fn Show.note_event(edit self) { (@last_event, @last_switched) = (@act, none) }
 
 fn Show.take_fresh_map(edit self) {
-  proved require every act in @agenda { act is not :fold(_, _) | :unfold(_, :sprung) }
+  proved require plans.folds_none(@agenda) and plans.springs_none(@agenda)
   proved require @act == :blow_in
 
   if @is_leaving {
@@ -504,6 +479,6 @@ fn Show.take_fresh_map(edit self) {
   }
 
   @sheet = Sheet(@tune.part(:road))
-  @voices_due.clear()
+  @gust_voices = GustVoices()
   @rng = random.stream(@number, 1)
 }
