@@ -1,11 +1,11 @@
 // Puts the show's ticks on a clock. Sound has to be ordered a little before it's due, so each tick
 // becomes a cue, which is first handed to the speaker and then shown when its time comes.
 import ./director { Request }
+import ./drawings { Drawings }
 import ./link { Link }
 import ./road { Road }
 import ./sheet { Note, Sheet }
 import ./show { MapNumber, Show }
-import ./tune { as_drawing }
 import ./voices { Accompaniment, Voice }
 
 // The first half of a beat takes this share of it, which is what makes the tune jaunty.
@@ -42,30 +42,23 @@ pub type Player {
   // What has been handed out but not yet shown, in the order that it's due.
   waiting: List<Change> = [],
   glows: List<Glow> = [],
-  // Roads that have been drawn, and will be laid as soon as their maps are here and flat.
-  unlaid: Map<MapNumber, Road> = Map(),
-  // The latest drawing on each map that has one, which it has again whenever it blows in.
-  drawings: Map<MapNumber, Road> = Map(),
+  pub readonly drawings: Drawings,
 }
 
 pub fn Player.new(number: MapNumber) -> Player { Player.open(Link(number)) }
 
-pub fn Player.open(link: Link, now: F64 = 0.0) -> Player {
+pub fn Player.open(link: Link, now: F64 = 0.0, take drawings: Drawings = Drawings()) -> Player {
   opening = Cue { at: now, length: 0.0, show: Show.open(link) }
-  var player = Player { now, current: opening, latest: opening }
-  if link.drawing is some(road) { player.drawings[link.number] = road }
-  player
+  drawings.open(link)
+  Player { now, current: opening, latest: opening, drawings }
 }
 
-// Back and Forward may come to a link that's older than its map's latest drawing. It opens as it
-// says, but doesn't take that drawing's place.
+// Starts afresh from a link, as Back and Forward do. Only the clock and the drawings go on.
 pub fn Player.jump_to(edit self, link: Link) {
   claim @current.show.number == link.number and @current.show.drawing == link.drawing
-  claim every number, road in old @drawings { @drawings.get(number) == road }
+  claim every number, road in old @drawings.latest { @drawings.latest.get(number) == road }
 
-  var drawings = copy @drawings
-  if link.drawing is some(road) and not drawings.has(link.number) { drawings[link.number] = road }
-  self = Player { ..Player.open(link, now: @now), drawings }
+  self = Player.open(link, now: @now, drawings: @drawings)
 }
 
 // The link to the map that's showing.
@@ -85,53 +78,46 @@ pub fn Player.map_being_left(self) -> MapNumber? {
 pub fn Player.links_left_behind(self) -> List<Link> {
   number = @map_being_left() else return []
   var parting = @latest.show.parting(), links = List<Link>()
-  if @unlaid.get(number) is some(road) { parting.redraw(road) }
-  latest = Link(number, drawing: copy @drawings.get(number))
+  if @drawings.unlaid_road(number) is some(road) { parting.redraw(road) }
+  latest = Link(number, drawing: copy @drawings.latest.get(number))
   if latest.drawing is not none and latest.drawing != parting.drawing { links.push(latest) }
   if parting.drawing is not none { links.push(@link_to(parting)) }
   links
 }
 
 pub fn Player.ask(edit self, request: Request) { @latest.show.ask(request) }
-pub fn Player.settled_sheet(self) -> Sheet { @latest.show.settled().sheet }
+pub fn Player.settled_sheet(self) -> Sheet { @latest.show.settled(@drawings).sheet }
 pub fn Player.is_self_playing(self) -> Bool { @latest.show.is_self_playing }
 pub fn Player.set_self_playing(edit self, is_on: Bool) { @latest.show.set_self_playing(is_on) }
 
 // The map that someone who started now would be drawing on, and the road that it will have.
 pub fn Player.settled_road(self) -> (MapNumber, Road) {
-  settled = @latest.show.settled()
-  waiting = if settled.number == @latest.show.number { @unlaid } else { @drawings }
-  (settled.number, waiting.get(settled.number) else settled.road())
+  settled = @latest.show.settled(@drawings)
+  (settled.number, @drawings.unlaid_road(settled.number) else settled.road())
 }
 
-pub fn Player.redraw(edit self, number: MapNumber, road: Road) {
-  claim @drawings.get(number) == as_drawing(number, road)
-  claim every other, kept in old @drawings { other == number or @drawings.get(other) == kept }
-
-  @unlaid[number] = road
-  if as_drawing(number, road) is none {
-    @drawings.swap_remove(number)
-  } else {
-    @drawings[number] = road
-  }
-}
+pub fn Player.redraw(edit self, number: MapNumber, road: Road) { @drawings.draw(number, road) }
 
 // Lays the road that has been drawn, if there is one. It's heard and shown from the same moment,
 // which is at least `notice` seconds from now.
 pub fn Player.take_revision(edit self, notice: F64) -> Revision? {
   // A road is laid just if its map is here and flat, and until then it goes on waiting.
   spec here = old @latest.show.number
-  claim (result is not none) == (old @latest.show.sheet.is_flat() and (old @unlaid).has(here))
-  claim every number, drawn in old @unlaid {
-    if number == here and result is not none {
-      @latest.show.road() == drawn
-    } else {
-      @unlaid.get(number) == drawn
+  claim (result is not none)
+    == (old @latest.show.sheet.is_flat() and (old @drawings).unlaid_road(here) is not none)
+  claim every number: MapNumber {
+    if (old @drawings).unlaid_road(number) is some(drawn) {
+      if number == here and result is not none {
+        @latest.show.road() == drawn
+      } else {
+        @drawings.unlaid_road(number) == drawn
+      }
     }
   }
 
   if not @latest.show.sheet.is_flat() { return none }
-  road = try @unlaid.swap_remove(@latest.show.number)
+  road = try @drawings.unlaid_road(@latest.show.number)
+  @drawings.mark_as_laid(@latest.show.number)
   @revise(:road(road), notice)
 }
 
@@ -224,7 +210,7 @@ pub fn Player.take_cue(edit self, notice: F64, lead: F64) -> Cue? {
   claim identical(@drawings, old @drawings)
   claim if @latest.show.number == old @latest.show.number {
     @latest.show.drawing == old @latest.show.drawing
-  } else if @drawings.get(@latest.show.number) is some(kept) {
+  } else if @drawings.latest.get(@latest.show.number) is some(kept) {
     @latest.show.road() == kept
   } else {
     @latest.show.drawing is none
@@ -232,12 +218,7 @@ pub fn Player.take_cue(edit self, notice: F64, lead: F64) -> Cue? {
 
   at = max(@latest.at + @latest.length, @now + notice)
   if at > @now + lead { return none }
-  number = @latest.show.number
-  if @has_begun { @latest.show.advance() }
-  if @latest.show.number != number and @drawings.get(@latest.show.number) is some(road) {
-    @latest.show.redraw(road)
-  }
-
+  if @has_begun { @latest.show.advance(drawings: @drawings) }
   @has_begun = true
   @latest.at = at
   @latest.length = tick_length(@latest.show)

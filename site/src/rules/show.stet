@@ -2,6 +2,7 @@
 import random { Rng }
 import ./acts { Act }
 import ./director { Request }
+import ./drawings { Drawings }
 import ./folding { table_columns }
 import ./gust_voices { GustVoices, has_both_voices, is_next_to_join }
 import ./link { Link }
@@ -286,9 +287,12 @@ pub fn Show.parting(self) -> Show {
 }
 
 // How the map will lie once it has stopped moving, and the waiting requests have had their turns.
-pub fn Show.settled(self) -> Show {
+pub fn Show.settled(self, drawings: Drawings) -> Show {
   var later = copy self
-  while later.act.moves_the_map() or not later.requests.is_empty() { later.advance() }
+  while later.act.moves_the_map() or not later.requests.is_empty() {
+    later.advance(drawings: drawings)
+  }
+
   later
 }
 
@@ -301,7 +305,8 @@ pub fn Show.set_self_playing(edit self, is_on: Bool) {
   @is_self_playing = is_on
 }
 
-pub fn Show.advance(edit self) {
+// If this tick brings the next map, its road comes from `drawings`.
+pub fn Show.advance(edit self, drawings: Drawings = Drawings()) {
   // Within an act, no tick is skipped or repeated, and the sheet stays as it is.
   claim @tick == 0 or (@tick == old @tick + 1 and @act == old @act and @sheet == old @sheet)
 
@@ -340,9 +345,10 @@ pub fn Show.advance(edit self) {
       or (@gust_voices.keeps(old @gust_voices) and @gust_voices.now == old @gust_voices.now + 1)
   }
 
-  // The map that blows in is the next one, with its composed road, unless a drawing is coming back.
+  // The map that blows in is the next one, with its latest drawing if it has one, unless a drawing
+  // is coming back.
   claim if @act == :blow_in and @tick == 0 and old @is_leaving {
-    @number == old @number % last_map + 1 and @drawing is none
+    @number == old @number % last_map + 1 and @drawing == drawings.latest.get(@number)
   } else {
     @number == old @number and @drawing == old @drawing
   }
@@ -361,7 +367,7 @@ pub fn Show.advance(edit self) {
   if @tick >= @act_length() {
     @land_flap()
     @begin_next_act()
-    if @act == :blow_in { @take_fresh_map() }
+    if @act == :blow_in { @take_fresh_map(drawings) }
   }
 
   // Requests wait for a beat, so that the band stops and starts in time.
@@ -467,14 +473,14 @@ fn Show.begin_planned_act(edit self) {
 
 fn Show.note_event(edit self) { (@last_event, @last_switched) = (@act, none) }
 
-fn Show.take_fresh_map(edit self) {
+fn Show.take_fresh_map(edit self, drawings: Drawings) {
   proved require plans.folds_none(@agenda) and plans.springs_none(@agenda)
   proved require @act == :blow_in
 
   if @is_leaving {
     @number = @number % last_map + 1
-    @drawing = none
-    @tune = compose(@number)
+    @drawing = drawings.latest.get(@number)
+    @tune = arrange(@number, @drawing)
     @is_leaving = false
   }
 
