@@ -4,6 +4,7 @@ import ./drawing
 import ./pencil
 import ./rules/director { Request }
 import ./rules/gale
+import ./rules/history
 import ./rules/link { Link, Query }
 import ./rules/player { Player, Revision }
 import ./rules/road { Road }
@@ -33,8 +34,8 @@ var started_at = 0.0
 pub live is_playing = @state == :playing
 pub live shown = @player.current.show
 pub live is_link_damaged = @address.is_damaged
-live shown_link = @player.link()
-live map_being_left = @player.map_being_left()
+live shown_link = history.link_shown(@player)
+live map_being_left = history.map_being_left(@player)
 
 // A request waits its turn, so this is the sheet that it has to fit, and not the one that's shown.
 pub live settled_sheet = @player.settled_sheet()
@@ -67,7 +68,7 @@ task keep_address {
 task leave_drawings_behind {
   restart on @map_being_left
 
-  for left in @player.links_left_behind() {
+  for left in history.links_left_behind(@player) {
     router.replace(left.address())
 
     // The router takes no step to the address that it's at, so this goes by way of the plain map's.

@@ -1,5 +1,6 @@
 // Puts the show's ticks on a clock. Sound has to be ordered a little before it's due, so each tick
 // becomes a cue, which is first handed to the speaker and then shown when its time comes.
+// A road that's drawn or a voice that's switched is fitted in between the cues, as a revision.
 import ./director { Request }
 import ./drawings { Drawings }
 import ./link { Link }
@@ -35,7 +36,7 @@ pub type Player {
   pub readonly now: F64 = 0.0,
   // The cue that's being shown, and the latest one that has been handed out.
   pub readonly current: Cue,
-  latest: Cue,
+  pub readonly latest: Cue,
   has_begun: Bool = false,
   // The cue that struck the chord, if that's the latest act.
   held: Cue? = none,
@@ -59,30 +60,6 @@ pub fn Player.jump_to(edit self, link: Link) {
   claim every number, road in old @drawings.latest { @drawings.latest.get(number) == road }
 
   self = Player.open(link, now: @now, drawings: @drawings)
-}
-
-// The link to the map that's showing.
-pub fn Player.link(self) -> Link { @link_to(@current.show) }
-
-// While the hands have a map, its voices and folds are their own.
-fn Player.link_to(self, show: Show) -> Link {
-  if @is_self_playing() { Link(show.number, drawing: show.drawing) } else { Link.to(show) }
-}
-
-pub fn Player.map_being_left(self) -> MapNumber? {
-  if @latest.show.is_being_left() { @latest.show.number } else { none }
-}
-
-// The drawing on the map that's being left, if it has one. If the map was opened from an older
-// link, its latest drawing comes first, since there may be no other way back to that.
-pub fn Player.links_left_behind(self) -> List<Link> {
-  number = @map_being_left() else return []
-  var parting = @latest.show.parting(), links = List<Link>()
-  if @drawings.unlaid_road(number) is some(road) { parting.redraw(road) }
-  latest = Link(number, drawing: copy @drawings.latest.get(number))
-  if latest.drawing is not none and latest.drawing != parting.drawing { links.push(latest) }
-  if parting.drawing is not none { links.push(@link_to(parting)) }
-  links
 }
 
 pub fn Player.ask(edit self, request: Request) { @latest.show.ask(request) }

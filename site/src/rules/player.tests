@@ -1,4 +1,5 @@
 import random
+import ./history { link_shown }
 import ./link { Query }
 import ./meddling { Meddling, scribble }
 import ./voices { Voices }
@@ -192,7 +193,7 @@ test "a road that's drawn in haste waits until its own map is here and flat" {
 
   for _ in 0..60 {
     session.frame(0.1)
-    seen.push_unique(session.player.link())
+    seen.push_unique(link_shown(session.player))
   }
 
   expect seen
@@ -256,7 +257,7 @@ test "Next map forgets a switch that's waiting, and one that's pressed after it 
   session.pass(each(0, 30, 60))
   session.player.switch(:railway, true)
   session.pass(200)
-  expect session.player.link() == Link(315, voices: :railway)
+  expect link_shown(session.player) == Link(315, voices: :railway)
   expect not session.player.is_switched_on(:river)
 }
 
@@ -354,7 +355,7 @@ test "a late voice waits for a switch that was pressed while the map moved" {
   while session.player.current.show.act is :play(_) { session.pass(1) }
   for is_on in presses { session.player.switch(:river, is_on) }
   session.pass(500)
-  expect session.player.link().voices == expected
+  expect link_shown(session.player).voices == expected
 }
 
 test "a gust goes by the switches that were pressed before it, and not by later ones" {
@@ -370,7 +371,7 @@ test "a gust goes by the switches that were pressed before it, and not by later 
   session.player.ask(:gust)
   session.player.switch(:river, false)
   session.pass(600)
-  expect session.player.link().voices == expected
+  expect link_shown(session.player).voices == expected
 }
 
 test "a drawing that blows in is drawn on from, and comes back after the finale" {
@@ -380,7 +381,7 @@ test "a drawing that blows in is drawn on from, and comes back after the finale"
   expect session.player.settled_road() == (315, scribble(2))
   while session.player.current.show.act != :lift_corner { session.frame(0.1) }
   while session.player.current.show.act != :blow_in { session.frame(0.1) }
-  expect session.player.link() == Link(315, drawing: scribble(2))
+  expect link_shown(session.player) == Link(315, drawing: scribble(2))
 }
 
 test "an older link opens as it says, and the latest drawing still blows in after the map before" {
@@ -389,9 +390,9 @@ test "an older link opens as it says, and the latest drawing still blows in afte
   session.player.redraw(315, scribble(2))
   session.player.jump_to(older)
   session.pass(10)
-  expect session.player.link() == older
+  expect link_shown(session.player) == older
     and session.player.settled_road().1 == Show.open(older).road()
   session.player.jump_to(Link(314))
   while session.player.current.show.number == 314 { session.frame(0.1) }
-  expect session.player.link() == Link(315, drawing: scribble(2))
+  expect link_shown(session.player) == Link(315, drawing: scribble(2))
 }
