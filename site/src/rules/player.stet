@@ -141,42 +141,47 @@ pub fn Player.take_switch(edit self, notice: F64) -> Revision? {
   @revise(:switch(voice, is_on), notice)
 }
 
+// Makes an edit to all that's still to be handed out, and queues it to be shown.
 fn Player.revise(edit self, made: Edit, notice: F64) -> Revision {
   voice = made.voice()
-  handed_out = @glows + @waiting.flat_map(change => change.glows())
-  was_due = @latest.show.sounding()
-  was_there = @latest.show.sheet.has_voice(voice)
+  unedited = copy @latest.show.sheet
   made.apply(edit @latest.show)
   if edit @held is some(chord) { made.apply(edit chord.show) }
+  erased = @strikes_to_erase(voice)
 
-  // The latest cue moves behind the edit, if there's still time to change how it sounds.
-  is_in_time = @waiting.last() is some(:tick(cue))
-    and cue.show.act is :play(_) | :chord
-    and cue.at >= @now + notice
-  if is_in_time { @waiting.pop() }
-
-  // A switch then waits for that cue, since the map may be moving until it's due.
-  soonest = if is_in_time and made is :switch(_, _) { @latest.at } else { @now + notice }
+  // A switch waits for a cue that's recalled, since the map may be moving until that's due.
+  recalled = @recall_latest_cue(notice)
+  soonest = if recalled is some(cue) and made is :switch(_, _) { cue.at } else { @now + notice }
   at = max(soonest, @waiting.last()?.at() else @now)
 
-  // The organ holds every note of the map, so a voice that comes too late for the chord joins it.
-  has_new_note = @latest.show.sounding().any(note => not was_due.has(note))
-  is_struck_anew = is_in_time and has_new_note
-  is_held = @held is some(chord) and at < chord.at + chord_length
-  joined = if is_held and not was_there and not is_struck_anew { @held } else { none }
-  joining = joined?.glows() else []
-  @waiting.push(:edited(at, made, joining.filter(glow => glow.note.voice == voice)))
-  if is_in_time { @waiting.push(:tick(@latest)) }
+  // New notes are struck with the recalled cue if it has any, and may otherwise join a chord.
+  restruck = if recalled?.has_notes_beyond(unedited) == true { recalled } else { none }
+  joined = if restruck is none and not unedited.has_voice(voice) { @chord_at(at) } else { none }
+  joining = (joined?.glows() else []).filter(glow => glow.note.voice == voice)
+  @waiting.push(:edited(at, made, joining))
+  if recalled is some(cue) { @waiting.push(:tick(cue)) }
+  Revision { voice, at, erased, redrawn: restruck else joined }
+}
 
-  erased = handed_out.filter(
-    glow => glow.note.voice == voice and not @latest.show.sheet.notes.has(glow.note)
-  )
-  Revision {
-    voice,
-    at,
-    erased: erased.map(glow => glow.from),
-    redrawn: if is_struck_anew { @latest } else { joined },
-  }
+// When each note of this voice was struck, that has been handed out and is no longer on the map.
+fn Player.strikes_to_erase(self, voice: Voice) -> List<F64> {
+  (@glows + @waiting.flat_map(change => change.glows()))
+    .filter(glow => glow.note.voice == voice and not @latest.show.sheet.notes.has(glow.note))
+    .map(glow => glow.from)
+}
+
+// Takes the latest cue out of the queue, if there's still time to change how it sounds.
+fn Player.recall_latest_cue(edit self, notice: F64) -> Cue? {
+  some(:tick(cue)) = @waiting.last() else return none
+  if cue.show.act is not :play(_) | :chord or cue.at < @now + notice { return none }
+  @waiting.pop()
+  @latest
+}
+
+// The organ holds every note of the map, so a voice that comes too late for its chord joins it.
+fn Player.chord_at(self, at: F64) -> Cue? {
+  chord = try @held
+  if at < chord.at + chord_length { chord } else { none }
 }
 
 // Hands out the next cue if it's due within `lead` seconds. It's never sooner than `notice`
@@ -261,6 +266,10 @@ fn Change.glows(self) -> List<Glow> {
     :tick(cue) => cue.glows()
     :edited(_, _, joining) => joining
   }
+}
+
+fn Cue.has_notes_beyond(self, sheet: Sheet) -> Bool {
+  @show.sounding().any(note => not sheet.notes.has(note))
 }
 
 fn Cue.glows(self) -> List<Glow> {
