@@ -15,8 +15,8 @@ import ./stage { Stage }
 
 with Speaker = WebAudio {}
 
-// Nothing on the page plays or damps a sound, except by performing a cue, revising the road or
-// jumping to another map.
+// Nothing on the page plays or damps a sound, except by performing a cue, revising a voice that's
+// drawn or switched, or jumping to another map.
 claim never uses Speaker.play except [speaker.perform, speaker.revise]
 claim never uses Speaker.erase except [speaker.revise]
 claim never uses Speaker.damp_notes except [speaker.perform, speaker.hush]

@@ -13,7 +13,8 @@ import ./rules/voices { Accompaniment }
 import ./sound/speaker { Levels, Speaker }
 
 // Cues are taken this many seconds early. If frames are further apart than that, as when the tab is
-// hidden, the piece waits for the next one.
+// hidden, the piece waits for the next one. Any tick is longer than the lead less the notice, so
+// only one can be due in a frame.
 const lead = 0.15
 const notice = 0.02
 
@@ -120,28 +121,37 @@ pub fn switch(voice: Accompaniment, is_on: Bool) {
 pub fn redraw(number: MapNumber, road: Road) { @player.redraw(number, road) }
 pub fn set_volume(percent: Int) { @volume_percent = percent }
 
-// Making a sound takes time, so this has to be done before the frame reads the clock. It gives
-// whether the speaker has all that it may be handed in this frame.
-pub fn prepare_sounds() -> Bool { speaker.prepare(@player.coming_cues()) }
+// Moves the piece on from `last_frame` to now, and gives how many seconds that was. The clock runs
+// on during a pause, so the last notes that were sent to the speaker still light.
+pub fn run_frame(edit last_frame: MonotonicTime) -> F64 {
+  // Making a sound takes time, so it has to be done before the clock is read.
+  has_sounds = speaker.prepare(@player.coming_cues())
 
-// The clock runs on during a pause, so the last notes that were sent to the speaker still light.
-pub fn pass_time(seconds: F64, has_sounds: Bool) {
+  // Notes sound by the real clock, so all of a long gap counts. The frame's own time won't do,
+  // since it's when the frame was due, however late that runs.
+  now = Clock.monotonic()
+  seconds = (now - last_frame).float_seconds()
+  last_frame = now
   @player.pass_time(seconds)
+
   wind = if @is_playing { gale.strength(@player) } else { 0.0 }
   levels = Levels { volume: F64(@volume_percent) / 100.0, wind }
   latency = Speaker.keep_time(@player.now, levels)
-  if not has_sounds { return }
-  delay = latency else 0.0
-  if @player.take_revision(notice + delay) is some(revision) { pass_on(revision, latency) }
-  while @player.take_switch(notice + delay) is some(revision) { pass_on(revision, latency) }
-  if not @is_playing or (latency is none and @player.now < @started_at + patience) { return }
-
-  // Any tick is longer than the lead less the notice, so only one can be due.
-  cue = @player.take_cue(notice + delay, lead + delay) else return
-  if latency is not none { speaker.perform(cue) }
+  if has_sounds { give_orders(latency) }
+  seconds
 }
 
-// A speaker that has been stopped takes no new notes, but may still be holding erased ones.
-fn pass_on(revision: Revision, latency: F64?) {
-  speaker.revise(if latency is none { Revision { ..revision, redrawn: none } } else { revision })
+// With no latency, the speaker isn't running. It then takes no new notes, but may still be holding
+// erased ones.
+fn give_orders(latency: F64?) {
+  delay = latency else 0.0
+  is_ticking = @is_playing and (latency is not none or @player.now >= @started_at + patience)
+  for order in @player.hand_out(notice + delay, if is_ticking { lead + delay } else { none }) {
+    match order {
+      :revise(revision) if latency is none =>
+        speaker.revise(Revision { ..revision, struck_again: none })
+      :revise(revision) => speaker.revise(revision)
+      :perform(cue) => if latency is not none { speaker.perform(cue) }
+    }
+  }
 }

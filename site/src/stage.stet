@@ -80,14 +80,7 @@ fn animate(canvas: HTMLCanvasElement) {
   var last_frame = Clock.monotonic()
   loop {
     _ = await Window.next_frame()
-    has_sounds = playback.prepare_sounds()
-
-    // Notes sound by the real clock, so all of a long gap counts. The frame's own time won't do,
-    // since it's when the frame was due, however late that runs.
-    now = Clock.monotonic()
-    seconds = (now - last_frame).float_seconds()
-    last_frame = now
-    playback.pass_time(seconds, has_sounds)
+    seconds = playback.run_frame(edit last_frame)
     scene.follow(playback.player, size_of(canvas), seconds)
     if is_windy() { scene.blow(playback.player, seconds) }
     wipe(canvas, pen)

@@ -64,7 +64,7 @@ fn Rehearsal.hear_revision(edit self, revision: Revision) {
     }
   }
 
-  cue = revision.redrawn else return
+  cue = revision.struck_again else return
   for tone in struck_in(cue).filter(tone => tone.bead.voice == revision.voice) {
     @ringing.push(Ringing { ..tone, from: max(tone.from, revision.at) })
   }

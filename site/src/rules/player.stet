@@ -19,11 +19,15 @@ pub const chord_length = 3.0
 // A cue's times are in seconds.
 pub data Cue { at: F64, length: F64, show: Show }
 
-// What the speaker has to put right, for a voice that changes at `at`. A flat road plays one note
-// at a time, and the others come and go whole, so `erased` names notes by when they're struck.
-// `redrawn` is a cue that was already handed out, and now has new notes of that voice. If it's a
-// chord, it may have been struck before `at`, and they join it partway through.
-pub data Revision { voice: Voice, at: F64, erased: List<F64>, redrawn: Cue? }
+// What the speaker has to put right, for a voice that's drawn or switched at `at`. A flat road
+// plays one note at a time, and the others come and go whole, so `erased` names notes by when
+// they're struck. `struck_again` is a cue that was already handed out, and now has new notes of
+// that voice. If it's a chord, it may have been struck before `at`, and they join it partway
+// through.
+pub data Revision { voice: Voice, at: F64, erased: List<F64>, struck_again: Cue? }
+
+// What the player hands to the speaker.
+pub type Order = revise(Revision) | perform(Cue)
 
 // What a listener can do to the notes while the loop goes on.
 type Edit = road(Road) | switch(Accompaniment, is_on: Bool)
@@ -75,9 +79,32 @@ pub fn Player.settled_road(self) -> (MapNumber, Road) {
 
 pub fn Player.redraw(edit self, number: MapNumber, road: Road) { @drawings.draw(number, road) }
 
+// A frame's work, in order: a road that has been drawn, each switch that can be carried out, and
+// then the next tick if it's due within `lead` seconds. With no lead, as in a pause, no tick is.
+pub fn Player.hand_out(edit self, notice: F64, lead: F64?) -> List<Order> {
+  var orders = List<Order>()
+  if @take_drawing(notice) is some(revision) { orders.push(:revise(revision)) }
+  while @take_switch(notice) is some(revision) { orders.push(:revise(revision)) }
+  if lead is some(seconds) and @take_cue(notice, seconds) is some(cue) {
+    orders.push(:perform(cue))
+  }
+
+  orders
+}
+
+// The cues that the next frame may strike, however late it comes. The speaker has to prepare their
+// sounds first, and panics at one that it hasn't, so this rehearses that frame on a copy.
+pub fn Player.coming_cues(self) -> List<Cue> {
+  var later = copy self
+  later.hand_out(0.0, F64.infinity()).filter_map(order => match order {
+    :revise(revision) => revision.struck_again
+    :perform(cue) => cue
+  })
+}
+
 // Lays the road that has been drawn, if there is one. It's heard and shown from the same moment,
 // which is at least `notice` seconds from now.
-pub fn Player.take_revision(edit self, notice: F64) -> Revision? {
+fn Player.take_drawing(edit self, notice: F64) -> Revision? {
   // A road is laid just if its map is here and flat, and until then it goes on waiting.
   spec here = old @latest.show.number
   claim (result is not none)
@@ -160,7 +187,7 @@ fn Player.revise(edit self, made: Edit, notice: F64) -> Revision {
   joining = (joined?.glows() else []).filter(glow => glow.note.voice == voice)
   @waiting.push(:edited(at, made, joining))
   if recalled is some(cue) { @waiting.push(:tick(cue)) }
-  Revision { voice, at, erased, redrawn: restruck else joined }
+  Revision { voice, at, erased, struck_again: restruck else joined }
 }
 
 // When each note of this voice was struck, that has been handed out and is no longer on the map.
@@ -210,16 +237,6 @@ pub fn Player.take_cue(edit self, notice: F64, lead: F64) -> Cue? {
 
   @waiting.push(:tick(@latest))
   @latest
-}
-
-// The cues whose notes are to be handed out next: those that a drawing or a switch that's waiting
-// would strike again, and then the next tick.
-pub fn Player.coming_cues(self) -> List<Cue> {
-  var later = copy self
-  var cues = [later.take_revision(0.0)?.redrawn].list()
-  while later.take_switch(0.0) is some(revision) { cues.push(revision.redrawn) }
-  cues.push(later.take_cue(0.0, F64.infinity()))
-  cues.filter_map(cue => cue)
 }
 
 pub fn Player.pass_time(edit self, seconds: F64) {

@@ -75,30 +75,32 @@ data Session {
 fn Session.frame(edit self, seconds: F64) {
   @coming = @player.coming_cues()
   @player.pass_time(seconds)
-  if @player.take_revision(0.02 + @latency) is some(revision) { @revise(revision) }
-  while @player.take_switch(0.02 + @latency) is some(revision) {
-    @revise(revision)
-    @switched.push(revision)
-  }
-
-  while @player.take_cue(0.02 + @latency, 0.15 + @latency) is some(cue) {
-    if cue.damps_notes() {
-      for edit tone in @tones { tone.cut_off(cue.at) }
+  for order in @player.hand_out(0.02 + @latency, 0.15 + @latency) {
+    match order {
+      :revise(revision) => @revise(revision)
+      :perform(cue) => @perform(cue)
     }
-
-    @strike(cue, cue.show.sounding(), cue.at)
   }
+}
+
+fn Session.perform(edit self, cue: Cue) {
+  if cue.damps_notes() {
+    for edit tone in @tones { tone.cut_off(cue.at) }
+  }
+
+  @strike(cue, cue.show.sounding(), cue.at)
 }
 
 fn Session.revise(edit self, revision: Revision) {
   expect revision.at >= @player.now + @latency
+  if revision.voice != :road { @switched.push(revision) }
   for edit tone in @tones {
     if tone.note.voice == revision.voice and revision.erased.has(tone.struck_at) {
       tone.cut_off(revision.at)
     }
   }
 
-  if revision.redrawn is some(cue) {
+  if revision.struck_again is some(cue) {
     expect cue.at >= revision.at or cue.show.act == :chord
     @strike(
       cue,

@@ -17,7 +17,8 @@ pub port Speaker {
   // Spends part of a frame on making these sounds, and gives whether they can all be played now.
   prepare(sounds: [Sound]) -> Bool
 
-  // Its sound has to have been prepared.
+  // Its sound has to have been prepared, or this panics. `Player.coming_cues` says which to
+  // prepare.
   play(strike: Strike)
 
   // Cuts off all the notes that have been played so far, at this time. Other sounds go on.
@@ -53,7 +54,7 @@ pub fn revise(revision: Revision) {
     voice == revision.voice and identical(at, revision.at)
   }
 
-  claim if revision.redrawn is some(again) {
+  claim if revision.struck_again is some(again) {
     identical(
       Speaker.play.calls.map(call => call.args.strike),
       strikes(again)
@@ -65,7 +66,7 @@ pub fn revise(revision: Revision) {
   }
 
   for struck_at in revision.erased { Speaker.erase(revision.voice, struck_at, revision.at) }
-  cue = revision.redrawn else return
+  cue = revision.struck_again else return
   due = strikes(cue)
     .filter(it => it.voice == revision.voice)
     .map(it => Strike { ..it, silent_until: revision.at })
