@@ -14,8 +14,7 @@ pub type Drawings {
 pub fn Drawings.new() -> Drawings { Drawings {} }
 
 pub fn Drawings.draw(edit self, number: MapNumber, road: Road) {
-  claim @latest.get(number) == as_drawing(number, road) and @unlaid_road(number) == road
-  claim every other, kept in old @latest { other == number or @latest.get(other) == kept }
+  claim @unlaid_road(number) == road
 
   @unlaid.add(number)
   if as_drawing(number, road) is none {

@@ -7,6 +7,7 @@ import ./link { Link }
 import ./road { Road }
 import ./sheet { Note, Sheet }
 import ./show { MapNumber, Show }
+import ./tune { as_drawing }
 import ./voices { Accompaniment, Voice }
 
 // The first half of a beat takes this share of it, which is what makes the tune jaunty.
@@ -77,7 +78,14 @@ pub fn Player.settled_road(self) -> (MapNumber, Road) {
   (settled.number, @drawings.unlaid_road(settled.number) else settled.road())
 }
 
-pub fn Player.redraw(edit self, number: MapNumber, road: Road) { @drawings.draw(number, road) }
+pub fn Player.redraw(edit self, number: MapNumber, road: Road) {
+  claim @drawings.latest.get(number) == as_drawing(number, road)
+  claim every other, kept in old @drawings.latest {
+    other == number or @drawings.latest.get(other) == kept
+  }
+
+  @drawings.draw(number, road)
+}
 
 // A frame's work, in order: a road that has been drawn, each switch that can be carried out, and
 // then the next tick if it's due within `lead` seconds. With no lead, as in a pause, no tick is.

@@ -404,7 +404,17 @@ fn Show.grant_a_request(edit self) {
 
 // A flap that's in the air becomes a fold, and leaves the map at rest until the next act begins.
 fn Show.land_flap(edit self) {
+  claim identical(self, Show { ..old self, sheet: @sheet, act: @act })
+  claim @sheet.notes == old @sheet.notes
+  claim if old @act is :fold(fold, _) {
+    @sheet.folds == old @sheet.folds + [fold] and @act is :play(_) | :chord
+  } else {
+    @sheet == old @sheet and @act == old @act
+  }
+
   :fold(fold, _) = @act else return
+
+  // allow(slow-guard): A sheet has only a few folds.
   @sheet.fold(fold)
   @act = director.listen(@sheet.outline())
 }
@@ -476,6 +486,13 @@ fn Show.note_event(edit self) { (@last_event, @last_switched) = (@act, none) }
 fn Show.take_fresh_map(edit self, drawings: Drawings) {
   proved require plans.folds_none(@agenda) and plans.springs_none(@agenda)
   proved require @act == :blow_in
+  claim @sheet == Sheet(@tune.part(:road)) and @gust_voices.due_at.is_empty() and not @is_leaving
+  claim @act == :blow_in and @tick == old @tick and identical(@requests, old @requests)
+  claim if old @is_leaving {
+    @number == old @number % last_map + 1 and @drawing == drawings.latest.get(@number)
+  } else {
+    @number == old @number and @drawing == old @drawing
+  }
 
   if @is_leaving {
     @number = @number % last_map + 1
