@@ -1,7 +1,8 @@
 // The River and Railway switches.
 import test_tabs { BrowserTab, becomes_true, css, role, wait }
 import ./listener {
-  Ear, comes_to, figures, notes_shown, now, open_page, strikes_heard, switched_on,
+  Ear, comes_to, figures, note_count, notes_shown, now, open_page, press_all, strikes_heard,
+  switched_on,
 }
 import ./onlooker { Eye }
 import ./rules/folding { Cell, Fold }
@@ -11,15 +12,13 @@ import ./sound/speaker { Speaker }
 
 with test_tabs, Speaker = Ear {}
 
-// A change has a second to come in.
-fn soon_shows(tab: BrowserTab, expected: Str) -> Bool {
-  becomes_true(1s, () => figures(tab).join(", ") == expected)
-}
+// A switch has this long to take effect.
+const soon = 1s
 
 test "each switch lays its voice on the map and takes it off, and the address keeps up" {
   set_time_limit(120s)
   tab = open_page(address: "/?map=314")
-  expect switched_on(tab) == "Self-playing" and figures(tab)[2] == "40 notes"
+  expect switched_on(tab) == "Self-playing" and note_count(tab) == "40 notes"
   for (label, on, notes, voices, caption) in [
     ("River", "River", 56, "&voices=2", "The river joins in."),
     ("Railway", "River Railway", 80, "&voices=3", "The railway joins in."),
@@ -29,12 +28,13 @@ test "each switch lays its voice on the map and takes it off, and the address ke
   ] {
     tab.click(label)
     expect switched_on(tab) == on and tab.is_visible("Pause")
-    expect soon_shows(tab, "0 folds, 32 beats, {notes} notes") and switched_on(tab) == on
+    expect comes_to(tab, "0 folds, 32 beats, {notes} notes", within: soon)
+      and switched_on(tab) == on
     expect tab.address() == "/?map=314{voices}" and tab.texts(role(:status)) == [caption]
   }
 
   tab.reload()
-  expect switched_on(tab) == "Railway" and figures(tab)[2] == "64 notes"
+  expect switched_on(tab) == "Railway" and note_count(tab) == "64 notes"
   tab.click("Play")
   expect tab.texts(role(:status)) == ["Just as it was left."]
 }
@@ -59,17 +59,19 @@ test "R and T lay their voices on a folded map, folded with the rest" {
   tab.click("Play")
   expect column_three(tab) == [g4]
   tab.press("r")
-  expect soon_shows(tab, "2 folds, 16 beats, 56 notes") and column_three(tab) == [g4, c4]
+  expect comes_to(tab, "2 folds, 16 beats, 56 notes", within: soon)
+    and column_three(tab) == [g4, c4]
   tab.press("t")
-  expect soon_shows(tab, "2 folds, 16 beats, 80 notes") and column_three(tab) == [g4, c4, e_flat3]
+  expect comes_to(tab, "2 folds, 16 beats, 80 notes", within: soon)
+    and column_three(tab) == [g4, c4, e_flat3]
 }
 
 test "a railway that's switched off leaves the inset, and stays off as the map opens" {
   set_time_limit(120s)
   tab = open_page(address: "/?map=2718&voices=3&folds=r32")
-  expect switched_on(tab) == "River Railway" and figures(tab)[2] == "84 notes"
+  expect switched_on(tab) == "River Railway" and note_count(tab) == "84 notes"
   tab.press("t")
-  expect soon_shows(tab, "1 fold, 16 beats, 60 notes")
+  expect comes_to(tab, "1 fold, 16 beats, 60 notes", within: soon)
   expect tab.count(css(".voice-railway circle")) == 0
   expect tab.attribute(css(".voice-railway polyline"), "points") == ""
   tab.click("Open flat")
@@ -100,7 +102,7 @@ test "a railway that's switched off leaves no bead and no route on the glass" {
   expect glass_of(tab) != without
 
   // A pause doesn't hold the change up.
-  for key in ["t", "p"] { tab.press(key) }
+  press_all(tab, "t p")
   expect glass_of(tab) == without
 }
 
@@ -108,11 +110,9 @@ test "a switch leaves Draw on, and Undo doesn't take it back" {
   set_time_limit(120s)
   tab = open_page(address: "/?map=314")
   for label in ["Draw", "Clear road", "River"] { tab.click(label) }
-  expect soon_shows(tab, "0 folds, 32 beats, 16 notes") and switched_on(tab) == "Draw River"
-  at = Eye(tab, Paper {}).pixel_of(Cell { column: 0, row: 6 })
-  tab.point_at(css("canvas"), at.x, at.y)
-  tab.pointer_down()
-  tab.pointer_up()
+  expect comes_to(tab, "0 folds, 32 beats, 16 notes", within: soon)
+    and switched_on(tab) == "Draw River"
+  Eye(tab, Paper {}).click(0, 6)
   expect notes_shown(tab) == "17 notes"
   tab.click("Undo")
   expect notes_shown(tab) == "16 notes"
@@ -122,17 +122,18 @@ test "a switch leaves Draw on, and Undo doesn't take it back" {
 
   // The keys work while Draw is on, and while a switch has the focus.
   tab.press_in("River", "t")
-  expect soon_shows(tab, "0 folds, 32 beats, 80 notes") and switched_on(tab) == "Draw River Railway"
+  expect comes_to(tab, "0 folds, 32 beats, 80 notes", within: soon)
+    and switched_on(tab) == "Draw River Railway"
 }
 
 test "a gust blows in a river that was switched off, and its switch comes on just then" {
   set_time_limit(120s)
   tab = open_page(address: "/?map=314&voices=2&folds=l32")
   tab.click("River")
-  expect soon_shows(tab, "1 fold, 16 beats, 40 notes")
+  expect comes_to(tab, "1 fold, 16 beats, 40 notes", within: soon)
   tab.click("Gust")
-  expect becomes_true(12s, () => tab.is_checked("River") or figures(tab)[2] != "40 notes")
-  expect switched_on(tab) == "River" and figures(tab)[2] == "56 notes"
+  expect becomes_true(12s, () => tab.is_checked("River") or note_count(tab) != "40 notes")
+  expect switched_on(tab) == "River" and note_count(tab) == "56 notes"
   expect tab.has_text(role(:status), "A river blows in")
 }
 
@@ -140,13 +141,13 @@ test "the hands bring back a railway that was switched off, and the next map has
   set_time_limit(10m)
   tab = open_page(address: "/?map=314&voices=3&folds=l32")
   tab.click("Railway")
-  expect soon_shows(tab, "1 fold, 16 beats, 56 notes")
+  expect comes_to(tab, "1 fold, 16 beats, 56 notes", within: soon)
   tab.click("Self-playing")
   expect becomes_true(60s, () => tab.has_text(role(:status), "of course, the railway"))
   expect switched_on(tab) == "Self-playing River Railway"
   expect becomes_true(60s, () => figures(tab)[1..] == ["1 chord", "80 notes"])
   expect becomes_true(40s, () => tab.is_visible("Map No. 315"))
-  expect switched_on(tab) == "Self-playing" and figures(tab)[2] == "41 notes"
+  expect switched_on(tab) == "Self-playing" and note_count(tab) == "41 notes"
 }
 
 test "a switch that's pressed as a corner lifts lets the map spring flat, but not blow away" {

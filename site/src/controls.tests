@@ -1,7 +1,7 @@
 import random
 import test_tabs { BrowserTab, becomes_true, css, role, wait }
 import ./commands { Command }
-import ./listener { Ear, comes_to, figures, open_page, pitches_heard }
+import ./listener { Ear, comes_to, figures, fold_count, open_page, pitches_heard, press_all }
 import ./rules/director { can_grant }
 import ./rules/show { Show }
 import ./sound/speaker { Speaker }
@@ -35,7 +35,7 @@ test "the keys fold the map, and the hands wait until it's given back" {
   expect not tab.is_checked("Self-playing")
   expect comes_to(tab, "3 folds, 4 beats, 44 notes")
   wait(6s)
-  expect figures(tab)[0] == "3 folds"
+  expect fold_count(tab) == "3 folds"
   tab.click("Self-playing")
   expect comes_to(tab, "4 folds, 4 beats, 44 notes")
   tab.press("u")
@@ -150,7 +150,7 @@ test "hasty presses leave the same buttons on offer as patient ones do" {
 test "the keys can fold two panels over, as a drag can" {
   set_time_limit(120s)
   tab = open_page()
-  for key in ["2", "left"] { tab.press(key) }
+  press_all(tab, "2 left")
   wait(3s)
   expect figures(tab) == ["1 fold", "24 beats", "44 notes"]
 }
@@ -168,10 +168,10 @@ test "a digit waits a second and a half for its arrow" {
 test "a counted fold that would land off the table does nothing, and one that fits is made" {
   set_time_limit(120s)
   tab = open_page(address: "/?map=314")
-  for key in ["5", "left"] { tab.press(key) }
+  press_all(tab, "5 left")
   wait(3s)
-  expect figures(tab)[0] == "0 folds" and tab.is_checked("Self-playing") and tab.is_visible("Play")
-  for key in ["3", "left"] { tab.press(key) }
+  expect fold_count(tab) == "0 folds" and tab.is_checked("Self-playing") and tab.is_visible("Play")
+  press_all(tab, "3 left")
   expect comes_to(tab, "1 fold, 20 beats, 40 notes") and tab.address() == "/?map=314&folds=l40"
 }
 

@@ -1,16 +1,13 @@
 import test_tabs { BrowserTab, css, wait }
 import ./listener {
-  Ear, comes_to, figures, notes_shown, now, open_page, pitches_heard, strikes_heard, three_notes,
+  Ear, comes_to, figures, fold_count, notes_shown, now, open_page, pitches_heard, press_all,
+  strikes_heard, three_notes,
 }
 import ./onlooker { Eye }
 import ./rules/paper { Paper }
 import ./sound/speaker { Speaker }
 
 with test_tabs, Speaker = Ear {}
-
-fn press_all(tab: BrowserTab, keys: Str) {
-  for key in keys.words() { tab.press(key) }
-}
 
 fn is_framed(eye: Eye, column: Int, row: Int) -> Bool {
   at = eye.pixel_of(Cell { column, row })
@@ -40,7 +37,7 @@ test "the keys alone can draw" {
   expect tab.address().starts_with("/?map=314&road=ghg")
   press_all(tab, "z z")
   expect notes_shown(tab) == "40 notes" and tab.address() == "/?map=314"
-  expect figures(tab)[0] == "0 folds" and tab.is_disabled("Undo")
+  expect fold_count(tab) == "0 folds" and tab.is_disabled("Undo")
 }
 
 test "Draw opens a folded map, and Clear and Restore leave the other voices alone" {

@@ -1,9 +1,8 @@
 // Drawings that are left behind, and found again by Next map, Back and Forward.
 import random
 import test_tabs { BrowserTab, becomes_true, css, wait }
-import ./listener { Ear, figures, notes_shown, open_page }
+import ./listener { Ear, note_count, notes_shown, open_page, press_all }
 import ./onlooker { Eye }
-import ./rules/folding { Cell }
 import ./rules/paper { Paper }
 import ./sound/speaker { Speaker }
 
@@ -16,15 +15,10 @@ fn draw_afresh(tab: BrowserTab, cells: [(Int, Int)]) {
   tab.click("Draw")
   tab.click("Clear road")
   expect notes_shown(tab) == "0 notes"
-  for (column, row) in cells {
-    at = Eye(tab, Paper {}).pixel_of(Cell { column, row })
-    tab.point_at(css("canvas"), at.x, at.y)
-    tab.pointer_down()
-    tab.pointer_up()
-  }
+  for (column, row) in cells { Eye(tab, Paper {}).click(column, row) }
 }
 
-fn showing(tab: BrowserTab) -> (Text, Text) { (figures(tab)[2], tab.address()) }
+fn showing(tab: BrowserTab) -> (Text, Text) { (note_count(tab), tab.address()) }
 
 // This gives the notes that the map has in its first frame, and waits for it to come to rest.
 fn go_to_next_map(tab: BrowserTab, number: Int) -> (Text, Text) {
@@ -105,7 +99,7 @@ test "no run of Next map, Back and Forward loses the latest drawing on any map" 
 
     // Whatever the page remembers, it shows what its address says.
     wait(250ms)
-    expect (figures(tab)[2] == "1 note") == tab.address().contains("road")
+    expect (note_count(tab) == "1 note") == tab.address().contains("road")
   }
 
   while map_shown(tab) > 314 { tab.back() }
@@ -113,7 +107,7 @@ test "no run of Next map, Back and Forward loses the latest drawing on any map" 
 }
 
 fn is_waiting_at(tab: BrowserTab, notes: Str, address: Str) -> Bool {
-  tab.address() == address and figures(tab)[2] == notes and tab.is_visible("Play")
+  tab.address() == address and note_count(tab) == notes and tab.is_visible("Play")
 }
 
 test "Back returns to a drawing as it blows away, just as it does later" {
@@ -142,7 +136,7 @@ test "however soon after Next map, one Back returns to the drawing, and the next
   tab = open_page(address: "/?map=7")
   tab.visit(opened)
   tab.set_frame_rate(8)
-  for key in keys.words() { tab.press(key) }
+  press_all(tab, keys)
   wait(each(0s, 750ms, 4s))
 
   // Meanwhile the address still names the map that's showing.
@@ -174,7 +168,7 @@ test "Next map from an older address leaves a way back to that map's latest draw
 test "Back returns to a drawing that was changed faster than its address could follow" {
   set_time_limit(5m)
   tab = open_page(address: one_note)
-  for key in ["d", "right"] { tab.press(key) }
+  press_all(tab, "d right")
   for _ in 0..61 {
     tab.press("b")
     wait(125ms)

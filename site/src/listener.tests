@@ -22,6 +22,10 @@ pub fn open_page(address: Str = "/?map=1") -> BrowserTab {
   tab
 }
 
+pub fn press_all(tab: BrowserTab, keys: Str) {
+  for key in keys.words() { tab.press(key) }
+}
+
 // The time on the player's clock, as of the latest frame.
 pub fn now() -> F64 {
   Speaker.keep_time.calls.last()?.args.now else panic("no frame has run")
@@ -34,20 +38,22 @@ pub fn pitches_heard() -> List<Int> {
 }
 
 pub fn figures(tab: BrowserTab) -> List<Text> { tab.texts(css("figcaption span")) }
+pub fn fold_count(tab: BrowserTab) -> Text { figures(tab)[0] }
+pub fn note_count(tab: BrowserTab) -> Text { figures(tab)[2] }
 
 // The switches that are on.
 pub fn switched_on(tab: BrowserTab) -> Text {
   ["Self-playing", "Draw", "River", "Railway"].filter(label => tab.is_checked(label)).join(" ")
 }
 
-pub fn comes_to(tab: BrowserTab, expected: Str) -> Bool {
-  becomes_true(12s, () => figures(tab).join(", ") == expected)
+pub fn comes_to(tab: BrowserTab, expected: Str, within: Duration = 12s) -> Bool {
+  becomes_true(within, () => figures(tab).join(", ") == expected)
 }
 
 // A change to the road is handed to the speaker in one frame, and shown in the next.
 pub fn notes_shown(tab: BrowserTab) -> Text {
   wait(250ms)
-  figures(tab)[2]
+  note_count(tab)
 }
 
 // Map 314, with a road of E♭4 and C6 in its first two columns, and G4 in its last.

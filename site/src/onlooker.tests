@@ -1,4 +1,4 @@
-// Helpers for the page's tests, which find the beads by the pixels of the canvas.
+// Helpers for the page's tests, which find and click the beads by the pixels of the canvas.
 import test_tabs { BrowserTab, TestColor, css }
 import ./glass/geometry { Point, center_of, point, rect_of, row_height }
 import ./picture/camera { Camera }
@@ -23,6 +23,19 @@ fn span_of(places: [Int]) -> Span {
 
 // Where the middle of a cell is on the canvas.
 pub fn Eye.pixel_of(self, cell: Cell) -> Point { @camera.to_screen(center_of(cell)) }
+
+// Presses on the first of these columns and rows, and lets go on the last.
+pub fn Eye.press_through(self, stops: [(Int, Int)]) {
+  for i, (column, row) in stops {
+    at = @pixel_of(Cell { column, row })
+    @tab.point_at(css("canvas"), at.x, at.y)
+    if i == 0 { @tab.pointer_down() }
+  }
+
+  @tab.pointer_up()
+}
+
+pub fn Eye.click(self, column: Int, row: Int) { @press_through([(column, row)]) }
 
 pub fn Eye.is_lit(self, cell: Cell) -> Bool {
   color = @color_near(cell, Point {})

@@ -14,24 +14,9 @@ fn open_cleared() -> Eye {
   Eye(tab, Paper {})
 }
 
-fn point_at(eye: Eye, column: Int, row: Int) {
-  at = eye.pixel_of(Cell { column, row })
-  eye.tab.point_at(css("canvas"), at.x, at.y)
-}
-
-// With one stop, this is a click.
-fn press_through(eye: Eye, stops: [(Int, Int)]) {
-  for i, (column, row) in stops {
-    point_at(eye, column, row)
-    if i == 0 { eye.tab.pointer_down() }
-  }
-
-  eye.tab.pointer_up()
-}
-
 fn open_three_notes() -> Eye {
   eye = open_cleared()
-  for stop in [(0, 6), (1, 15), (63, 8)] { press_through(eye, [stop]) }
+  for (column, row) in [(0, 6), (1, 15), (63, 8)] { eye.click(column, row) }
   expect notes_shown(eye.tab) == "3 notes" and eye.tab.address() == three_notes
   eye
 }
@@ -51,12 +36,12 @@ test "a click moves a note or removes it, and Undo and Restore bring it back" {
   set_time_limit(5m)
   eye = open_three_notes()
   tab = eye.tab
-  press_through(eye, [(1, 3)])
+  eye.click(1, 3)
   expect notes_shown(tab) == "3 notes" and tab.address() == three_notes.replace("gp", "gd")
   expect tab.texts(css(".pitch")) == ["G3"]
   expect eye.voice_in_middle(Cell { column: 1, row: 3 }) == :road
   expect eye.voice_in_middle(Cell { column: 1, row: 15 }) is none
-  press_through(eye, [(1, 3)])
+  eye.click(1, 3)
   expect notes_shown(tab) == "2 notes"
   for _ in 0..2 { tab.click("Undo") }
   expect notes_shown(tab) == "3 notes" and tab.address() == three_notes
@@ -68,7 +53,7 @@ test "a click moves a note or removes it, and Undo and Restore bring it back" {
 test "a drag in one move draws in every column and folds nothing, and one Undo takes it back" {
   set_time_limit(5m)
   eye = open_cleared()
-  press_through(eye, [(10, 2), (20, 12)])
+  eye.press_through([(10, 2), (20, 12)])
   wait(2s)
   expect figures(eye.tab) == ["0 folds", "32 beats", "11 notes"]
   expect eye.tab.address() == "/?map=314&road={"x".repeat(10)}cdefghijklm{"x".repeat(43)}"
@@ -79,10 +64,10 @@ test "a drag in one move draws in every column and folds nothing, and one Undo t
 test "nothing is drawn in the sky, until a drag comes onto the map" {
   set_time_limit(5m)
   eye = open_cleared()
-  press_through(eye, [(-1, 5)])
-  press_through(eye, [(5, 20), (30, 20)])
+  eye.click(-1, 5)
+  eye.press_through([(5, 20), (30, 20)])
   expect notes_shown(eye.tab) == "0 notes"
-  press_through(eye, [(-5, 19), (-3, 4), (2, 4)])
+  eye.press_through([(-5, 19), (-3, 4), (2, 4)])
   expect notes_shown(eye.tab) == "3 notes" and eye.tab.address().contains("road=eeex")
 }
 
@@ -110,7 +95,7 @@ test "a drag neither draws nor folds while the map is still opening" {
   eye = Eye(open_page(address: "{three_notes}&folds=l32"), Paper {})
   wait(125ms)
   eye.tab.click("Draw")
-  press_through(eye, [(50, 10), (15, 10)])
+  eye.press_through([(50, 10), (15, 10)])
   wait(2500ms)
   expect eye.tab.address() == three_notes and eye.tab.is_checked("Draw")
 }

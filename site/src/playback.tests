@@ -1,7 +1,9 @@
 // These hold what reaches the speaker against the pixels of the canvas.
 import random
 import test_tabs { BrowserTab, becomes_true, css, wait }
-import ./listener { Ear, figures, now, open_page, pitches_heard, strikes_heard }
+import ./listener {
+  Ear, figures, fold_count, now, open_page, pitches_heard, press_all, strikes_heard,
+}
 import ./onlooker { Eye }
 import ./rules/beads { Bead }
 import ./rules/creases { folds_of }
@@ -74,7 +76,7 @@ fn open_folded(case: Case) -> Eye {
   tab = open_flat(case)
   for made, key in case.keys.words().list() {
     if key == "drag" { drag_in_three_panels(tab) } else { tab.press(key) }
-    expect becomes_true(5s, () => figures(tab)[0] == (made + 1).with_noun("fold", "folds"))
+    expect becomes_true(5s, () => fold_count(tab) == (made + 1).with_noun("fold", "folds"))
   }
 
   // The camera has to settle.
@@ -173,7 +175,7 @@ test "a flap keeps its beads until it lands" {
   while not strikes_heard()[earlier..].any(strike => strike.sound == :noise(:pat)) { wait(125ms) }
   tab.click("Pause")
   wait(1s)
-  expect figures(tab)[0] == "0 folds"
+  expect fold_count(tab) == "0 folds"
   eye = Eye(tab, Paper {})
   for note in compose(case.number).notes {
     Cell { column, row } = note.home
@@ -301,8 +303,8 @@ test "the keys can make each fold that a drag has to choose from" {
   case = Case { number: 1, has_all_voices: false, keys, folds: [first, second, fold] }
 
   tab = open_page()
-  for key in case.keys.words() { tab.press(key) }
-  expect becomes_true(6s, () => figures(tab)[0] == "3 folds")
+  press_all(tab, case.keys)
+  expect becomes_true(6s, () => fold_count(tab) == "3 folds")
   start = now()
   wait(1500ms)
   heard = beads_heard(case, start, now())
