@@ -1,6 +1,7 @@
-import test_tabs { css, role, wait }
+// What the address holds, and what a link opens.
+import test_tabs { role, wait }
 import ./listener {
-  Ear, comes_to, figures, open_page, pitches_heard, strikes_heard, switched_on, three_notes,
+  Ear, figures, open_page, pitches_heard, strikes_heard, switched_on, three_notes,
 }
 import ./sound/speaker { Speaker }
 
@@ -70,30 +71,22 @@ test "a damaged link opens the plain map, and says so" {
   expect tab.address() == "/?map=314"
 }
 
-test "Back returns to a drawing that Next map left behind, and nothing else adds history" {
-  set_time_limit(5m)
-  tab = open_page(address: "/?map=7")
-  tab.visit(three_notes)
-  tab.press("left")
+test "the address follows the map, and a reload keeps it" {
+  set_time_limit(120s)
+  tab = open_page(address: "/?map=41")
+  expect tab.is_visible("Map No. 41")
+  tab.click("Next map")
   wait(2s)
-  expect tab.address() == "{three_notes}&folds=l32"
-  tab.click("Next map")
-  expect comes_to(tab, "0 folds, 32 beats, 41 notes") and tab.address() == "/?map=315"
-  tab.click("Next map")
-  wait(3s)
-  expect tab.address() == "/?map=316" and tab.count(css(".lit")) > 0
+  expect tab.address() == "/?map=42"
+  tab.reload()
+  expect tab.is_visible("Map No. 42")
+}
 
-  (heard, damped) = (strikes_heard().size, Speaker.damp_notes.calls.size)
-  tab.back()
-  expect tab.count(css(".lit")) == 0 and Speaker.damp_notes.calls.size == damped + 1
-  wait(500ms)
-  expect tab.address() == "{three_notes}&folds=l32" and tab.is_visible("Map No. 314")
-  expect figures(tab) == ["1 fold", "16 beats", "3 notes"] and strikes_heard().size == heard
-
-  tab.forward()
-  expect tab.address() == "/?map=316" and tab.is_visible("Map No. 316")
-  for _ in 0..2 { tab.back() }
-  expect tab.address() == "/?map=7" and tab.is_visible("Map No. 7")
+test "an address that names no map gets one at random" {
+  set_time_limit(120s)
+  tab = open_page(address: each("/", "/?map=0", "/?map=atlas", "/?map=10000"))
+  number = tab.address().strip_prefix("/?map=")?.to_int() else 0
+  expect 1 <= number <= 9999 and tab.is_visible("Map No. {number}")
 }
 
 test "a link that names no map gets one at random, and its other parts apply" {

@@ -57,24 +57,6 @@ test "the arrow keys move the volume slider, and don't fold the map from there" 
   expect tab.value("Volume") == "89" and tab.is_visible("Play")
 }
 
-test "the address follows the map, and a reload keeps it" {
-  set_time_limit(120s)
-  tab = open_page(address: "/?map=41")
-  expect tab.is_visible("Map No. 41")
-  tab.click("Next map")
-  wait(2s)
-  expect tab.address() == "/?map=42"
-  tab.reload()
-  expect tab.is_visible("Map No. 42")
-}
-
-test "an address that names no map gets one at random" {
-  set_time_limit(120s)
-  tab = open_page(address: each("/", "/?map=0", "/?map=atlas", "/?map=10000"))
-  number = tab.address().strip_prefix("/?map=")?.to_int() else 0
-  expect 1 <= number <= 9999 and tab.is_visible("Map No. {number}")
-}
-
 test "the legend lists the keys, which do nothing while it's open" {
   tab = open_page()
   tab.click("Legend")

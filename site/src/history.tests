@@ -1,7 +1,9 @@
 // Drawings that are left behind, and found again by Next map, Back and Forward.
 import random
 import test_tabs { BrowserTab, becomes_true, css, wait }
-import ./listener { Ear, note_count, notes_shown, open_page, press_all }
+import ./listener {
+  Ear, comes_to, figures, note_count, notes_shown, open_page, press_all, strikes_heard, three_notes,
+}
 import ./onlooker { Eye }
 import ./rules/paper { Paper }
 import ./sound/speaker { Speaker }
@@ -28,6 +30,32 @@ fn go_to_next_map(tab: BrowserTab, number: Int) -> (Text, Text) {
   wait(1s)
   expect showing(tab) == at_first
   at_first
+}
+
+test "Back returns to a drawing that Next map left behind, and nothing else adds history" {
+  set_time_limit(5m)
+  tab = open_page(address: "/?map=7")
+  tab.visit(three_notes)
+  tab.press("left")
+  wait(2s)
+  expect tab.address() == "{three_notes}&folds=l32"
+  tab.click("Next map")
+  expect comes_to(tab, "0 folds, 32 beats, 41 notes") and tab.address() == "/?map=315"
+  tab.click("Next map")
+  wait(3s)
+  expect tab.address() == "/?map=316" and tab.count(css(".lit")) > 0
+
+  (heard, damped) = (strikes_heard().size, Speaker.damp_notes.calls.size)
+  tab.back()
+  expect tab.count(css(".lit")) == 0 and Speaker.damp_notes.calls.size == damped + 1
+  wait(500ms)
+  expect tab.address() == "{three_notes}&folds=l32" and tab.is_visible("Map No. 314")
+  expect figures(tab) == ["1 fold", "16 beats", "3 notes"] and strikes_heard().size == heard
+
+  tab.forward()
+  expect tab.address() == "/?map=316" and tab.is_visible("Map No. 316")
+  for _ in 0..2 { tab.back() }
+  expect tab.address() == "/?map=7" and tab.is_visible("Map No. 7")
 }
 
 test "a map blows in with the road that it was left with, whether drawn or restored" {
