@@ -1,8 +1,7 @@
 import ../glass/geometry { center_of, point }
 import ../rules/director { Request }
 import ../rules/meddling { Meddling }
-import ../rules/paper { Paper }
-import ../rules/player { Cue, Revision }
+import ../rules/session { Session }
 import ../rules/show { MapNumber }
 
 const viewport = point(1280.0, 600.0)
@@ -37,62 +36,15 @@ table Screen        | size: Point {
   phone_on_its_side | point(667.0, 230.0)
 }
 
-// A bead, as it lay when it was struck, and how long it sounds for.
-data Ringing { bead: Bead, struck_at: F64, from: F64, to: F64 }
+fn check_next_frame(edit session: Session, edit scene: Scene) {
+  size = scene.camera.viewport
+  session.frame(0.05)
+  scene.follow(session.player, size, 0.05)
+  scene.blow(session.player, 0.05)
 
-// Does what the page does in each frame, and keeps its own account of what can be heard.
-data Rehearsal { player: Player, scene: Scene, ringing: List<Ringing> = [] }
-
-fn Rehearsal.new(number: MapNumber, screen: Screen) -> Rehearsal {
-  Rehearsal { player: Player(number), scene: Scene(Show(number), screen.size) }
-}
-
-fn Rehearsal.listen(edit self) {
-  while @player.take_cue(0.02, 0.15) is some(cue) {
-    if cue.damps_notes() {
-      for edit tone in @ringing { tone.to = min(tone.to, cue.at) }
-    }
-
-    @ringing.append(struck_in(cue))
-  }
-}
-
-fn Rehearsal.hear_revision(edit self, revision: Revision) {
-  for edit tone in @ringing {
-    if tone.bead.voice == revision.voice and revision.erased.has(tone.struck_at) {
-      tone.to = min(tone.to, revision.at)
-    }
-  }
-
-  cue = revision.struck_again else return
-  for tone in struck_in(cue).filter(tone => tone.bead.voice == revision.voice) {
-    @ringing.push(Ringing { ..tone, from: max(tone.from, revision.at) })
-  }
-}
-
-fn struck_in(cue: Cue) -> List<Ringing> {
-  paper = Paper.after(cue.show.sheet.folds)
-  length = if cue.show.act == :chord { 3.0 } else { 0.5 }
-  cue.show.sounding().map(note => {
-    bead = Bead { voice: note.voice, cell: paper.place(note.home) }
-    Ringing { bead, struck_at: cue.at, from: cue.at, to: cue.at + length }
-  })
-}
-
-fn Rehearsal.check_next_frame(edit self) {
-  size = @scene.camera.viewport
-  while @player.take_switch(0.02) is some(revision) { @hear_revision(revision) }
-  @listen()
-  @player.pass_time(0.05)
-  @scene.follow(@player, size, 0.05)
-  @scene.blow(@player, 0.05)
-
-  now = @player.now
-  @ringing.retain(tone => now < tone.to)
-  lit = lit_beads(@player)
-  expect Set.of(lit.keys())
-    == Set.of(@ringing.filter(tone => tone.from <= now).map(tone => tone.bead))
-  pose = @scene.pose(@player)
+  lit = lit_beads(session.player)
+  expect Set.of(lit.keys()) == Set.of(session.ringing().map(tone => tone.bead))
+  pose = scene.pose(session.player)
   for bead, _ in lit {
     at = pose.project(center_of(bead.cell))
     expect pose.flap is none and 0.0 < at.x < size.x and 0.0 < at.y < size.y
@@ -101,22 +53,23 @@ fn Rehearsal.check_next_frame(edit self) {
 
 test "all through the story, the lit beads are those that ring, and are in the picture" {
   set_time_limit(120s)
-  var rehearsal = Rehearsal(5, each(Screen.laptop, :phone, :phone_on_its_side))
-  while rehearsal.player.current.show.number == 5 { rehearsal.check_next_frame() }
+  screen = each(Screen.laptop, :phone, :phone_on_its_side)
+  var session = Session { player: Player(5) }, scene = Scene(Show(5), screen.size)
+  while session.player.current.show.number == 5 { check_next_frame(edit session, edit scene) }
 }
 
 test "so are they after any meddling" (number: MapNumber, screen: Screen, moves: Meddling) {
   set_time_limit(120s)
-  var rehearsal = Rehearsal(number, screen)
+  var session = Session { player: Player(number) }, scene = Scene(Show(number), screen.size)
   for (move, pause) in moves {
     match move.request() {
-      some(request) => rehearsal.player.ask(request)
-      none if move is :switch(voice, is_on) => rehearsal.player.switch(voice, is_on)
-      none => rehearsal.player.set_self_playing(true)
+      some(request) => session.player.ask(request)
+      none if move is :switch(voice, is_on) => session.player.switch(voice, is_on)
+      none => session.player.set_self_playing(true)
     }
 
-    for _ in 0..4 * pause { rehearsal.check_next_frame() }
+    for _ in 0..4 * pause { check_next_frame(edit session, edit scene) }
   }
 
-  for _ in 0..200 { rehearsal.check_next_frame() }
+  for _ in 0..200 { check_next_frame(edit session, edit scene) }
 }

@@ -148,7 +148,7 @@ pub fn Player.is_switched_on(self, voice: Accompaniment) -> Bool {
 }
 
 // Carries out one switch that has been pressed, if the map is at rest and isn't about to be left.
-pub fn Player.take_switch(edit self, notice: F64) -> Revision? {
+fn Player.take_switch(edit self, notice: F64) -> Revision? {
   spec was = old @latest.show
   spec is_at_rest = was.act is :play(_) | :chord | :join(_) | :lift_corner
   claim (result is not none)

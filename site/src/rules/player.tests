@@ -2,6 +2,7 @@ import random
 import ./history { link_shown }
 import ./link { Query }
 import ./meddling { Meddling, scribble }
+import ./session { Session }
 import ./voices { Voices }
 
 fn take_cues(edit player: Player) -> List<Cue> {
@@ -59,69 +60,6 @@ test "a pause skips no tick and repeats none" {
   expect after.map(cue => cue.show.tick) == [1, 2]
   expect after[0].at.is_near(60.02, 0.0001)
 }
-
-data Tone { note: Note, struck_at: F64, from: F64, to: F64 }
-
-// Does what the page does in each frame, and keeps its own account of what the speaker is playing.
-data Session {
-  player: Player,
-  latency: F64 = 0.0,
-  tones: List<Tone> = [],
-  switched: List<Revision> = [],
-  // What the speaker was told to prepare, before this frame's time had passed.
-  coming: List<Cue> = [],
-}
-
-fn Session.frame(edit self, seconds: F64) {
-  @coming = @player.coming_cues()
-  @player.pass_time(seconds)
-  for order in @player.hand_out(0.02 + @latency, 0.15 + @latency) {
-    match order {
-      :revise(revision) => @revise(revision)
-      :perform(cue) => @perform(cue)
-    }
-  }
-}
-
-fn Session.perform(edit self, cue: Cue) {
-  if cue.damps_notes() {
-    for edit tone in @tones { tone.cut_off(cue.at) }
-  }
-
-  @strike(cue, cue.show.sounding(), cue.at)
-}
-
-fn Session.revise(edit self, revision: Revision) {
-  expect revision.at >= @player.now + @latency
-  if revision.voice != :road { @switched.push(revision) }
-  for edit tone in @tones {
-    if tone.note.voice == revision.voice and revision.erased.has(tone.struck_at) {
-      tone.cut_off(revision.at)
-    }
-  }
-
-  if revision.struck_again is some(cue) {
-    expect cue.at >= revision.at or cue.show.act == :chord
-    @strike(
-      cue,
-      cue.show.sounding().filter(note => note.voice == revision.voice),
-      max(cue.at, revision.at),
-    )
-  }
-}
-
-fn Tone.cut_off(edit self, at: F64) { @to = min(@to, at) }
-
-fn Session.strike(edit self, cue: Cue, notes: [Note], from: F64) {
-  expect from >= @player.now + @latency
-  expect @coming.any(
-    it => it.show.act == cue.show.act and it.show.sounding() == cue.show.sounding()
-  )
-  to = cue.at + (if cue.show.act == :chord { 3.0 } else { 0.5 })
-  for note in notes { @tones.push(Tone { note, struck_at: cue.at, from, to }) }
-}
-
-fn Session.ringing(self) -> List<Tone> { @tones.filter(tone => tone.from <= @player.now < tone.to) }
 
 fn any_accompaniment(edit rng: random.Rng) -> Accompaniment {
   if rng.chance(0.5) { :river } else { :railway }
@@ -204,11 +142,9 @@ test "a road that's drawn in haste waits until its own map is here and flat" {
     == [(314, true, 0), (315, true, 0), (315, true, 1)]
 }
 
-fn Session.pass(edit self, frames: Int) {
-  for _ in 0..frames { @frame(0.02) }
+fn shows(session: Session, voice: Voice) -> Bool {
+  session.player.current.show.sheet.has_voice(voice)
 }
-
-fn Session.has(self, voice: Voice) -> Bool { @player.current.show.sheet.has_voice(voice) }
 
 test "a switch comes within a second, and the rest is heard just as if it hadn't been pressed" {
   is_on = each(true, false)
@@ -227,7 +163,7 @@ test "a switch comes within a second, and the rest is heard just as if it hadn't
     untouched.pass(1)
   }
 
-  expect session.has(:river) == is_on
+  expect shows(session, :river) == is_on
   expect session.tones.filter(tone => tone.note.voice != :river)
     == untouched.tones.filter(tone => tone.note.voice != :river)
 }
@@ -242,11 +178,11 @@ test "a switch waits while the map moves, and a second press takes it back" {
   session.player.switch(:river, true)
   for is_on in [true, false] { session.player.switch(:railway, is_on) }
   while session.player.current.show.act is not :play(_) {
-    expect not session.has(:river) and session.player.is_switched_on(:river)
+    expect not shows(session, :river) and session.player.is_switched_on(:river)
     session.pass(1)
   }
 
-  expect session.has(:river) and not session.has(:railway)
+  expect shows(session, :river) and not shows(session, :railway)
   expect session.player.current.show.sheet.folds.size == 2
 }
 
