@@ -57,6 +57,10 @@ export function strength(samples, row, from, to) {
   return (2 * Math.hypot(x, y)) / ((to - from) * rate)
 }
 
+// The amplitude of the five lowest rows together, over a tenth of a second.
+export const bass = (samples, from) =>
+  Math.hypot(...[0, 1, 2, 3, 4].map(row => strength(samples, row, from, from + 0.1)))
+
 // The moment near this time at which a row's pitch grows the most, and by how much it does.
 export function onset(samples, row, near) {
   let best = { rise: -Infinity }

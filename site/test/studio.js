@@ -136,6 +136,14 @@ function openStudio(settings) {
       }
     },
 
+    // Folds the map down into the bass, and then sideways to a single column.
+    async foldToTheChord({ pause = 1.2 } = {}) {
+      for (const label of [...Array(2).fill("Fold down"), ...Array(6).fill("Fold to the left")]) {
+        await this.click(label)
+        await this.wait(pause)
+      }
+    },
+
     async stopTheHands() {
       document.querySelector("[role=switch]:checked").click()
       await settle()

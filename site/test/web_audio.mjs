@@ -3,7 +3,7 @@
 import assert from "node:assert/strict"
 import { test } from "node:test"
 import {
-  assertHeardAsLit, between, lightings, onset, peak, record, rowPitches, strength,
+  assertHeardAsLit, bass, between, lightings, onset, peak, record, rowPitches, strength,
 } from "./recording.mjs"
 
 async function playTheRoad(studio) {
@@ -45,24 +45,20 @@ test("a hidden tab falls silent, and comes back in time with its picture", async
 
 test("a chord rings until it's unfolded and no longer, and later notes aren't damped", async () => {
   const { frames, both } = await record({ seconds: 18 }, async studio => {
-    for (const label of [...Array(2).fill("Fold down"), ...Array(6).fill("Fold to the left")]) {
-      await studio.click(label)
-      await studio.wait(1.2)
-    }
+    await studio.foldToTheChord()
     await studio.click("Unfold")
     await studio.wait(3)
   })
   const struck = frames.find((frame, i) => frame.lit.length === 44 && !frames[i - 1].lit.length).at
   const dark = frames.find(frame => frame.at > struck && frame.lit.length === 0).at
   const relit = frames.find(frame => frame.at > dark && frame.lit.length > 0).at
-  const rows = [0, 1, 2, 3, 4]
-  const bass = from => Math.hypot(...rows.map(row => strength(both, row, from, from + 0.1)))
 
   // Left alone, the chord would stay lit on the inset for 1.8 seconds.
   assert(dark - struck < 1.5)
-  assert(bass(struck) > 0.1 && bass(dark - 0.13) > 0.1, "the chord wasn't heard while it was lit")
-  assert(bass(dark + 0.05) < bass(dark - 0.13) / 4, "more than the chord's echo rang on")
-  assert(bass(relit) > 0.1, "the notes after the chord weren't heard")
+  const lastLit = bass(both, dark - 0.13)
+  assert(bass(both, struck) > 0.1 && lastLit > 0.1, "the chord wasn't heard while it was lit")
+  assert(bass(both, dark + 0.05) < lastLit / 4, "more than the chord's echo rang on")
+  assert(bass(both, relit) > 0.1, "the notes after the chord weren't heard")
 })
 
 test("a bead of two notes is heard louder than a bead of one", async () => {
@@ -89,11 +85,12 @@ test("a bead of two notes is heard louder than a bead of one", async () => {
 test("a chord of all three voices doesn't clip at full volume", async () => {
   const { frames, left, right } = await record({ seconds: 40, samplesPerFrame: 2944 }, async studio => {
     await studio.setVolume(100)
-    const folds = [...Array(2).fill("Fold down"), ...Array(6).fill("Fold to the left")]
-    for (const label of [...folds, "Gust", "Gust", ...folds]) {
-      await studio.click(label)
-      await studio.wait(label === "Gust" ? 7 : 1.3)
+    await studio.foldToTheChord({ pause: 1.3 })
+    for (let gust = 0; gust < 2; gust++) {
+      await studio.click("Gust")
+      await studio.wait(7)
     }
+    await studio.foldToTheChord({ pause: 1.3 })
   })
   assert(frames.some(frame => frame.lit.length > 80), "the three voices never made one chord")
   assert(peak(left) < 1 && peak(right) < 1)
