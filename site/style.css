@@ -16,8 +16,9 @@
 }
 
 main {
+  --lowest-map: 11rem;
   display: grid;
-  grid-template: auto minmax(11rem, 1fr) auto / minmax(0, 1fr);
+  grid-template: auto minmax(var(--lowest-map), 1fr) auto / minmax(0, 1fr);
   min-height: 100dvh;
   color: var(--parchment);
   background: radial-gradient(ellipse at 50% 42%, #4a4177, #1d1d42 48%, var(--night));
@@ -238,46 +239,81 @@ figure .lit {
   stroke-width: 4;
 }
 
-/* Where their row is short of room, Play gives up some of its width to the switches. */
-@media (max-width: 27rem), (max-width: 56rem) and (max-height: 30rem), (56rem < width <= 68rem) {
+/*
+ * The rules above are for a laptop, where the controls stand in one row under the map. A smaller
+ * screen gets at most one other layout, and then each saving that its width calls for.
+ *
+ * Sizes are in rem, of 16 pixels. A screen is low if it's at most 30 high, as a phone on its side
+ * is, and otherwise it's tall. Each query below is one row of this table.
+ *
+ *                    Width of a low screen   Width of a tall screen
+ *   Layouts
+ *     Stacked        under 35                up to 56
+ *     On its side    35 and over             none
+ *   Savings
+ *     Narrow Play    up to 68                up to 27, and over 56 up to 68
+ *     No icons       up to 46                up to 22
+ *     Thin margins   up to 40                up to 22
+ *     Thin header    any, up to 22 high      none
+ */
+
+/* Stacked: there's no room for one row, so the controls and the inset stand in a column. */
+@media (height <= 30rem) and (width < 35rem), (height > 30rem) and (width <= 56rem) {
+  h1 {
+    width: 100%;
+  }
+
+  .map-number {
+    margin-right: auto;
+  }
+
+  main > footer {
+    grid-template-columns: minmax(0, 30rem);
+    justify-content: center;
+  }
+
+  /* There's room for two lines, so that the map doesn't jump as the caption changes. */
+  .caption {
+    min-height: 2.875rem;
+  }
+
+  /* The tools take the caption's place, and leave it to a screen reader. */
+  .caption:has(.tools) p {
+    position: absolute;
+    clip-path: inset(50%);
+  }
+
+  .tools button {
+    height: 2.25rem;
+  }
+
+  footer [role="status"] {
+    font-size: 1.15rem;
+    text-wrap: balance;
+  }
+
   .transport {
-    grid-template-columns: 4rem max-content max-content;
-    column-gap: 0.75rem;
+    justify-content: center;
   }
 
-  .transport button {
-    flex-direction: column;
-    gap: 0.15rem;
-    padding: 0;
-    font-size: 1rem;
+  .folds {
+    justify-self: stretch;
   }
 
-  .transport label {
-    column-gap: 0.35rem;
-    font-size: 0.9rem;
+  /* On an upright phone, the map shrinks further before the page has to scroll. */
+  @media (height > 30rem) and (width <= 27rem) {
+    main {
+      --lowest-map: 6rem;
+    }
   }
 }
 
-/* On a phone, the map shrinks further before the page has to scroll. */
-@media (max-width: 27rem) and (min-height: 30.01rem), (min-width: 35rem) and (max-height: 30rem) {
+/* On its side: the controls keep their row, the map may be lower, and the inset has no picture. */
+@media (height <= 30rem) and (width >= 35rem) {
   main {
-    grid-template-rows: auto minmax(6rem, 1fr) auto;
-  }
-}
-
-/* A small phone has no room for the icons beside Unfold, Open flat and Gust. */
-@media (max-width: 22rem), (max-width: 46rem) and (max-height: 30rem) {
-  .folds button {
-    padding-inline: 0.5rem;
+    --lowest-map: 6rem;
   }
 
-  .folds div:last-child svg {
-    display: none;
-  }
-}
-
-/* A phone on its side has no room for the inset. */
-@media (max-height: 30rem) and (min-width: 35rem) {
   h1 {
     font-size: 1.25rem;
   }
@@ -299,10 +335,51 @@ figure .lit {
   figure svg {
     display: none;
   }
+
+  /* On the shortest phones, the tools take the caption's place here too. */
+  @media (width <= 40rem) {
+    .caption:has(.tools) p {
+      position: absolute;
+      clip-path: inset(50%);
+    }
+  }
 }
 
-/* The smallest phones give up some margins, to keep the whole page in view. */
-@media (max-width: 22rem), (max-width: 40rem) and (max-height: 30rem) {
+/* Narrow Play: where their row is short of room, Play gives some of its width to the switches. */
+@media (height <= 30rem) and (width <= 68rem),
+  (height > 30rem) and (width <= 27rem),
+  (height > 30rem) and (56rem < width <= 68rem) {
+  .transport {
+    grid-template-columns: 4rem max-content max-content;
+    column-gap: 0.75rem;
+  }
+
+  .transport button {
+    flex-direction: column;
+    gap: 0.15rem;
+    padding: 0;
+    font-size: 1rem;
+  }
+
+  .transport label {
+    column-gap: 0.35rem;
+    font-size: 0.9rem;
+  }
+}
+
+/* No icons: Unfold, Open flat and Gust keep just their words. */
+@media (height <= 30rem) and (width <= 46rem), (height > 30rem) and (width <= 22rem) {
+  .folds button {
+    padding-inline: 0.5rem;
+  }
+
+  .folds div:last-child svg {
+    display: none;
+  }
+}
+
+/* Thin margins: the smallest phones give these up, to keep the whole page in view. */
+@media (height <= 30rem) and (width <= 40rem), (height > 30rem) and (width <= 22rem) {
   main > header,
   main > footer {
     column-gap: 0.25rem;
@@ -325,53 +402,9 @@ figure .lit {
   }
 }
 
-@media (max-height: 22rem) {
+/* Thin header: on the lowest screens, the room above the title goes to the map. */
+@media (height <= 22rem) {
   main > header {
     padding-top: 0.15rem;
-  }
-}
-
-/* The tools take the caption's place, and leave it to a screen reader. */
-@media (max-width: 40rem), (max-width: 56rem) and (min-height: 30.01rem) {
-  .caption:has(.tools) p {
-    position: absolute;
-    clip-path: inset(50%);
-  }
-}
-
-@media (width < 35rem), (max-width: 56rem) and (min-height: 30.01rem) {
-  h1 {
-    width: 100%;
-  }
-
-  .map-number {
-    margin-right: auto;
-  }
-
-  main > footer {
-    grid-template-columns: minmax(0, 30rem);
-    justify-content: center;
-  }
-
-  /* There's room for two lines, so that the map doesn't jump as the caption changes. */
-  .caption {
-    min-height: 2.875rem;
-  }
-
-  .tools button {
-    height: 2.25rem;
-  }
-
-  footer [role="status"] {
-    font-size: 1.15rem;
-    text-wrap: balance;
-  }
-
-  .transport {
-    justify-content: center;
-  }
-
-  .folds {
-    justify-self: stretch;
   }
 }
