@@ -248,6 +248,7 @@ pub fn Show.ask(edit self, request: Request) {
   claim @sheet == old @sheet and @gust_voices == old @gust_voices
   claim @is_opening_flat() == (request == :open_flat or old @is_opening_flat())
   claim if old @keeps_its_drawing() and request != :next_map { @keeps_its_drawing() }
+  claim request == :next_map or identical(@switches, old @switches)
 
   if request is not :gust | :next_map { @set_self_playing(false) }
 
@@ -261,12 +262,17 @@ pub fn Show.ask(edit self, request: Request) {
 }
 
 pub fn Show.press_switch(edit self, voice: Accompaniment, is_on: Bool) {
+  claim @sheet == old @sheet and @is_opening_flat() == old @is_opening_flat()
+  claim @keeps_its_drawing() == old @keeps_its_drawing() and @gust_voices == old @gust_voices
+
   @set_self_playing(false)
   @switches[voice] = is_on
 }
 
 // Gives up one waiting switch to be carried out, if the map is at rest and isn't about to be left.
 pub fn Show.release_switch(edit self) -> (Accompaniment, Bool)? {
+  claim identical(self, Show { ..old self, switches: @switches })
+
   if @act.moves_the_map() or @is_next_map_waiting() { return none }
   voice = try @switches.keys().first()
   (voice, try @switches.swap_remove(voice))
@@ -359,6 +365,9 @@ pub fn Show.advance(edit self, drawings: Drawings = Drawings()) {
   // Nothing that happens by itself puts a drawing at risk.
   claim if old @keeps_its_drawing() { @keeps_its_drawing() and @drawing == old @drawing }
 
+  // A switch that's waiting goes on waiting.
+  claim identical(@switches, old @switches)
+
   // Opening flat ends only with a flat map.
   claim if old @is_opening_flat() { @is_opening_flat() or @sheet.is_flat() }
 
@@ -387,6 +396,7 @@ fn Show.grant_a_request(edit self) {
   claim @drawing == old @drawing and if old @keeps_its_drawing() { @keeps_its_drawing() }
   claim if old @is_leaving or (@act == :blow_away and @drawing is none) { @is_leaving }
   claim @act == old @act or @act is :fold(_, _) | :unfold(_, _) | :blow_away
+  claim identical(@switches, old @switches)
 
   while not @requests.is_empty() {
     invariant identical(self, Show { ..old self, requests: @requests, rng: @rng })
@@ -425,6 +435,7 @@ fn Show.begin_next_act(edit self) {
   claim @number == old @number and @drawing == old @drawing and @tune == old @tune
   claim @is_leaving == (old @is_leaving or (@act == :blow_away and @drawing is none))
   claim @tick == 0 and identical(@requests, old @requests)
+  claim identical(@switches, old @switches)
   claim @gust_voices.now == old @gust_voices.now
   claim if old @act is :unfold(_, :sprung) { @act is :unfold(_, :sprung) or @sheet.is_flat() }
   claim if @act == :blow_in { plans.folds_none(@agenda) and plans.springs_none(@agenda) }
@@ -488,6 +499,7 @@ fn Show.take_fresh_map(edit self, drawings: Drawings) {
   proved require @act == :blow_in
   claim @sheet == Sheet(@tune.part(:road)) and @gust_voices.due_at.is_empty() and not @is_leaving
   claim @act == :blow_in and @tick == old @tick and identical(@requests, old @requests)
+  claim identical(@switches, old @switches)
   claim if old @is_leaving {
     @number == old @number % last_map + 1 and @drawing == drawings.latest.get(@number)
   } else {
