@@ -66,3 +66,18 @@ test "it stands up to being poked at random" {
   set_time_limit(5m)
   open_page().run_random_steps(40)
 }
+
+test "README.md's first map goes as it says" with Speaker = Ear {} {
+  set_time_limit(5m)
+  tab = open_page(address: "/?map=314")
+  for (key, shown, address) in [
+    ("p", "0 folds, 32 beats, 40 notes", "/?map=314"),
+    ("left", "1 fold, 16 beats, 40 notes", "/?map=314&folds=l32"),
+    ("r", "1 fold, 16 beats, 56 notes", "/?map=314&voices=2&folds=l32"),
+    ("o", "0 folds, 32 beats, 56 notes", "/?map=314&voices=2"),
+  ] {
+    tab.press(key)
+    wait(2s)
+    expect figures(tab).join(", ") == shown and tab.address() == address and tab.is_visible("Pause")
+  }
+}
